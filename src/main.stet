@@ -1,0 +1,29 @@
+// A relay that carries messages between paired callers, in equal cells on a fixed schedule.
+// README.md describes the protocol.
+
+import cli
+import net
+import tasks
+import server/config
+import server/listener
+import ./talk
+
+// Relays messages between paired callers. TOKENS lists them, as in "ann:TOKEN,bob:TOKEN".
+data Options is cli.Cli {
+  listen: net.Address,  // where callers connect
+}
+
+// The exit code is 2 for a bad option, and 1 for any other failure.
+fn main() {
+  Options { listen: address } = cli.read<Options>("relay")
+  tokens = config.tokens_from_env("TOKENS")
+  has_listened = listener.serve(
+    address.host,
+    address.port,
+    talk.options,
+    port => Console.line("listening on {address.line_with_port(port)}"),
+    connection => talk.handle_connection(edit connection, tokens),
+    talk.send_goodbye,
+  )
+  if not has_listened { tasks.quit(1) }
+}
