@@ -1,0 +1,77 @@
+// When a session's cells are due. Times count from the start of the session.
+//
+// A checkpoint is the first cell that's due an interval or more after the last checkpoint. Only
+// there may the pace change or the session end, so only there can timing reveal anything.
+import ./terms { Pace, Terms }
+
+pub type Schedule {
+  pub readonly terms: Terms,
+  pub readonly pace: Pace,
+  pub readonly due: Duration,  // the time of the next cell
+  pub readonly last_checkpoint: Duration = 0s,
+  pub readonly checkpoints: Size = 0,
+  pub readonly choices: Size = 0,
+}
+  claim @terms.menu.has(@pace)
+  claim @choices <= @terms.allowance
+
+pub fn Schedule.new(terms: Terms) -> Schedule {
+  claim result.terms == terms and result.choices == 0
+  claim result.pace == terms.slowest() and result.due == result.pace
+
+  Schedule { terms, pace: terms.slowest(), due: terms.slowest() }
+}
+
+pub fn Schedule.is_at_checkpoint(self) -> Bool { @due - @last_checkpoint >= @terms.interval }
+
+// Moves on from the cell that was due to the next one.
+pub fn Schedule.advance(edit self, backlog: Size) {
+  claim @terms == old @terms
+  claim @due == old @due + @pace
+
+  // The pace changes only by a choice that's counted, and never once the allowance is spent.
+  claim @choices == old @choices + 1 or (@choices == old @choices and @pace == old @pace)
+  claim if old @choices == @terms.allowance { @pace == old @pace }
+
+  // Choices are an interval or more apart.
+  claim if @choices != old @choices { @last_checkpoint == old @due }
+  claim @last_checkpoint == old @last_checkpoint
+    or (@last_checkpoint == old @due and old @due - old @last_checkpoint >= @terms.interval)
+  claim if @choices != old @choices { old @due - old @last_checkpoint >= @terms.interval }
+
+  // While the allowance lasts, each checkpoint does choose by the backlog.
+  claim if (old self).is_at_checkpoint() and old @choices < @terms.allowance {
+    @pace == @terms.choose_pace(backlog)
+  }
+
+  if @is_at_checkpoint() {
+    @last_checkpoint = @due
+    @checkpoints += 1
+
+    // Keeping the same pace tells an observer as much as changing it, so it spends a choice too.
+    if @choices < @terms.allowance {
+      @choices += 1
+      @pace = @terms.choose_pace(backlog)
+    }
+  }
+
+  @due += @pace
+}
+
+// The most that the schedule can have revealed, if the session ends by its next checkpoint. The
+// time of every cell follows from the terms, the pace that each choice picked and the number of
+// the last checkpoint, so this is how many bits it takes to write those down.
+pub fn Schedule.revealed_bits(self) -> Int {
+  @choices * (@terms.menu.size - 1).bit_width() + (@checkpoints + 1).bit_width()
+}
+
+// The harm: whatever two sessions on one schedule have waiting, an observer can't tell them apart
+// by their next cell, unless both have been charged for a choice.
+pub fn backlog_shows_only_in_choices(schedule: Schedule, backlog: Size, other: Size) -> Bool {
+  claim result
+
+  var one = copy schedule, another = copy schedule
+  one.advance(backlog)
+  another.advance(other)
+  one == another or (one.choices == schedule.choices + 1 and another.choices == one.choices)
+}

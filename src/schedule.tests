@@ -1,0 +1,61 @@
+const small: Terms = Terms { menu: [10ms, 30ms, 100ms], interval: 1s, allowance: 2 }
+
+// Backlogs that pick each of those paces.
+const backlogs = [100_000, 20_000, 0]
+
+// Passes the next checkpoint, and returns the times of the cells up to it, in milliseconds.
+fn Schedule.run_interval(edit self, backlog: Size) -> List<Int> {
+  var times = List<Int>()
+  loop {
+    times.push(@due.ms())
+    is_last = @is_at_checkpoint()
+    @advance(backlog)
+    if is_last { return times }
+  }
+}
+
+fn evenly(start: Int, gap: Int, count: Int) -> List<Int> {
+  List.filled_by(count, i => start + gap * (i + 1))
+}
+
+test "the pace follows the backlog at each checkpoint, until the allowance is spent" {
+  var schedule = Schedule(small)
+  expect schedule.run_interval(100_000) == evenly(0, 100, 10)
+  expect schedule.run_interval(20_000) == evenly(1000, 10, 100)
+  expect schedule.run_interval(0) == evenly(2000, 30, 34)
+  expect schedule.run_interval(100_000) == evenly(3020, 30, 34)
+  expect schedule.run_interval(0) == evenly(4040, 30, 34)
+  expect schedule.choices == 2
+}
+
+test "keeping the pace spends a choice" {
+  var schedule = Schedule(small)
+  for backlog in [0, 0, 100_000] { _ = schedule.run_interval(backlog) }
+  expect schedule.choices == 2 and schedule.pace == 100ms
+}
+
+test "with no allowance, only the ending reveals anything" {
+  var schedule = Schedule(Terms { ..small, allowance: 0 })
+  for _ in 0..6 { _ = schedule.run_interval(100_000) }
+  expect schedule.pace == 100ms
+  expect schedule.revealed_bits() == 3
+}
+
+// Records what an observer would see, and the bits reported, for every way that a session can go
+// on for up to `intervals` more.
+fn explore(schedule: Schedule, seen: [Int], intervals: Int, edit bits: Map<List<Int>, Int>) {
+  if intervals == 0 { return }
+  for backlog in backlogs {
+    var next = copy schedule
+    times = seen + next.run_interval(backlog)
+    bits[times] = schedule.revealed_bits()
+    explore(next, times, intervals - 1, edit bits)
+  }
+}
+
+test "sessions that report at most n bits have at most 2^n timelines among them" {
+  var bits = Map<List<Int>, Int>()
+  explore(Schedule(Terms { ..small, allowance: each(0..=4) }), [], 5, edit bits)
+  expect bits.size >= 5
+  for n in 0..=12 { expect bits.count((_, reported) => reported <= n) <= 1 << n }
+}
