@@ -1,0 +1,59 @@
+// What a caller writes to the relay, and what its peer finds once the filler is removed. A message
+// is its size (4 bytes, big-endian) and then its bytes. In place of a size, `end_mark` says that
+// the caller has no more to send.
+
+pub const max_message_size = 1 << 20
+const header_size = 4
+const end_mark: u32 = 0xffff_ffff
+
+pub type Message = List<u8> where it.size <= max_message_size
+pub type Frame = message(Message) | end
+
+pub data TooLarge {}
+
+pub fn Frame.encoded_size(self) -> Size {
+  match self {
+    :message(body) => header_size + body.size
+    :end => header_size
+  }
+}
+
+pub fn Frame.encode(self) -> List<u8> {
+  claim result.size == @encoded_size()
+
+  var bytes = List<u8>()
+  match self {
+    :message(body) => {
+      bytes.put_be32(u32(body.size))
+      bytes.extend(body)
+    }
+    :end => bytes.put_be32(end_mark)
+  }
+
+  bytes
+}
+
+// Returns the frame that the bytes begin with, or none if it hasn't all arrived.
+pub fn first(bytes: [u8]) -> Frame? {
+  claim if succeeds and result is some(found) { bytes.starts_with(found.encode()) }
+
+  header = try bytes.be32(0)
+  if header == end_mark { return :end }
+  if header > max_message_size { fail TooLarge {} }
+  :message(try bytes.slice(header_size, header_size + Int(header)))
+}
+
+// A frame reads back as itself, whatever follows it.
+pub fn reads_back(frame: Frame, rest: [u8]) -> Bool {
+  claim succeeds and result
+
+  first(frame.encode() + rest) == frame
+}
+
+// A frame that has been cut short is never taken for a whole one.
+pub fn waits_for_the_rest(frame: Frame, arrived: Size) -> Bool {
+  require arrived < frame.encoded_size()
+  claim succeeds and result
+
+  first(frame.encode()[..arrived]) is none
+}

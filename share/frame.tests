@@ -1,0 +1,11 @@
+expect Frame.message("hi").encode() == "\0\0\0\x02hi"
+expect Frame.message("").encode() == "\0\0\0\0"
+expect Frame.end.encode() == [255, 255, 255, 255]
+
+expect first("\0\0\0\x02hi\0") == Frame.message("hi")
+expect first("\0\0\0\x02h") is none
+
+test "a size over the limit is refused before the message arrives" {
+  expect first([0, 16, 0, 0]) is none
+  expect first([0, 16, 0, 1]) fails TooLarge {}
+}
