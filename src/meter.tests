@@ -1,0 +1,37 @@
+test "a message is delayed until the cell that holds its last byte" {
+  var meter = Meter()
+  meter.count_frame(:message("hi"), 30ms)
+
+  // One byte of this misses the first cell.
+  meter.count_frame(:message("x".repeat(1012).bytes), 90ms)
+  meter.count_frame(:end, 95ms)
+  meter.count_cell(1021, 100ms)
+  expect meter.tally() == Tally {
+    cells: 1,
+    messages: 1,
+    message_bytes: 2,
+    wasted_bytes: 1022,
+    total_delay_ms: 70,
+    max_delay_ms: 70,
+    undelivered: 1,
+  }
+
+  meter.count_cell(5, 200ms)
+  meter.count_cell(0, 300ms)
+  expect meter.tally() == Tally {
+    cells: 3,
+    messages: 2,
+    message_bytes: 1014,
+    wasted_bytes: 2058,
+    total_delay_ms: 180,
+    max_delay_ms: 110,
+    undelivered: 0,
+  }
+}
+
+test "delays under a millisecond add up" {
+  var meter = Meter()
+  for _ in 0..10 { meter.count_frame(:message(""), 500us) }
+  meter.count_cell(40, 1ms)
+  expect meter.tally().total_delay_ms == 5
+}
