@@ -1,0 +1,62 @@
+// One end of a session, with all that is on its way to it.
+import /share/cell { Payload }
+import /share/frame { Frame }
+import ./lane { Lane }
+import ./meter { Meter }
+
+// A caller that falls further behind than this many cells is disconnected.
+pub const max_outbox_size = 4096
+
+pub type Caller {
+  pub readonly lane: Lane = Lane(),
+  pub readonly meter: Meter = Meter(),
+  pub readonly outbox: List<Payload> = [],  // cells that have come due, for its connection to send
+  pub readonly is_connected: Bool = true,
+  pub readonly collected: ProofOnly<List<u8>> = proof_only([]),
+}
+  // Without their filler, a connected caller's cells are exactly what has left its lane.
+  claim if @is_connected { @lane.carried == @collected + without_filler(@outbox) }
+  claim @outbox.size <= max_outbox_size
+
+pub spec fn without_filler(payloads: [Payload]) -> [u8] {
+  last = payloads.last() else return []
+  without_filler(payloads[..payloads.size - 1]) + last
+}
+
+pub fn Caller.new() -> Caller { Caller {} }
+
+pub fn Caller.enqueue(edit self, frame: Frame, now: Duration) {
+  claim @lane.accepted == old @lane.accepted + frame.encode()
+  claim @outbox == old @outbox and @is_connected == old @is_connected
+
+  @lane.push(frame.encode())
+  @meter.count_frame(frame, now)
+}
+
+// Cuts the cell that's due, which is filler if nothing is waiting.
+pub fn Caller.cut_cell(edit self, due: Duration) {
+  claim @is_connected == (old @is_connected and old @outbox.size < max_outbox_size)
+  claim if @is_connected { @outbox.size == old @outbox.size + 1 }
+  claim @lane.accepted == old @lane.accepted
+
+  // The lane drains even with nobody there. If it backed up, the peer's link would show that early.
+  payload = @lane.cut()
+  if @outbox.size == max_outbox_size { @is_connected = false }
+  if not @is_connected { return }
+  @meter.count_cell(payload.size, due)
+  @outbox.push(payload)
+}
+
+pub fn Caller.count_report_cell(edit self, due: Duration) {
+  if @is_connected { @meter.count_cell(0, due) }
+}
+
+pub fn Caller.collect(edit self) -> List<Payload> {
+  claim result == old @outbox and @outbox.is_empty()
+  claim @collected == old @collected + without_filler(result)
+
+  @collected = proof_only(@collected + without_filler(@outbox))
+  replace(edit @outbox, [])
+}
+
+pub fn Caller.disconnect(edit self) { @is_connected = false }

@@ -1,0 +1,154 @@
+// The rules of one session between two callers. Nothing here waits or reads a clock, and times
+// count from the start of the session.
+import /share/cell { Payload }
+import /share/frame { Frame }
+import ./caller { Caller }
+import ./report { Ending, Report }
+import ./schedule { Schedule }
+import ./terms { Terms, max_backlog }
+
+pub type Side = Int where 0 <= it <= 1
+
+pub fn peer_of(side: Side) -> Side { 1 - side }
+
+// How far a caller has got with what it has to send.
+pub type Speech = open | finished | too_large
+
+pub type Session {
+  pub readonly schedule: Schedule,
+  pub readonly callers: [Caller; 2] = [Caller(), Caller()],
+  pub readonly speech: [Speech; 2] = [:open, :open],
+  pub readonly is_stopping: Bool = false,
+  pub readonly ending: Ending? = none,
+}
+  // A session never says that it finished while anything is unsaid or still waiting.
+  claim if @ending == :finished {
+    every side in 0..2 {
+      @speech[side] is :finished and @callers[side].lane.backlog() == 0
+    }
+  }
+
+pub fn Session.new(terms: Terms) -> Session { Session { schedule: Schedule(terms) } }
+
+pub fn Session.has_room(self, sender: Side) -> Bool {
+  @callers[peer_of(sender)].lane.backlog() < max_backlog
+}
+
+pub fn Session.is_listening_to(self, sender: Side) -> Bool {
+  @ending is none and @speech[sender] is :open
+}
+
+pub fn Session.accept(edit self, sender: Side, frame: Frame, now: Duration) {
+  // A frame joins the end of the peer's lane, and goes nowhere else.
+  claim if (old self).is_listening_to(sender) {
+    @callers[1 - sender].lane.accepted == old @callers[1 - sender].lane.accepted + frame.encode()
+  }
+
+  claim identical(@callers[sender], old @callers[sender])
+
+  // It neither moves a cell nor causes one.
+  claim @schedule == old @schedule and @ending == old @ending
+  claim @callers[1 - sender].outbox == old @callers[1 - sender].outbox
+
+  if not @is_listening_to(sender) { return }
+  @callers[peer_of(sender)].enqueue(frame, now)
+  if frame is :end { @speech[sender] = :finished }
+}
+
+pub fn Session.refuse_large_message(edit self, sender: Side) {
+  claim identical(self, Session { ..old self, speech: @speech })
+
+  if @is_listening_to(sender) { @speech[sender] = :too_large }
+}
+
+pub fn Session.disconnect(edit self, side: Side) {
+  // Until a checkpoint, the peer's cells go on as if nothing had happened.
+  claim @schedule == old @schedule and @ending == old @ending
+  claim identical(@callers[1 - side], old @callers[1 - side])
+
+  @callers[side].disconnect()
+}
+
+// Makes the next cell the last.
+pub fn Session.stop(edit self) { @is_stopping = true }
+
+pub fn Session.collect(edit self, side: Side) -> List<Payload> {
+  claim result == old @callers[side].outbox and @schedule == old @schedule
+
+  @callers[side].collect()
+}
+
+// Cuts every cell that's due by `now`.
+pub fn Session.run_until(edit self, now: Duration) {
+  claim @ending is not none or @schedule.due > now
+  claim if old @schedule.due > now { identical(self, old self) }
+
+  while @ending is none and @schedule.due <= now {
+    invariant if old @schedule.due > now { identical(self, old self) }
+
+    @pulse()
+  }
+}
+
+// Gives both callers the cell that's due, or ends the session, whose report is then that cell.
+fn Session.pulse(edit self) {
+  require @ending is none
+
+  // Only the operator can end a session between checkpoints.
+  claim if @ending is not none { old @is_stopping or old @schedule.is_at_checkpoint() }
+  claim if @ending is not none { @schedule == old @schedule }
+
+  claim if @ending is none { @schedule.due == old @schedule.due + @schedule.pace }
+  claim if @ending is none {
+    every side in 0..2 {
+      if @callers[side].is_connected {
+        @callers[side].outbox.size == old @callers[side].outbox.size + 1
+      }
+    }
+  }
+
+  due = @schedule.due
+  if @ending_now() is some(ending) {
+    @callers[0].count_report_cell(due)
+    @callers[1].count_report_cell(due)
+    @ending = ending
+    return
+  }
+
+  @callers[0].cut_cell(due)
+  @callers[1].cut_cell(due)
+  @schedule.advance(max(@callers[0].lane.backlog(), @callers[1].lane.backlog()))
+}
+
+fn Session.ending_now(self) -> Ending? {
+  if @is_stopping { return :shutdown }
+  if not @schedule.is_at_checkpoint() or @is_owed_more(0) or @is_owed_more(1) { return none }
+  @fault(0) else @fault(1) else :finished
+}
+
+fn Session.fault(self, side: Side) -> Ending? {
+  if @speech[side] is :too_large { return :message_too_large }
+  if @callers[side].is_connected { none } else { :caller_left }
+}
+
+// Whether this caller has kept to the protocol, and there is or may be more for it.
+fn Session.is_owed_more(self, side: Side) -> Bool {
+  peer = peer_of(side)
+  may_send_more = @speech[peer] is :open and @callers[peer].is_connected
+  @fault(side) is none and (may_send_more or @callers[side].lane.backlog() > 0)
+}
+
+// A session that hasn't ended only needs a report once both callers have left it.
+pub fn Session.report(self, side: Side) -> Report {
+  claim result.pace_choices == @schedule.choices and result.pace_choices <= result.allowance
+
+  Report {
+    ending: @ending else :caller_left,
+    duration_ms: @schedule.due.ms(),
+    pace_choices: @schedule.choices,
+    allowance: @schedule.terms.allowance,
+    revealed_bits: @schedule.revealed_bits(),
+    sent: @callers[peer_of(side)].meter.tally(),
+    received: @callers[side].meter.tally(),
+  }
+}

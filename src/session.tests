@@ -1,0 +1,104 @@
+import /share/frame
+import ./caller { max_outbox_size }
+
+const small: Terms = Terms { menu: [10ms, 100ms], interval: 1s, allowance: 2 }
+
+test "a session that is over waits for a checkpoint to end" {
+  var session = Session(small)
+  session.accept(0, :message("hi"), 10ms)
+  session.accept(0, :end, 10ms)
+  session.accept(1, :end, 20ms)
+  session.run_until(999ms)
+  expect session.ending is none
+  session.run_until(1h)
+  expect session.ending == :finished and session.report(0).duration_ms == 1000
+}
+
+test "what a caller sent before it left still arrives, and what it missed is reported" {
+  var session = Session(small)
+  session.accept(0, :message(List.filled(15_000, 7)), 0s)
+  session.disconnect(0)
+  session.accept(1, :message("too late"), 0s)
+  session.run_until(1h)
+  report = session.report(1)
+  expect report.ending is :caller_left and report.duration_ms == 2000
+  expect report.received.messages == 1
+  expect report.sent.messages == 0 and report.sent.undelivered == 1
+}
+
+test "a caller that takes no cells is dropped, and its peer misses none" {
+  var session = Session(small), count = 0
+  while session.ending is none {
+    session.run_until(session.schedule.due)
+    count += session.collect(1).size
+  }
+
+  expect session.ending == :caller_left
+  expect session.report(0).received.cells == max_outbox_size
+  expect count == 4099  // The report is the 4,100th cell, at the next checkpoint.
+}
+
+type Step = send(side: Side, size: u16, byte: u8) | pass(ms: u8)
+
+// A message, with the time that it was sent or that its last cell was due.
+data Timed { body: List<u8>, at: Duration }
+
+// What one caller did and saw, worked out from the cells alone.
+data Diary {
+  sent: List<Timed> = [],
+  received: List<Timed> = [],
+  unread: List<u8> = [],
+  cells: Int = 0,
+}
+
+fn Session.watch_until(edit self, now: Duration, edit diaries: [Diary; 2]) {
+  while @ending is none and @schedule.due <= now {
+    due = @schedule.due
+    @run_until(due)
+    for side in 0..2 {
+      edit diary = diaries[side]
+      diary.cells += 1
+      for payload in @collect(side) { diary.unread.extend(payload) }
+      while frame.first(diary.unread) is some(:message(body)) {
+        diary.unread.remove_range(0, 4 + body.size)
+        diary.received.push(Timed { body, at: due })
+      }
+    }
+  }
+}
+
+test "the messages and the report match what the callers saw" (steps: List<Step>) {
+  var session = Session(small), diaries = [Diary {}, Diary {}], now = 0s
+  for step in steps {
+    match step {
+      :send(side, size, byte) => {
+        body = List.filled(size, byte)
+        session.accept(side, :message(body), now)
+        diaries[side].sent.push(Timed { body, at: now })
+      }
+      :pass(ms) => {
+        now += 7ms * ms
+        session.watch_until(now, edit diaries)
+      }
+    }
+  }
+
+  for side in 0..2 { session.accept(side, :end, now) }
+  session.watch_until(24h, edit diaries)
+
+  for side in 0..2 {
+    sent = diaries[1 - side].sent
+    Diary { received, unread, cells, .. } = diaries[side]
+    expect received.map(message => message.body) == sent.map(message => message.body)
+    expect unread == [255, 255, 255, 255]
+
+    delays = List.filled_by(sent.size, i => (received[i].at - sent[i].at).ms())
+    report = session.report(side)
+    expect report.ending is :finished and report.received == session.report(1 - side).sent
+    expect report.received.cells == cells
+    expect report.received.messages == sent.size and report.received.undelivered == 0
+    expect report.received.wasted_bytes == cells * 1024 - sent.sum(message => message.body.size)
+    expect report.received.total_delay_ms == delays.sum()
+    expect report.received.max_delay_ms == (delays.max() else 0)
+  }
+}
