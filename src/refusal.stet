@@ -5,6 +5,7 @@ pub table Refusal | reason: Str {
   bad_greeting    | "bad greeting"
   bad_token       | "bad token"
   unknown_peer    | "unknown peer"
+  busy            | "busy"
   peer_absent     | "peer absent"
   try_later       | "try later"
 }

@@ -1,26 +1,54 @@
 // Handles one caller's connection.
+import json
 import net
 import tasks
 import server/auth_throttle
 import server/config
 import server/listener
 import /share/cell { Cell }
+import /share/frame { Frame }
 import ./refusal { Refusal }
+import ./switchboard { Board, Place, paired, place_of }
 
 const max_greeting_size = 1024
+const peer_timeout = 60s
+const never_woken = tasks.Notify.new()
 
 pub const options: listener.Options = listener.Options {
   shutdown_timeout: 4s,
   files_per_connection: 0,
-  limits: tasks.Limits { cpu: :per_slice(10s), memory: 1 << 20 },
+  memory_per_connection: 8 << 20,
+  limits: tasks.Limits { cpu: :per_slice(10s), memory: 64 << 20 },
+}
+
+// However the connection ends, its Seat is dropped, and that gives up its place.
+unique type Seat { place: Place } cleanup leave(place)
+
+fn leave(place: Place) {
+  report = Board.leave(place) else return
+  Log.line("report for {place.pair.first}, with {place.pair.second}: {json.encode(report)}")
 }
 
 pub fn handle_connection(edit connection: listener.Connection, tokens: config.Tokens) {
-  _ = sign_in(edit connection, tokens) catch Refusal(refusal) {
+  seat = meet_peer(edit connection, tokens) catch Refusal(refusal) {
     return send_cell(edit connection, refusal.cell())
   }
 
-  send_cell(edit connection, Refusal.peer_absent.cell())
+  // Once the cells have begun, send_goodbye mustn't add one that's off the schedule.
+  relay(edit connection, seat.place) catch _ { fail listener.EndReason.aborted }
+}
+
+fn meet_peer(edit connection: listener.Connection, tokens: config.Tokens) -> Seat {
+  (name, peer) = sign_in(edit connection, tokens)
+  connection.evict_when_full = :never
+  place = place_of(name, peer)
+  if not Board.join(place, Clock.monotonic()) { fail Refusal.busy }
+  seat = Seat { place }
+
+  woke = connection.wait_for(paired, peer_timeout, () => Board.is_paired(place))
+  if Board.is_paired(place) { return seat }
+  if woke is :peer_closed { fail listener.EndReason.closed }
+  fail Refusal.peer_absent
 }
 
 // Reads the line "call PEER TOKEN", and returns the names of the caller and its peer.
@@ -37,6 +65,44 @@ fn sign_in(edit connection: listener.Connection, tokens: config.Tokens) -> (Text
 
   if peer == name or not tokens.has(peer) { fail Refusal.unknown_peer }
   (name, peer)
+}
+
+// Sends each cell as it comes due, and reads the caller's frames in between.
+fn relay(edit connection: listener.Connection, place: Place) {
+  loop {
+    (payloads, next) = Board.collect(place, Clock.monotonic())
+    for payload in take payloads { send_cell(edit connection, Cell { kind: :stream, payload }) }
+
+    match next {
+      :listen_until(due) => {
+        woke = connection.wait_for_more_input_or(never_woken, due - Clock.monotonic(), () => false)
+        if woke is :input { accept_frames(edit connection, place) }
+      }
+      :sleep_until(due) => {
+        if tasks.sleep(due - Clock.monotonic()) is not :woke { fail listener.EndReason.aborted }
+      }
+      :report(report) => return send_cell(edit connection, report.cell())
+      :hang_up => fail listener.EndReason.aborted
+    }
+  }
+}
+
+// Passes on each whole frame that has arrived, and leaves the rest of the input buffered.
+fn accept_frames(edit connection: listener.Connection, place: Place) {
+  var frames = List<Frame>(), is_too_large = false
+  loop {
+    next = frame.first(connection.buffered()) catch frame.TooLarge(_) {
+      is_too_large = true
+      break
+    }
+
+    found = next else break
+    connection.skip(found.encoded_size())
+    frames.push(found)
+  }
+
+  Board.accept(place, frames, Clock.monotonic())
+  if is_too_large { Board.refuse_large_message(place) }
 }
 
 fn send_cell(edit connection: listener.Connection, cell: Cell) {
