@@ -8,23 +8,40 @@ import server/config
 import server/listener
 import ./switchboard { Board, Switchboard }
 import ./talk
-import ./terms { Terms }
+import ./terms { Allowance, Interval, Menu, Pace, Terms }
+
+const default_menu: List<Pace> = [5ms, 20ms, 50ms, 200ms]
 
 // Relays messages between paired callers. TOKENS lists them, as in "ann:TOKEN,bob:TOKEN".
 data Options is cli.Cli {
   listen: net.Address,  // where callers connect
+  pace: List<Pace>,  // a time between cells, once for each on the menu (5ms, 20ms, 50ms and 200ms)
+  interval: Interval = 10s,  // the least time between checkpoints
+  allowance: Allowance = 8,  // how many choices of pace a session may make
+}
+
+fn Options.terms(self) -> Terms {
+  var paces = if @pace.is_empty() { default_menu } else { @pace.sorted() }
+  paces.dedup()
+  menu = Menu.of(paces) else fail cli.invalid("relay", "the menu can have at most 8 paces")
+  if @interval < menu[menu.size - 1] * 10 {
+    fail cli.invalid("relay", "--interval has to be at least ten times the slowest pace")
+  }
+
+  Terms { menu, interval: @interval, allowance: @allowance }
 }
 
 // The exit code is 2 for a bad option, and 1 for any other failure.
 fn main() {
-  Options { listen: address } = cli.read<Options>("relay")
+  options = cli.read<Options>("relay")
+  terms = options.terms()
   tokens = config.tokens_from_env("TOKENS")
-  with Board = Switchboard(Terms { menu: [5ms, 20ms, 50ms, 200ms], interval: 10s, allowance: 8 }) {
+  with Board = Switchboard(terms) {
     has_listened = listener.serve(
-      address.host,
-      address.port,
+      options.listen.host,
+      options.listen.port,
       talk.options,
-      port => Console.line("listening on {address.line_with_port(port)}"),
+      port => Console.line("listening on {options.listen.line_with_port(port)}"),
       connection => talk.handle_connection(edit connection, tokens),
       talk.send_goodbye,
     )

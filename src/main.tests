@@ -1,11 +1,13 @@
 // These tests run the real main on a simulated network and clock.
 import json
+import net
+import sim
 import tasks
-import server/scenarios { checkpoint, close, wait, write_bytes, write_bytes_until }
+import server/scenarios { checkpoint, close, run_command, wait, write_bytes, write_bytes_until }
 import /share/cell { Cell }
 import /share/frame { Frame }
 import ./refusal { Refusal }
-import ./report { Report }
+import ./report { Ending, Report }
 
 with scenarios
 
@@ -50,8 +52,8 @@ fn finish(connection: Str, bytes: [u8]) -> List<Cell> {
   reply.bytes().chunks(1024).map(chunk => cell.decode(chunk) else panic("that isn't a cell"))
 }
 
-// Sends bytes on the named connection, and doesn't wait for a cell.
-fn say(connection: Str, bytes: [u8]) { expect write_bytes(connection, bytes, 1ms).bytes() == "" }
+// Sends bytes on the named connection, and doesn't wait. It drops any cells that have arrived.
+fn say(connection: Str, bytes: [u8]) { _ = write_bytes_until(connection, bytes, 1ms, _ => true) }
 
 fn without_filler(cells: [Cell]) -> List<u8> {
   cells.filter(each => each.kind is :stream).flat_map(each => each.payload)
@@ -80,7 +82,9 @@ test "paired callers get each other's messages, and then a report" {
     expect report.received.messages == 3 and report.received.wasted_bytes == 50 * 1024 - 3005
     expect report.sent == report_in(ann).received
     wait(5s)
-    expect since.was_logged("report for")
+    expect since.was_logged("report for ann, with bob: ending=finished duration_ms=10000")
+    expect since.was_logged("sent(cells=50 messages=3 message_bytes=3005 wasted_bytes=48195")
+    for secret in ["hello", "0123456789abcdef"] { expect not since.was_logged(secret) }
   })
 }
 
@@ -135,5 +139,114 @@ test "callers that all arrive at once each hear from their own peer" {
     }))
 
     expect heard == calls.map(((name, peer)) => message("{peer} to {name}") + end)
+  })
+}
+
+test "terms that make no sense are refused at the start" {
+  flags = each(
+    "--pace 0ms",
+    "--pace 2m --interval 1h",
+    "--interval 1999ms",
+    "--allowance -1",
+    List.filled_by(9, i => "--pace {i + 1}ms").join(" "),
+  )
+  scenarios.run(main, autostart: false, () => {
+    expect run_command("{tokens} --listen 127.0.0.1:8090 {flags}").exit_code == 2
+  })
+}
+
+// Timing
+
+// The menu is out of order and has a repeat, which main has to sort out.
+fn with_quick_server(scenario: fn()) {
+  sim.set_max_delay(0ms)
+  flags =
+    "--listen 127.0.0.1:8090 --pace 100ms --pace 20ms --pace 100ms --interval 1s --allowance 2"
+  scenarios.run(main, settings: flags.words().list() + [tokens], scenario)
+}
+
+// What reached a caller. An observer of its link sees only the times.
+data Watched { times: List<Moment> = [], cells: List<Cell> = [] }
+
+// The simulator rounds a wait up to whole milliseconds, and may deliver a write 1.01 ms late.
+const simulated_jitter = 1ms + 1010us
+
+// Whether the cells kept to a schedule with these gaps. Errors mustn't add up from cell to cell.
+fn Watched.has_gaps(self, gaps: [Duration]) -> Bool {
+  if @times.size != gaps.size + 1 { return false }
+  var due = @times[0], earliest = 0s, latest = 0s
+  for i, gap in gaps {
+    due += gap
+    earliest = min(earliest, @times[i + 1] - due)
+    latest = max(latest, @times[i + 1] - due)
+  }
+
+  latest - earliest <= simulated_jitter
+}
+
+// Calls as bob, sends the bytes, and watches the link until the session ends. It has a socket of
+// its own, since a scene's named connections gather up what arrives within 100 ms.
+fn watch_bob(bytes: [u8]) -> Watched {
+  socket = net.connect("127.0.0.1", 8090)
+  socket.add(concat([greeting("bob", "ann"), bytes]))
+  var watched = Watched {}
+  while socket.next() is some(arrived) {
+    watched.times.push(Clock.now())
+    watched.cells.push(cell.decode(arrived) else panic("that isn't one whole cell"))
+  }
+
+  watched
+}
+
+// Calls as ann, writes the pieces a little apart, and stays connected for a while longer.
+fn act_as_ann(pieces: [List<u8>], stay: Duration) {
+  socket = net.connect("127.0.0.1", 8090)
+  socket.add(greeting("ann", "bob"))
+  for piece in pieces {
+    wait(47ms)
+    socket.add(piece)
+  }
+
+  wait(stay)
+}
+
+test "between checkpoints, nothing that the peer does shows in the timing" {
+  dripped = (message("dripped") + end).map(byte => List.filled(1, byte))
+  acts: List<(List<List<u8>>, Duration, Ending)> = [
+    ([end], 2s, :finished),
+    ([message("x".repeat(5000)), end], 2s, :finished),
+    (dripped, 2s, :finished),
+    ([[1, 0, 0, 0]], 2s, :message_too_large),
+    ([message("cut short")[..6]], 300ms, :caller_left),
+    ([end], 300ms, :caller_left),
+    ([], 300ms, :caller_left),
+  ]
+  (pieces, stay, ending) = acts[each(0..acts.size)]
+  with_quick_server(() => {
+    (bob, _) = tasks.all(() => watch_bob(end), () => act_as_ann(pieces, stay))
+    expect bob.has_gaps(List.filled(9, 100ms))
+    expect report_in(bob.cells).ending == ending
+  })
+}
+
+test "a backlog changes the pace at a checkpoint, but not once the allowance is spent" {
+  with_quick_server(() => {
+    burst = message("x".repeat(30_000))
+    say("ann", concat([greeting("ann", "bob"), burst]))
+    (bob, _) = tasks.all(
+      () => watch_bob(end),
+      () => {
+        wait(2550ms)
+        say("ann", burst + end)
+      },
+    )
+
+    // The first burst gets a fast second. The next one takes 30 cells at the slow pace, from 2.6 s.
+    expect bob.has_gaps(List.filled(9, 100ms) + List.filled(50, 20ms) + List.filled(40, 100ms))
+    expect without_filler(bob.cells) == burst + burst + end
+    report = report_in(bob.cells)
+    expect report.pace_choices == 2 and report.allowance == 2 and report.duration_ms == 6000
+    expect report.revealed_bits == 2 + 3
+    expect report.received.cells == 100 and report.received.wasted_bytes == 102_400 - 60_000
   })
 }

@@ -25,3 +25,21 @@ pub fn Report.cell(self) -> Cell {
   payload = Payload.of(json.encode(self).into_bytes()) else panic("a report fits in a cell")
   Cell { kind: :report, payload }
 }
+
+// The same figures, for the operator's log.
+pub Report is Shown {
+  fn text(self) -> LogLine {
+    var line: LogLine = "ending={@ending.name} duration_ms={@duration_ms}"
+    line.add(" pace_choices={@pace_choices} allowance={@allowance} revealed_bits={@revealed_bits}")
+    line.add(" sent({describe(@sent)}) received({describe(@received)})")
+    line
+  }
+}
+
+fn describe(tally: Tally) -> LogLine {
+  var line: LogLine = "cells={tally.cells} messages={tally.messages}"
+  line.add(" message_bytes={tally.message_bytes} wasted_bytes={tally.wasted_bytes}")
+  line.add(" total_delay_ms={tally.total_delay_ms} max_delay_ms={tally.max_delay_ms}")
+  line.add(" undelivered={tally.undelivered}")
+  line
+}

@@ -1,5 +1,4 @@
 // Handles one caller's connection.
-import json
 import net
 import tasks
 import server/auth_throttle
@@ -26,7 +25,7 @@ unique type Seat { place: Place } cleanup leave(place)
 
 fn leave(place: Place) {
   report = Board.leave(place) else return
-  Log.line("report for {place.pair.first}, with {place.pair.second}: {json.encode(report)}")
+  Log.line("report for {place.pair.first}, with {place.pair.second}: {report}")
 }
 
 pub fn handle_connection(edit connection: listener.Connection, tokens: config.Tokens) {
