@@ -3,7 +3,9 @@ import json
 import net
 import sim
 import tasks
-import server/scenarios { checkpoint, close, run_command, wait, write_bytes, write_bytes_until }
+import server/scenarios {
+  checkpoint, close, run_command, send_sigterm, wait, write_bytes, write_bytes_until,
+}
 import /share/cell { Cell }
 import /share/frame { Frame }
 import ./refusal { Refusal }
@@ -248,5 +250,91 @@ test "a backlog changes the pace at a checkpoint, but not once the allowance is 
     expect report.pace_choices == 2 and report.allowance == 2 and report.duration_ms == 6000
     expect report.revealed_bits == 2 + 3
     expect report.received.cells == 100 and report.received.wasted_bytes == 102_400 - 60_000
+  })
+}
+
+// Trouble
+
+test "a shutdown puts the report in the next cell, and turns away a caller that's waiting" {
+  with_quick_server(() => {
+    since = checkpoint()
+    say("cy", greeting("cy", "ann"))
+    say("ann", concat([greeting("ann", "bob"), message("hi"), message("x".repeat(9000))]))
+    (bob, _) = tasks.all(
+      () => watch_bob([]),
+      () => {
+        wait(450ms)
+        send_sigterm()
+      },
+    )
+
+    expect bob.has_gaps(List.filled(4, 100ms))
+    report = report_in(bob.cells)
+    expect report.ending is :shutdown
+    expect report.received.messages == 1 and report.received.undelivered == 1
+    expect report_in(finish("ann", [])).sent == report.received
+    expect finish("cy", []) == [Refusal.try_later.cell()]
+    expect since.exit_codes() == [0] and since.was_logged("ending=shutdown")
+  })
+}
+
+test "a caller that stops reading doesn't disturb its peer's cells, and is dropped in the end" {
+  with_quick_server(() => {
+    say("ann", greeting("ann", "bob"))
+    bob = watch_bob(end)
+    expect bob.has_gaps(List.filled(bob.cells.size - 1, 100ms))
+    report = report_in(bob.cells)
+    expect report.ending is :caller_left
+    expect report.duration_ms > 60_000 and report.duration_ms % 1000 == 0
+  })
+}
+
+test "a sender that fills its backlog loses nothing" {
+  set_time_limit(120s)
+  with_quick_server(() => {
+    stream = concat([message("a".repeat(1 << 20)), message("b".repeat(300_000)), message("c"), end])
+    (_, bob) = tasks.all(
+      () => {
+        socket = net.connect("127.0.0.1", 8090)
+        socket.add(concat([greeting("ann", "bob"), stream]))
+        while socket.next() is not none {}
+      },
+      () => watch_bob(end),
+    )
+    expect without_filler(bob.cells) == stream
+    expect bob.has_gaps(List.filled(9, 100ms) + List.filled(bob.cells.size - 10, 20ms))
+  })
+}
+
+test "the relay stops reading from a sender whose backlog is full" {
+  with_quick_server(() => {
+    (bob, _, _) = tasks.all(
+      () => watch_bob([]),
+      () => {
+        socket = net.connect("127.0.0.1", 8090)
+        socket.add(concat([greeting("ann", "bob"), message("x".repeat(1020)).repeat(4000)]))
+        while socket.next() is not none {}
+      },
+      () => {
+        wait(450ms)
+        send_sigterm()
+      },
+    )
+
+    // Each frame has 1 KB. One read, of up to 64 KB, may take the backlog past its limit.
+    expect 1020 <= report_in(bob.cells).received.undelivered <= 1024 + 65
+  })
+}
+
+test "a session that both callers abandon is still reported, and frees the pair" {
+  with_quick_server(() => {
+    since = checkpoint()
+    say("ann", greeting("ann", "bob"))
+    say("bob", greeting("bob", "ann"))
+    for name in ["ann", "bob"] { close(name) }
+    wait(200ms)
+    expect since.log_lines().count(line => line.contains("ending=caller_left")) == 1
+    say("ann", concat([greeting("ann", "bob"), end]))
+    expect report_in(watch_bob(end).cells).ending is :finished
   })
 }

@@ -8,16 +8,19 @@ import /share/cell { Cell }
 import /share/frame { Frame }
 import ./refusal { Refusal }
 import ./switchboard { Board, Place, paired, place_of }
+import ./terms { Terms }
 
 const max_greeting_size = 1024
 const peer_timeout = 60s
 const never_woken = tasks.Notify.new()
 
-pub const options: listener.Options = listener.Options {
-  shutdown_timeout: 4s,
-  files_per_connection: 0,
-  memory_per_connection: 8 << 20,
-  limits: tasks.Limits { cpu: :per_slice(10s), memory: 64 << 20 },
+pub fn options(terms: Terms) -> listener.Options {
+  listener.Options {
+    shutdown_timeout: terms.slowest() + 4s,  // A session's report has to wait for its cell.
+    files_per_connection: 0,
+    memory_per_connection: 8 << 20,
+    limits: tasks.Limits { cpu: :per_slice(10s), memory: 64 << 20 },
+  }
 }
 
 // However the connection ends, its Seat is dropped, and that gives up its place.
@@ -44,10 +47,15 @@ fn meet_peer(edit connection: listener.Connection, tokens: config.Tokens) -> Sea
   if not Board.join(place, Clock.monotonic()) { fail Refusal.busy }
   seat = Seat { place }
 
-  woke = connection.wait_for(paired, peer_timeout, () => Board.is_paired(place))
-  if Board.is_paired(place) { return seat }
-  if woke is :peer_closed { fail listener.EndReason.closed }
-  fail Refusal.peer_absent
+  deadline = Clock.monotonic() + peer_timeout
+  loop {
+    // A shutdown doesn't end this wait, so it's kept short.
+    woke = connection.wait_for(paired, 500ms, () => Board.is_paired(place))
+    if Board.is_paired(place) { return seat }
+    if woke is :peer_closed { fail listener.EndReason.closed }
+    if listener.is_draining() { fail Refusal.try_later }
+    if Clock.monotonic() >= deadline { fail Refusal.peer_absent }
+  }
 }
 
 // Reads the line "call PEER TOKEN", and returns the names of the caller and its peer.
@@ -69,6 +77,7 @@ fn sign_in(edit connection: listener.Connection, tokens: config.Tokens) -> (Text
 // Sends each cell as it comes due, and reads the caller's frames in between.
 fn relay(edit connection: listener.Connection, place: Place) {
   loop {
+    if listener.is_draining() { Board.stop(place) }
     (payloads, next) = Board.collect(place, Clock.monotonic())
     for payload in take payloads { send_cell(edit connection, Cell { kind: :stream, payload }) }
 
