@@ -1,0 +1,88 @@
+// A caller for the relay, for trying it out and for shell pipelines.
+
+import cli
+import io
+import json { Json }
+import net
+import settings
+import tasks
+import server/listener
+import /share/cell
+import /share/frame { Frame, Message }
+
+// Sends each line of input to PEER as a message, and prints each of PEER's messages on a line. The
+// session's report goes to standard error. TOKEN is this caller's token.
+data Options { peer: Text, relay: settings.Peer }
+
+Options is cli.Cli { peer as "PEER" }
+
+type CallError = no_token | line_too_long | refused(Text) | not_a_cell | cut_short
+
+CallError is Shown {
+  fn text(self) -> LogLine {
+    match self {
+      :no_token => "TOKEN isn't set"
+      :line_too_long => "a line is too long for a message"
+      :refused(reason) => "the relay refused the call: {reason}"
+      :not_a_cell => "the relay sent something that isn't a cell"
+      :cut_short => "the session ended early, so messages may be missing"
+    }
+  }
+}
+
+data Outcome is Json { ending: Text }
+
+// The exit code is 0 if both callers finished, 2 for a bad option, and otherwise 1.
+fn main() {
+  Options { peer, relay } = cli.read<Options>("call")
+  token = settings.secret("TOKEN") else fail CallError.no_token
+  socket = net.connect(relay.host, relay.port)
+  socket.add("call {peer} {token.expose()}\n")
+  (report, _) = tasks.all(
+    () => {
+      last = print_messages(socket)
+      tasks.cancel_siblings()
+      last
+    },
+    () => send_lines(socket),
+  )
+
+  io.print_error(report.utf8_lossy())
+  if json.decode<Outcome>(report).ending != "finished" { fail CallError.cut_short }
+}
+
+fn send_lines(socket: net.Conn) {
+  io.each_stdin_line(line => {
+    send(socket, :message(Message.of(copy line) else fail CallError.line_too_long))
+  }) catch io.Error(e) {
+    if tasks.is_canceled() { return }  // The session is over.
+    fail e
+  }
+
+  send(socket, :end)
+}
+
+// The relay may hold a sender back for as long as its pace requires. If the connection breaks,
+// print_messages finds out why.
+fn send(socket: net.Conn, next: Frame) {
+  _ = tasks.idle_write_timeout(forever, () => Net.write(socket, next.encode()))
+}
+
+// Removes the filler, prints the messages that are left, and returns the report.
+fn print_messages(socket: net.Conn) -> List<u8> {
+  var connection = listener.wrap_outgoing(socket.id(), forever), stream = List<u8>()
+  loop {
+    bytes = connection.read_exact(cell.size) catch _ { fail CallError.cut_short }
+    next = cell.decode(bytes) else fail CallError.not_a_cell
+    match next.kind {
+      :stream => stream.extend(next.payload)
+      :report => return next.payload
+      :refusal => fail CallError.refused(next.payload.utf8_lossy())
+    }
+
+    while frame.first(stream) is some(found) {
+      stream.remove_range(0, found.encoded_size())
+      if found is :message(body) { io.write_stdout(concat([body, "\n"])) }
+    }
+  }
+}

@@ -1,0 +1,50 @@
+// These tests run the real caller against the real relay, on a simulated network and clock.
+import tasks
+import server/scenarios { CommandResult, run_command, start_command, wait }
+import /src/main as relay
+
+with scenarios
+
+fn with_relay(scenario: fn()) {
+  tokens = "TOKENS=ann:ann-0123456789abcdef,bob:bob-0123456789abcdef"
+  settings: [Str] = ["--listen", "127.0.0.1:8090", tokens]
+  scenarios.run(relay.main, settings: settings, other_programs: _ => main(), scenario)
+}
+
+fn arguments(name: Str, peer: Str) -> Text {
+  "TOKEN={name}-0123456789abcdef --relay 127.0.0.1:8090 {peer}"
+}
+
+fn call(name: Str, peer: Str, input: Str) -> CommandResult {
+  run_command(arguments(name, peer), input, program: "call")
+}
+
+test "each caller prints the other's lines, and then its report" {
+  with_relay(() => {
+    lines = "one\n\n{"x".repeat(5000)}\nlast\n"
+    (ann, bob) = tasks.all(() => call("ann", "bob", lines), () => call("bob", "ann", "hi\n"))
+    expect ann.stdout == "hi\n" and bob.stdout == lines
+    expect ann.exit_code == 0 and bob.exit_code == 0
+    expect bob.stderr.contains(`"ending":"finished"`)
+  })
+}
+
+test "a refusal is explained" {
+  with_relay(() => {
+    refused = call("eve", "bob", "hi\n")
+    expect refused.exit_code == 1 and refused.stderr.contains("bad token")
+  })
+}
+
+test "a caller whose peer dies fails, without waiting for more input" {
+  with_relay(() => {
+    ann = start_command(arguments("ann", "bob"), program: "call")
+    bob = start_command(arguments("bob", "ann"), program: "call")
+    ann.type_text("last words\n")
+    wait(1s)
+    ann.signal(:kill)
+    expect bob.wait_for_exit(10s) == 1
+    expect bob.stdout_bytes() == "last words\n"
+    expect bob.stderr().contains(`"ending":"caller_left"`)
+  })
+}
