@@ -14,6 +14,9 @@ const max_greeting_size = 1024
 const peer_timeout = 60s
 const never_woken = tasks.Notify.new()
 
+// Input is left alone for this long before each cell, so that handling it doesn't delay the cell.
+const quiet_time = 3ms
+
 pub fn options(terms: Terms) -> listener.Options {
   listener.Options {
     shutdown_timeout: terms.slowest() + 4s,  // A session's report has to wait for its cell.
@@ -83,16 +86,21 @@ fn relay(edit connection: listener.Connection, place: Place) {
 
     match next {
       :listen_until(due) => {
-        woke = connection.wait_for_more_input_or(never_woken, due - Clock.monotonic(), () => false)
+        timeout = max(due - quiet_time - Clock.monotonic(), 0s)
+        woke = connection.wait_for_more_input_or(never_woken, timeout, () => false)
         if woke is :input { accept_frames(edit connection, place) }
+        if Clock.monotonic() >= due - quiet_time { sleep_until(due) }
       }
-      :sleep_until(due) => {
-        if tasks.sleep(due - Clock.monotonic()) is not :woke { fail listener.EndReason.aborted }
-      }
+      :sleep_until(due) => sleep_until(due)
       :report(report) => return send_cell(edit connection, report.cell())
       :hang_up => fail listener.EndReason.aborted
     }
   }
+}
+
+// Other waits can run a millisecond over, but a Timer's are precise.
+fn sleep_until(due: MonotonicTime) {
+  if Timer.sleep(due - Clock.monotonic()) is not :woke { fail listener.EndReason.aborted }
 }
 
 // Passes on each whole frame that has arrived, and leaves the rest of the input buffered.
