@@ -1,0 +1,77 @@
+// Runs the built relay on real sockets, at its fastest pace, with the largest messages and with
+// many pairs. It speaks the protocol as README.md describes it, and shares no code with the relay.
+import exec
+import json
+import net
+import settings
+import tasks
+
+const pairs = 50
+const end: [u8] = [255, 255, 255, 255]
+
+fn message(size: u32, seed: Int) -> List<u8> {
+  var bytes = List<u8>()
+  bytes.put_be32(size)
+  bytes + List.filled_by(size, i => u8((i + seed) % 251))
+}
+
+// The first pair sends the largest messages one way, and a full backlog of empty ones the other.
+fn stream_of(caller: Int) -> List<u8> {
+  match caller {
+    0 => concat([message(1 << 20, 0), message(1 << 20, 1), message(1 << 20, 2), end])
+    1 => concat([message(0, 0).repeat(300_000), end])
+    else => concat([message(u32(caller * 997), caller), message(1, caller), end])
+  }
+}
+
+fn token_of(caller: Int) -> Text { "token-{caller}-0123456789abcdef" }
+
+fn read_all(socket: net.Conn) -> List<u8> {
+  var bytes = List<u8>()
+  while socket.next() is some(more) { bytes.extend(more) }
+  bytes
+}
+
+fn call(port: net.Port, caller: Int) {
+  peer = caller ^ 1
+  socket = net.connect("127.0.0.1", port)
+  started = Clock.monotonic()
+  (bytes, _) = tasks.all(
+    () => read_all(socket),
+    () => socket.add(concat(["call c{peer} {token_of(caller)}\n", stream_of(caller)])),
+  )
+  elapsed = Clock.monotonic() - started
+  if bytes.size % 1024 != 0 { panic("the cells aren't all the same size") }
+
+  var stream = List<u8>(), last = List<u8>()
+  for cell in bytes.chunks(1024) {
+    payload = cell[3..][..Int(cell.be16(1) else panic("a cell has a header"))]
+    if cell[0] == 'S' { stream.extend(payload) } else { last = payload }
+  }
+
+  if stream != stream_of(peer) { panic("the messages changed on the way") }
+  report = json.parse(last)
+  if report.at("ending").text() != "finished" { panic("the session didn't finish") }
+  if report.at("received").at("cells").int() != bytes.size / 1024 { panic("cells were miscounted") }
+  if elapsed.ms() < report.at("duration_ms").int() { panic("the cells came early") }
+}
+
+fn main() {
+  program = Env.get("PROGRAM") else panic("PROGRAM isn't set")
+  port = settings.port("PORT") else panic("PORT isn't set")
+  flags = "--listen 127.0.0.1:{port} --pace 1ms --pace 10ms --pace 50ms --interval 500ms"
+  words: List<Text> = "{flags} --allowance 1000".words().map(word => copy word)
+  tokens = List.filled_by(2 * pairs, i => "c{i}:{token_of(i)}").join(",")
+  start = exec.Start {
+    output: :pipe,
+    error: :inherit,
+    env: [exec.Variable { name: "TOKENS", value: tokens }],
+  }
+
+  :started(server) =
+    exec.start(exec.any_program(program, words), start) else panic("the relay didn't start")
+  if Exec.stream(server, :output)?.next() is none { panic("the relay didn't start") }
+
+  tasks.limit_waits(50s, () => tasks.each_index(2 * pairs, caller => call(port, caller)))
+  if exec.stop(server, :term, 10s) is not :exited(0) { panic("the relay didn't stop cleanly") }
+}
