@@ -255,6 +255,12 @@ test "a backlog changes the pace at a checkpoint, but not once the allowance is 
 
 // Trouble
 
+// Reads until the connection is closed or reset.
+fn drain(socket: net.Conn) {
+  var bytes = List<u8>()
+  while Net.read(socket, edit bytes, 1024) is :ok(_) { bytes.clear() }
+}
+
 test "a shutdown puts the report in the next cell, and turns away a caller that's waiting" {
   with_quick_server(() => {
     since = checkpoint()
@@ -297,7 +303,7 @@ test "a sender that fills its backlog loses nothing" {
       () => {
         socket = net.connect("127.0.0.1", 8090)
         socket.add(concat([greeting("ann", "bob"), stream]))
-        while socket.next() is not none {}
+        drain(socket)
       },
       () => watch_bob(end),
     )
@@ -313,7 +319,7 @@ test "the relay stops reading from a sender whose backlog is full" {
       () => {
         socket = net.connect("127.0.0.1", 8090)
         socket.add(concat([greeting("ann", "bob"), message("x".repeat(1020)).repeat(4000)]))
-        while socket.next() is not none {}
+        drain(socket)
       },
       () => {
         wait(450ms)
@@ -336,5 +342,59 @@ test "a session that both callers abandon is still reported, and frees the pair"
     expect since.log_lines().count(line => line.contains("ending=caller_left")) == 1
     say("ann", concat([greeting("ann", "bob"), end]))
     expect report_in(watch_bob(end).cells).ending is :finished
+  })
+}
+
+test "a sender that's held back for minutes in the middle of a message isn't taken for silent" {
+  set_time_limit(120s)
+  flags: [Str] = ["--listen", "127.0.0.1:8090", "--allowance", "0", tokens]
+  scenarios.run(main, settings: flags, () => {
+    largest = message("x".repeat(1 << 20))
+    stream = concat([largest[..], message("y".repeat(900_000)), largest, end])
+    (_, bob) = tasks.all(
+      () => {
+        socket = net.connect("127.0.0.1", 8090)
+        tasks.all(
+          () => tasks.idle_write_timeout(forever, () => socket.add(concat([
+            greeting("ann", "bob"),
+            stream,
+          ]))),
+          () => drain(socket),
+        )
+      },
+      () => watch_bob(end),
+    )
+    expect report_in(bob.cells).ending is :finished
+    expect without_filler(bob.cells) == stream
+  })
+}
+
+test "a caller may be silent for long, but not in the middle of a message" {
+  is_midway = each(false, true)
+  with_server(() => {
+    (_, bob) = tasks.all(
+      () => {
+        socket = net.connect("127.0.0.1", 8090)
+        socket.add(concat([
+          greeting("ann", "bob"),
+          message("hello")[..if is_midway { 6 } else { 9 }],
+        ]))
+        tasks.all(
+          () => drain(socket),
+          () => {
+            wait(3m)
+            _ = Net.write(socket, end)
+          },
+        )
+      },
+      () => watch_bob(end),
+    )
+    report = report_in(bob.cells)
+    if is_midway {
+      expect without_filler(bob.cells) == "" and report.ending is :caller_left
+      expect report.duration_ms <= 70_000
+    } else {
+      expect without_filler(bob.cells) == message("hello") + end and report.ending is :finished
+    }
   })
 }

@@ -10,6 +10,9 @@ import server/listener
 import /share/cell
 import /share/frame { Frame, Message }
 
+// A working relay waits at most a minute for the peer, and another for the first cell.
+const max_silence = 3m
+
 // Sends each line of input to PEER as a message, and prints each of PEER's messages on a line. The
 // session's report goes to standard error. TOKEN is this caller's token.
 data Options { peer: Text, relay: settings.Peer }
@@ -70,7 +73,7 @@ fn send(socket: net.Conn, next: Frame) {
 
 // Removes the filler, prints the messages that are left, and returns the report.
 fn print_messages(socket: net.Conn) -> List<u8> {
-  var connection = listener.wrap_outgoing(socket.id(), forever), stream = List<u8>()
+  var connection = listener.wrap_outgoing(socket.id(), max_silence), stream = List<u8>()
   loop {
     bytes = connection.read_exact(cell.size) catch _ { fail CallError.cut_short }
     next = cell.decode(bytes) else fail CallError.not_a_cell

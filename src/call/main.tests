@@ -48,3 +48,25 @@ test "a caller whose peer dies fails, without waiting for more input" {
     expect bob.stderr().contains(`"ending":"caller_left"`)
   })
 }
+
+const three_lines = "one\n{"x".repeat(3000)}\nthree\n"
+
+fn send_three_lines() -> (CommandResult, CommandResult) {
+  tasks.all(() => call("ann", "bob", three_lines), () => call("bob", "ann", ""))
+}
+
+// Silence is left out, since a caller whose requests stall looks like one with nothing to say.
+test "whatever fails, a caller prints whole messages in order, and succeeds only with them all" {
+  with_relay(() => {
+    (_, bob) = simulate(except: [:silence], send_three_lines)
+    expect three_lines.starts_with(bob.stdout) and (bob.stdout == "" or bob.stdout.ends_with("\n"))
+    if bob.exit_code == 0 { expect bob.stdout == three_lines }
+  })
+}
+
+test "a caller gives up on a relay that has gone silent" {
+  with_relay(() => {
+    (ann, bob) = simulate(replay: "stalled(port_8090_reply, 1)", send_three_lines)
+    expect [ann.exit_code, bob.exit_code].sorted() == [0, 1]
+  })
+}
