@@ -95,7 +95,10 @@ fn Session.pulse(edit self) {
   require @ending is none
 
   // Only the operator can end a session between checkpoints.
-  claim if @ending is not none { old @is_stopping or old @schedule.is_at_checkpoint() }
+  claim if @ending is not none {
+    old @is_stopping or @schedule.due - @schedule.last_checkpoint >= @schedule.terms.interval
+  }
+
   claim if @ending is not none { @schedule == old @schedule }
 
   claim if @ending is none { @schedule.due == old @schedule.due + @schedule.pace }

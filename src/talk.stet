@@ -35,6 +35,10 @@ fn leave(place: Place) {
 }
 
 pub fn handle_connection(edit connection: listener.Connection, tokens: config.Tokens) {
+  // Every write to a caller is one cell.
+  claim before listener.Connection.send(_, bytes) { bytes.size == 1024 }
+  claim never uses Net.write except [listener.Connection.send, listener.Connection.flush]
+
   seat = meet_peer(edit connection, tokens) catch Refusal(refusal) {
     return send_cell(edit connection, refusal.cell())
   }
@@ -128,6 +132,8 @@ fn send_cell(edit connection: listener.Connection, cell: Cell) {
 
 // The listener calls this whenever a connection ends, unless handle_connection returned normally.
 pub fn send_goodbye(socket: net.Conn, reason: listener.EndReason) {
+  claim before Net.write(_, bytes) { bytes.size == 1024 }
+
   refusal: Refusal = match reason {
     :full | :draining => :try_later
     :too_long => :bad_greeting
