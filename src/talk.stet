@@ -21,7 +21,7 @@ pub fn options(terms: Terms) -> listener.Options {
   listener.Options {
     shutdown_timeout: terms.slowest() + 4s,  // A session's report has to wait for its cell.
     files_per_connection: 0,
-    memory_per_connection: 8 << 20,
+    memory_per_connection: 20 << 20,  // A full backlog of empty messages was measured at 16 MB.
     limits: tasks.Limits { cpu: :per_slice(10s), memory: 64 << 20 },
   }
 }
