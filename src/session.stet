@@ -74,6 +74,7 @@ pub fn Session.stop(edit self) { @is_stopping = true }
 
 pub fn Session.collect(edit self, side: Side) -> List<Payload> {
   claim result == old @callers[side].outbox and @schedule == old @schedule
+  claim identical(@callers[side].lane, old @callers[side].lane)
 
   @callers[side].collect()
 }
@@ -108,6 +109,11 @@ fn Session.pulse(edit self) {
         @callers[side].outbox.size == old @callers[side].outbox.size + 1
       }
     }
+  }
+
+  // The relay adds nothing of its own to what the callers sent.
+  claim every side in 0..2 {
+    @callers[side].lane.accepted == old @callers[side].lane.accepted
   }
 
   due = @schedule.due
