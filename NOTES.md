@@ -21,3 +21,22 @@
 6. My messages go only to the caller that I named, and only if that caller named me.
 7. The report tells the truth about delay, waste and choices, and never understates what the
    schedule could have revealed.
+
+## Other rules
+- A session starts at the slowest pace. Both directions share one pace, chosen by the larger backlog.
+- A checkpoint is the first cell that's due an interval or more after the last checkpoint.
+- A session ends at the first checkpoint by which both callers have finished and all has been
+  carried. If one has left or begun too large a message, the other still gets its earlier messages.
+- Once both callers have left, the session is over at once, and only the log has its report.
+- A shutdown makes each session's next cell its report, and whatever was waiting is undelivered.
+- A caller waits 60 seconds for its peer, and can't name itself. It may send frames meanwhile.
+- A caller is `busy` if it's already waiting for that peer, or the two have a session.
+- The relay stops reading from a caller while 1 MiB or more of its frames are waiting, and a choice
+  made then is the fastest pace. Time spent held back, or waiting for the peer, isn't reported as delay.
+- A caller may be silent between messages for as long as it likes. It counts as having left if it's
+  silent for 60 seconds inside one, or closes its sending side before it has finished or been paired.
+- So does a caller that accepts no bytes for 60 seconds, or falls more than 4,096 cells behind.
+- A message counts as carried once its last cell is cut for a connected caller. Nobody confirms it.
+- If the relay falls behind, it sends the overdue cells at once, and the schedule doesn't move.
+- Whatever a caller sends after it has finished is ignored.
+- `call` gives up on a relay that has been silent for three minutes.
