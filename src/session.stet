@@ -84,11 +84,7 @@ pub fn Session.run_until(edit self, now: Duration) {
   claim @ending is not none or @schedule.due > now
   claim if old @schedule.due > now { identical(self, old self) }
 
-  while @ending is none and @schedule.due <= now {
-    invariant if old @schedule.due > now { identical(self, old self) }
-
-    @pulse()
-  }
+  while @ending is none and @schedule.due <= now { @pulse() }
 }
 
 // Gives both callers the cell that's due, or ends the session, whose report is then that cell.
