@@ -134,13 +134,27 @@ test "callers that all arrive at once each hear from their own peer" {
     ("bob", "cy"),
     ("cy", "bob"),
   ]
-  with_server(() => {
+  flags: [Str] = ["--listen", "127.0.0.1:8090", "--interval", "2s", tokens]
+  scenarios.run(main, settings: flags, () => {
     heard = simulate(only: [], () => tasks.map(calls, ((name, peer)) => {
       bytes = concat([greeting(name, peer), message("{name} to {peer}"), end])
       without_filler(finish("{name}-{peer}", bytes))
     }))
 
     expect heard == calls.map(((name, peer)) => message("{peer} to {name}") + end)
+  })
+}
+
+test "of two callers that race for one place, one gets the session and the other is refused" {
+  flags: [Str] = ["--listen", "127.0.0.1:8090", "--interval", "2s", tokens]
+  scenarios.run(main, settings: flags, () => {
+    say("bob", concat([greeting("bob", "ann"), end]))
+    heard = simulate(only: [], () => tasks.map_index(2, i => {
+      finish("ann-{i}", concat([greeting("ann", "bob"), message("from {i}"), end]))
+    }))
+
+    loser = heard.find([Refusal.busy.cell()]) else panic("neither was refused")
+    expect without_filler(finish("bob", [])) == message("from {1 - loser}") + end
   })
 }
 
