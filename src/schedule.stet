@@ -14,6 +14,7 @@ pub type Schedule {
 }
   claim @terms.menu.has(@pace)
   claim @choices <= @terms.allowance
+  claim @choices == min(@checkpoints, @terms.allowance)
 
 pub fn Schedule.new(terms: Terms) -> Schedule {
   claim result.terms == terms and result.choices == 0
@@ -62,16 +63,35 @@ pub fn Schedule.advance(edit self, backlog: Size) {
 // time of every cell follows from the terms, the pace that each choice picked and the number of
 // the last checkpoint, so this is how many bits it takes to write those down.
 pub fn Schedule.revealed_bits(self) -> Int {
-  @choices * (@terms.menu.size - 1).bit_width() + (@checkpoints + 1).bit_width()
+  // The bits can tell apart every session that ends by then, whatever paces it picked.
+  claim result >= 0 and 1 << result > @terms.menu.size.power(@choices) * (@checkpoints + 1)
+
+  choice_bits = (@terms.menu.size - 1).bit_width()
+  ending_bits = (@checkpoints + 1).bit_width()
+  proof bits_cover_picks(@terms.menu.size, choice_bits, @choices)
+  proof pow2_of_sum(@choices * choice_bits, ending_bits)
+  prove 1 << ending_bits > @checkpoints + 1
+  @choices * choice_bits + ending_bits
+}
+
+proof fn bits_cover_picks(paces: Int, bits: Int, picks: Int) {
+  require bits >= 0 and picks >= 0 and 1 <= paces <= 1 << bits
+  claim 1 <= paces.power(picks) <= 1 << (picks * bits)
+
+  if picks > 0 {
+    bits_cover_picks(paces, bits, picks - 1)
+    pow2_of_sum((picks - 1) * bits, bits)
+  }
 }
 
 // The harm: whatever two sessions on one schedule have waiting, an observer can't tell them apart
-// by their next cell, unless both have been charged for a choice.
+// by their next cell, unless both have been charged for a choice and picked different paces.
 pub fn backlog_shows_only_in_choices(schedule: Schedule, backlog: Size, other: Size) -> Bool {
   claim result
 
   var one = copy schedule, another = copy schedule
   one.advance(backlog)
   another.advance(other)
-  one == another or (one.choices == schedule.choices + 1 and another.choices == one.choices)
+  are_charged = one.choices == schedule.choices + 1 and another.choices == one.choices
+  one == another or (are_charged and one.pace != another.pace)
 }

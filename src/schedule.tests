@@ -1,8 +1,5 @@
 const small: Terms = Terms { menu: [10ms, 30ms, 100ms], interval: 1s, allowance: 2 }
 
-// Backlogs that pick each of those paces.
-const backlogs = [100_000, 20_000, 0]
-
 // Passes the next checkpoint, and returns the times of the cells up to it, in milliseconds.
 fn Schedule.run_interval(edit self, backlog: Size) -> List<Int> {
   var times = List<Int>()
@@ -41,21 +38,37 @@ test "with no allowance, only the ending reveals anything" {
   expect schedule.revealed_bits() == 3
 }
 
+// Terms with a menu of this size, whose paces have room for different numbers of cells.
+fn terms_with(paces: Int, allowance: Int) -> Terms {
+  menu = List.filled_by(paces, i => Pace(1s / (9 + paces - i)))
+  Terms { menu, interval: 1s, allowance }
+}
+
+test "a choice is charged the bits that it takes to number the menu" {
+  paces = each(1..=8)
+  var schedule = Schedule(terms_with(paces, allowance: 3))
+  for _ in 0..4 { _ = schedule.run_interval(0) }
+  expect schedule.revealed_bits() == 3 * [0, 1, 2, 2, 3, 3, 3, 3][paces - 1] + 3
+}
+
 // Records what an observer would see, and the bits reported, for every way that a session can go
 // on for up to `intervals` more.
 fn explore(schedule: Schedule, seen: [Int], intervals: Int, edit bits: Map<List<Int>, Int>) {
   if intervals == 0 { return }
-  for backlog in backlogs {
+  for pace in schedule.terms.menu {
     var next = copy schedule
-    times = seen + next.run_interval(backlog)
+    times = seen + next.run_interval(1s / pace * 1021)  // This backlog picks that pace.
     bits[times] = schedule.revealed_bits()
     explore(next, times, intervals - 1, edit bits)
   }
 }
 
 test "sessions that report at most n bits have at most 2^n timelines among them" {
+  paces = each(1..=8)
+  allowance = each(0..=4)
+  intervals = if paces <= 3 { 5 } else { 4 }
   var bits = Map<List<Int>, Int>()
-  explore(Schedule(Terms { ..small, allowance: each(0..=4) }), [], 5, edit bits)
-  expect bits.size >= 5
-  for n in 0..=12 { expect bits.count((_, reported) => reported <= n) <= 1 << n }
+  explore(Schedule(terms_with(paces, allowance)), [], intervals, edit bits)
+  expect bits.size == List.filled_by(intervals, i => paces.pow(min(i, allowance))).sum()
+  for n in 0..=16 { expect bits.count((_, reported) => reported <= n) <= 1 << n }
 }
