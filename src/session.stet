@@ -28,7 +28,34 @@ pub type Session {
     }
   }
 
-pub fn Session.new(terms: Terms) -> Session { Session { schedule: Schedule(terms) } }
+  // Only the operator can end a session between checkpoints, or cut short what a caller is owed.
+  claim if @ending == :shutdown { @is_stopping }
+  claim if @ending is not none and @ending != :shutdown {
+    @schedule.due - @schedule.last_checkpoint >= @schedule.terms.interval and every side in 0..2 {
+      if @callers[side].is_connected and @speech[side] is not :too_large {
+        @callers[side].lane.backlog() == 0
+      }
+    }
+  }
+
+  claim if @ending == :caller_left { not @callers[0].is_connected or not @callers[1].is_connected }
+  claim if @ending == :message_too_large { @speech[0] is :too_large or @speech[1] is :too_large }
+
+  claim every method { @follows(old self) }
+
+// Whether this is the earlier session, some time later. Its terms and its past cells are the same,
+// its pace has changed only by counted choices, and if it had ended, it has no more cells.
+pub spec fn Session.follows(self, earlier: Session) -> Bool {
+  @schedule.follows(earlier.schedule)
+    and (earlier.ending is none
+      or (@ending == earlier.ending and identical(@schedule, earlier.schedule)))
+}
+
+pub fn Session.new(terms: Terms) -> Session {
+  claim result.schedule.terms == terms and result.schedule.past.is_empty()
+
+  Session { schedule: Schedule(terms) }
+}
 
 pub fn Session.has_room(self, sender: Side) -> Bool {
   @callers[peer_of(sender)].lane.backlog() < max_backlog
@@ -47,7 +74,7 @@ pub fn Session.accept(edit self, sender: Side, frame: Frame, now: Duration) {
   claim identical(@callers[sender], old @callers[sender])
 
   // It neither moves a cell nor causes one.
-  claim @schedule == old @schedule and @ending == old @ending
+  claim identical(@schedule, old @schedule) and @ending == old @ending
   claim @callers[1 - sender].outbox == old @callers[1 - sender].outbox
 
   if not @is_listening_to(sender) { return }
@@ -63,7 +90,7 @@ pub fn Session.refuse_large_message(edit self, sender: Side) {
 
 pub fn Session.disconnect(edit self, side: Side) {
   // Until a checkpoint, the peer's cells go on as if nothing had happened.
-  claim @schedule == old @schedule and @ending == old @ending
+  claim identical(@schedule, old @schedule) and @ending == old @ending
   claim identical(@callers[1 - side], old @callers[1 - side])
 
   @callers[side].disconnect()
@@ -73,7 +100,7 @@ pub fn Session.disconnect(edit self, side: Side) {
 pub fn Session.stop(edit self) { @is_stopping = true }
 
 pub fn Session.collect(edit self, side: Side) -> List<Payload> {
-  claim result == old @callers[side].outbox and @schedule == old @schedule
+  claim result == old @callers[side].outbox and identical(@schedule, old @schedule)
   claim identical(@callers[side].lane, old @callers[side].lane)
 
   @callers[side].collect()
@@ -83,6 +110,40 @@ pub fn Session.collect(edit self, side: Side) -> List<Payload> {
 pub fn Session.run_until(edit self, now: Duration) {
   claim @ending is not none or @schedule.due > now
   claim if old @schedule.due > now { identical(self, old self) }
+
+  // No cell is early, and each connected caller gets one for every beat of the schedule.
+  claim every i in old @schedule.past.size..@schedule.past.size { @schedule.past[i].due <= now }
+  claim if @ending != old @ending { @schedule.due <= now }
+  claim every side in 0..2 {
+    if @callers[side].is_connected {
+      @callers[side].outbox.size - old @callers[side].outbox.size
+        == @schedule.past.size - old @schedule.past.size
+    }
+  }
+
+  // The pace changes only by a counted choice at a checkpoint, while the allowance lasts.
+  claim if @schedule.choices == old @schedule.choices { @schedule.pace == old @schedule.pace }
+  claim if old @schedule.choices == @schedule.terms.allowance {
+    @schedule.pace == old @schedule.pace
+  }
+
+  // Before the next checkpoint, whatever is waiting, there's no choice, and no end but a shutdown.
+  claim if now - old @schedule.last_checkpoint < @schedule.terms.interval {
+    @schedule.choices == old @schedule.choices and (@ending == old @ending or old @is_stopping)
+  }
+
+  // After a shutdown, the next cell is the last.
+  claim @is_stopping == old @is_stopping
+  claim if @is_stopping { identical(@schedule, old @schedule) }
+
+  // The relay adds nothing of its own to what the callers sent.
+  claim @speech == old @speech
+  claim every side in 0..2 {
+    @callers[side].lane.accepted == old @callers[side].lane.accepted
+  }
+
+  // What `pulse` claims of a choice and of the ending holds at every beat.
+  claim never uses Schedule.advance except [Session.pulse]
 
   while @ending is none and @schedule.due <= now { @pulse() }
 }
@@ -96,7 +157,7 @@ fn Session.pulse(edit self) {
     old @is_stopping or @schedule.due - @schedule.last_checkpoint >= @schedule.terms.interval
   }
 
-  claim if @ending is not none { @schedule == old @schedule }
+  claim if @ending is not none { identical(@schedule, old @schedule) }
 
   claim if @ending is none { @schedule.due == old @schedule.due + @schedule.pace }
   claim if @ending is none {
@@ -105,6 +166,20 @@ fn Session.pulse(edit self) {
         @callers[side].outbox.size == old @callers[side].outbox.size + 1
       }
     }
+  }
+
+  // A choice goes by the larger backlog, since both directions have a cell at every beat.
+  claim if @schedule.choices != old @schedule.choices {
+    every side in 0..2 {
+      if @callers[side].lane.backlog() >= @callers[1 - side].lane.backlog() {
+        @schedule.pace == @schedule.terms.choose_pace(@callers[side].lane.backlog())
+      }
+    }
+  }
+
+  // A session does end at the first checkpoint by which all has been said and carried.
+  claim if (old @schedule).is_at_checkpoint() and (old self).has_nothing_left() {
+    @ending is not none
   }
 
   // The relay adds nothing of its own to what the callers sent.
@@ -123,6 +198,13 @@ fn Session.pulse(edit self) {
   @callers[0].cut_cell(due)
   @callers[1].cut_cell(due)
   @schedule.advance(max(@callers[0].lane.backlog(), @callers[1].lane.backlog()))
+}
+
+spec fn Session.has_nothing_left(self) -> Bool {
+  every side in 0..2 {
+    (@speech[side] is not :open or not @callers[side].is_connected)
+      and @callers[side].lane.backlog() == 0
+  }
 }
 
 fn Session.ending_now(self) -> Ending? {

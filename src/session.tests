@@ -38,6 +38,18 @@ test "a caller that takes no cells is dropped, and its peer misses none" {
   expect count == 4099  // The report is the 4,100th cell, at the next checkpoint.
 }
 
+test "the pace is chosen by the larger backlog, and not by the two together" {
+  // Ten slow cells leave before the checkpoint, and the next ten have room for 10,210 bytes.
+  (sizes, pace) = each(([20_416, 20_416], 100ms), ([20_417, 0], 10ms), ([0, 20_417], 10ms))
+  var session = Session(small)
+  for side in 0..2 {
+    session.accept(side, :message(List.filled(sizes[side], 7)), 0s)
+  }
+
+  session.run_until(1s)
+  expect session.schedule.choices == 1 and session.schedule.pace == pace
+}
+
 type Step = send(side: Side, size: u16, byte: u8) | pass(ms: u8)
 
 // A message, with the time that it was sent or that its last cell was due.
