@@ -168,8 +168,14 @@ fn Session.pulse(edit self) {
     }
   }
 
-  // A choice goes by the larger backlog, since both directions have a cell at every beat.
-  claim if @schedule.choices != old @schedule.choices {
+  // A choice goes by the larger backlog, since both directions have a cell at every beat. If a
+  // sender was being held back, it's the fastest pace.
+  spec was_full = any side in 0..2 { old @callers[side].lane.backlog() >= 1 << 20 }
+  claim if @schedule.choices != old @schedule.choices and was_full {
+    @schedule.pace == @schedule.terms.menu[0]
+  }
+
+  claim if @schedule.choices != old @schedule.choices and not was_full {
     every side in 0..2 {
       if @callers[side].lane.backlog() >= @callers[1 - side].lane.backlog() {
         @schedule.pace == @schedule.terms.choose_pace(@callers[side].lane.backlog())
@@ -195,9 +201,12 @@ fn Session.pulse(edit self) {
     return
   }
 
+  // This cell may take a backlog just under its limit, though the sender is holding much more.
+  is_holding_back = not @has_room(0) or not @has_room(1)
   @callers[0].cut_cell(due)
   @callers[1].cut_cell(due)
-  @schedule.advance(max(@callers[0].lane.backlog(), @callers[1].lane.backlog()))
+  backlog = max(@callers[0].lane.backlog(), @callers[1].lane.backlog())
+  @schedule.advance(if is_holding_back { max_backlog } else { backlog })
 }
 
 spec fn Session.has_nothing_left(self) -> Bool {

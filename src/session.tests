@@ -50,6 +50,17 @@ test "the pace is chosen by the larger backlog, and not by the two together" {
   expect session.schedule.choices == 1 and session.schedule.pace == pace
 }
 
+test "a sender that is held back until a checkpoint gets the fastest pace" {
+  // The slow pace has room for 1.2 MB in an interval, so only the limit can pick the fast one.
+  var session = Session(Terms { ..small, interval: 2m })
+  sender = each(0, 1)
+  session.run_until(2m - 1ms)
+  session.accept(sender, :message(List.filled(max_backlog - 4, 7)), 2m - 1ms)
+  expect not session.has_room(sender)
+  session.run_until(2m)
+  expect session.schedule.pace == 10ms
+}
+
 type Step = send(side: Side, size: u16, byte: u8) | pass(ms: u8)
 
 // A message, with the time that it was sent or that its last cell was due.
