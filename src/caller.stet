@@ -42,7 +42,7 @@ pub fn Caller.cut_cell(edit self, due: Duration) {
   // The lane drains even with nobody there. If it backed up, the peer's link would show that early.
   payload = @lane.cut()
   if @outbox.size == max_outbox_size { @is_connected = false }
-  if not @is_connected { return }
+  if not @is_connected { return @meter.write_off() }
   @meter.count_cell(payload.size, due)
   @outbox.push(payload)
 }

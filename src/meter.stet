@@ -13,10 +13,11 @@ pub data Tally {
 }
 
 // A message that hasn't all left. `end` is its last byte's position in the stream, counting from 1.
-data Pending { end: Size, size: Size, arrived: Duration }
+pub data Pending { end: Size, size: Size, arrived: Duration }
 
 pub type Meter {
-  pending: Deque<Pending> = Deque(),
+  pub readonly pending: Deque<Pending> = Deque(),
+  written_off: Size = 0,  // the messages that can never leave
   accepted_bytes: Size = 0,
   carried_bytes: Size = 0,
   cells: Size = 0,
@@ -52,6 +53,12 @@ pub fn Meter.count_cell(edit self, stream_bytes: Size, due: Duration) {
   }
 }
 
+// Keeps only a count of the pending messages, once no cell will carry them.
+pub fn Meter.write_off(edit self) {
+  @written_off += @pending.size
+  @pending.clear()
+}
+
 pub fn Meter.tally(self) -> Tally {
   claim result.message_bytes + result.wasted_bytes == result.cells * cell.size
 
@@ -62,6 +69,6 @@ pub fn Meter.tally(self) -> Tally {
     wasted_bytes: @cell_bytes - @message_bytes,
     total_delay_ms: @total_delay.ms(),
     max_delay_ms: @max_delay.ms(),
-    undelivered: @pending.size,
+    undelivered: @pending.size + @written_off,
   }
 }

@@ -26,6 +26,18 @@ test "what a caller sent before it left still arrives, and what it missed is rep
   expect report.sent.messages == 0 and report.sent.undelivered == 1
 }
 
+test "messages for a caller that has left are counted, and don't pile up" {
+  var session = Session(small)
+  session.disconnect(1)
+  for _ in 0..9 {
+    for _ in 0..200 { session.accept(0, :message(""), session.schedule.due - 1ms) }
+    session.run_until(session.schedule.due)
+    expect session.callers[1].meter.pending.is_empty()
+  }
+
+  expect session.report(0).sent.undelivered == 1800 and session.report(0).sent.messages == 0
+}
+
 test "a caller that takes no cells is dropped, and its peer misses none" {
   var session = Session(small), count = 0
   while session.ending is none {
