@@ -24,7 +24,7 @@ pub type Meter {
   cell_bytes: Size = 0,
   messages: Size = 0,
   message_bytes: Size = 0,
-  total_delay: Duration = 0s,
+  total_delay_micros: i128 = 0,  // A Duration would stop growing at its limit.
   max_delay: Duration = 0s,
 }
   claim @cell_bytes == @cells * cell.size
@@ -47,7 +47,7 @@ pub fn Meter.count_cell(edit self, stream_bytes: Size, due: Duration) {
     delay = due - message.arrived
     @messages += 1
     @message_bytes += message.size
-    @total_delay += delay
+    @total_delay_micros += delay.micros()
     @max_delay = max(@max_delay, delay)
     @pending.pop_front()
   }
@@ -67,7 +67,7 @@ pub fn Meter.tally(self) -> Tally {
     messages: @messages,
     message_bytes: @message_bytes,
     wasted_bytes: @cell_bytes - @message_bytes,
-    total_delay_ms: @total_delay.ms(),
+    total_delay_ms: Int(@total_delay_micros / 1000),
     max_delay_ms: @max_delay.ms(),
     undelivered: @pending.size + @written_off,
   }

@@ -35,3 +35,12 @@ test "delays under a millisecond add up" {
   meter.count_cell(40, 1ms)
   expect meter.tally().total_delay_ms == 5
 }
+
+// A backlog that's always full of empty messages adds up to as much in 51 days.
+test "a total delay that's too long for a Duration is still exact" {
+  var meter = Meter()
+  for _ in 0..40_000 { meter.count_frame(:message(""), 0s) }
+  year = 24h * 365
+  meter.count_cell(160_000, year)
+  expect meter.tally().total_delay_ms == 40_000 * year.ms()
+}
