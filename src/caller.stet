@@ -18,6 +18,12 @@ pub type Caller {
   claim if @is_connected { @lane.carried == @collected + without_filler(@outbox) }
   claim @outbox.size <= max_outbox_size
 
+  // One that was dropped got the start of that. Either way, the meter counts just what it got.
+  claim (@collected + without_filler(@outbox)).is_prefix_of(@lane.carried)
+  claim @meter.carried_bytes == @collected.size + without_filler(@outbox).size
+  claim @meter.accepted_bytes == @lane.accepted.size
+  claim if @is_connected { @meter.written_off == 0 }
+
 pub spec fn without_filler(payloads: [Payload]) -> [u8] {
   last = payloads.last() else return []
   without_filler(payloads[..payloads.size - 1]) + last
@@ -35,9 +41,13 @@ pub fn Caller.enqueue(edit self, frame: Frame, now: Duration) {
 
 // Cuts the cell that's due, which is filler if nothing is waiting.
 pub fn Caller.cut_cell(edit self, due: Duration) {
+  proved require @meter.all_arrived_before(due)
   claim @is_connected == (old @is_connected and old @outbox.size < max_outbox_size)
   claim if @is_connected { @outbox.size == old @outbox.size + 1 }
   claim @lane.accepted == old @lane.accepted
+  claim @lane.backlog() == max(old @lane.backlog() - cell.capacity, 0)
+  claim @meter.has_counted_cell(old @meter, due) or not @is_connected
+  claim if not @is_connected { @meter.pending.is_empty() }
 
   // The lane drains even with nobody there. If it backed up, the peer's link would show that early.
   payload = @lane.cut()
@@ -48,6 +58,8 @@ pub fn Caller.cut_cell(edit self, due: Duration) {
 }
 
 pub fn Caller.count_report_cell(edit self, due: Duration) {
+  proved require @meter.all_arrived_before(due)
+
   if @is_connected { @meter.count_cell(0, due) }
 }
 

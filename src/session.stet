@@ -3,6 +3,7 @@
 import /share/cell { Payload }
 import /share/frame { Frame }
 import ./caller { Caller }
+import ./meter { Arrival }
 import ./report { Ending, Report }
 import ./schedule { Schedule }
 import ./terms { Terms, max_backlog }
@@ -24,7 +25,9 @@ pub type Session {
   // A session never says that it finished while anything is unsaid or still waiting.
   claim if @ending == :finished {
     every side in 0..2 {
-      @speech[side] is :finished and @callers[side].lane.backlog() == 0
+      @speech[side] is :finished
+        and @callers[side].lane.backlog() == 0
+        and @callers[side].meter.carried_bytes == @callers[side].lane.accepted.size
     }
   }
 
@@ -40,6 +43,16 @@ pub type Session {
 
   claim if @ending == :caller_left { not @callers[0].is_connected or not @callers[1].is_connected }
   claim if @ending == :message_too_large { @speech[0] is :too_large or @speech[1] is :too_large }
+
+  // A message only waits for a cell that was still to come when it arrived.
+  claim every side in 0..2 { @callers[side].meter.all_arrived_before(@schedule.due) }
+
+  // A connected caller has been counted one cell for each beat, and one for the report.
+  claim every side in 0..2 {
+    if @callers[side].is_connected {
+      @callers[side].meter.cells == @schedule.past.size + if @ending is none { 0 } else { 1 }
+    }
+  }
 
   claim every method { @follows(old self) }
 
@@ -66,12 +79,25 @@ pub fn Session.is_listening_to(self, sender: Side) -> Bool {
 }
 
 pub fn Session.accept(edit self, sender: Side, frame: Frame, now: Duration) {
+  // The cells that were due before the frame arrived have to be cut first.
+  proved require @ending is not none or now < @schedule.due
+
   // A frame joins the end of the peer's lane, and goes nowhere else.
   claim if (old self).is_listening_to(sender) {
     @callers[1 - sender].lane.accepted == old @callers[1 - sender].lane.accepted + frame.encode()
   }
 
   claim identical(@callers[sender], old @callers[sender])
+  claim if not (old self).is_listening_to(sender) { identical(self, old self) }
+
+  // Each message is noted once for the report, with its size and the time.
+  claim @callers[1 - sender].meter.arrivals
+    == old @callers[1 - sender].meter.arrivals + match frame {
+      :message(body) if (old self).is_listening_to(sender) => [
+        Arrival { end: @callers[1 - sender].meter.accepted_bytes, size: body.size, arrived: now },
+      ]
+      else => []
+    }
 
   // It neither moves a cell nor causes one.
   claim identical(@schedule, old @schedule) and @ending == old @ending
@@ -142,8 +168,9 @@ pub fn Session.run_until(edit self, now: Duration) {
     @callers[side].lane.accepted == old @callers[side].lane.accepted
   }
 
-  // What `pulse` claims of a choice and of the ending holds at every beat.
+  // What `pulse` claims of a choice, a delay and the ending holds at every beat.
   claim never uses Schedule.advance except [Session.pulse]
+  claim never uses Caller.cut_cell except [Session.pulse]
 
   while @ending is none and @schedule.due <= now { @pulse() }
 }
@@ -165,6 +192,12 @@ fn Session.pulse(edit self) {
       if @callers[side].is_connected {
         @callers[side].outbox.size == old @callers[side].outbox.size + 1
       }
+    }
+  }
+
+  claim every side in 0..2 {
+    if @callers[side].is_connected {
+      @callers[side].meter.has_counted_cell(old @callers[side].meter, old @schedule.due)
     }
   }
 
@@ -237,6 +270,16 @@ fn Session.is_owed_more(self, side: Side) -> Bool {
 // A session that hasn't ended only needs a report once both callers have left it.
 pub fn Session.report(self, side: Side) -> Report {
   claim result.pace_choices == @schedule.choices and result.pace_choices <= result.allowance
+  claim result.allowance == @schedule.terms.allowance and result.duration_ms == @schedule.due.ms()
+  claim result.revealed_bits == @schedule.revealed_bits()
+  claim result.ending == @ending or (@ending is none and result.ending is :caller_left)
+  claim @callers[side].meter.is_told_by(result.received)
+  claim @callers[1 - side].meter.is_told_by(result.sent)
+
+  // The harm: a caller is never told that all went well when a message was lost.
+  claim if result.ending is :finished {
+    result.sent.undelivered == 0 and result.received.undelivered == 0
+  }
 
   Report {
     ending: @ending else :caller_left,
