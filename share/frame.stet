@@ -18,8 +18,21 @@ pub fn Frame.encoded_size(self) -> Size {
   }
 }
 
+// The bytes that a caller writes for these frames.
+pub spec fn stream_of(frames: [Frame]) -> [u8] {
+  last = frames.last() else return []
+  stream_of(frames[..frames.size - 1]) + bytes_of(last)
+}
+
+pub spec fn bytes_of(frame: Frame) -> [u8] {
+  match frame {
+    :message(body) => big_endian_bytes(body.size, 4) + body
+    :end => [255, 255, 255, 255]
+  }
+}
+
 pub fn Frame.encode(self) -> List<u8> {
-  claim result.size == @encoded_size()
+  claim result.size == @encoded_size() and result == bytes_of(self)
 
   var bytes = List<u8>()
   match self {

@@ -1,7 +1,7 @@
 // The rules of one session between two callers. Nothing here waits or reads a clock, and times
 // count from the start of the session.
 import /share/cell { Payload }
-import /share/frame { Frame }
+import /share/frame { Frame, stream_of }
 import ./caller { Caller }
 import ./meter { Arrival }
 import ./report { Ending, Report }
@@ -108,6 +108,62 @@ pub fn Session.accept(edit self, sender: Side, frame: Frame, now: Duration) {
   if frame is :end { @speech[sender] = :finished }
 }
 
+// The frames up to and including the first that says that their sender has finished.
+spec fn through_end(frames: [Frame]) -> [Frame] {
+  if frames.find_where(frame => frame is :end) is some(at) { frames[..at + 1] } else { frames }
+}
+
+// Whether the sender's frames have joined its peer's lane in order, with each message noted once
+// for the report, and no cell has been moved, changed or caused.
+pub spec fn Session.has_taken(
+  self,
+  before: Session,
+  sender: Side,
+  frames: [Frame],
+  now: Duration,
+) -> Bool {
+  heard = if before.is_listening_to(sender) { through_end(frames) } else { [] }
+  peer = @callers[1 - sender]
+  was = before.callers[1 - sender]
+  peer.lane.accepted == was.lane.accepted + stream_of(heard)
+    and peer.meter.arrivals.size
+      == was.meter.arrivals.size + heard.count(frame => frame is :message(_))
+    and (every i, message in peer.meter.arrivals {
+      if i < was.meter.arrivals.size {
+        message == was.meter.arrivals[i]
+      } else {
+        message.arrived == now
+      }
+    })
+    and peer.outbox == was.outbox
+    and peer.is_connected == was.is_connected
+    and identical(@callers[sender], before.callers[sender])
+    and identical(@schedule, before.schedule)
+    and @ending == before.ending
+}
+
+pub fn Session.accept_all(edit self, sender: Side, frames: [Frame], now: Duration) {
+  proved require @ending is not none or now < @schedule.due
+  claim @has_taken(old self, sender, frames, now)
+
+  for at, frame in frames {
+    invariant @has_taken(old self, sender, frames[..at], now)
+    invariant @is_listening_to(sender)
+      == ((old self).is_listening_to(sender) and not frames[..at].any(each => each is :end))
+
+    prove if @is_listening_to(sender) {
+      through_end(frames[..at]) == frames[..at]
+        and through_end(frames[..at + 1]) == frames[..at] + [frame]
+    }
+
+    prove if frames[..at].any(each => each is :end) {
+      through_end(frames[..at + 1]) == through_end(frames[..at])
+    }
+
+    @accept(sender, frame, now)
+  }
+}
+
 pub fn Session.refuse_large_message(edit self, sender: Side) {
   claim identical(self, Session { ..old self, speech: @speech })
 
@@ -145,6 +201,10 @@ pub fn Session.run_until(edit self, now: Duration) {
       @callers[side].outbox.size - old @callers[side].outbox.size
         == @schedule.past.size - old @schedule.past.size
     }
+  }
+
+  claim every side in 0..2 {
+    old @callers[side].is_connected or not @callers[side].is_connected
   }
 
   // The pace changes only by a counted choice at a checkpoint, while the allowance lasts.

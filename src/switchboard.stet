@@ -7,6 +7,7 @@ must only panic explicitly
 import tasks
 import /share/cell { Payload }
 import /share/frame { Frame }
+import ./caller { without_filler }
 import ./report { Report }
 import ./session { Session, Side, peer_of }
 import ./terms { Terms }
@@ -46,11 +47,40 @@ pub proof fn pairing_is_mutual(name: Str, peer: Str, other: Str, others_peer: St
 
 // `has_left` is the side whose connection has ended, while the other's goes on.
 type Call { session: Session, started: MonotonicTime, has_left: Side? = none }
+  claim if @has_left is some(side) { not @session.callers[side].is_connected }
+
+// For claims: the session once every cell that's due by `now` has been cut.
+fn Call.session_at(self, now: MonotonicTime) -> Session {
+  var session = copy @session
+  session.run_until(now - @started)
+  session
+}
 
 pub type Switchboard {
   terms: Terms,
   waiting: Map<Pair, Side> = Map(),
   calls: Map<Pair, Call> = Map(),
+}
+  claim every pair, call in @calls {
+    not @waiting.has(pair) and call.session.schedule.terms == @terms
+  }
+
+  // Nothing restarts a session's clock, or takes back its past.
+  claim every method except [call_at] {
+    every pair, call in @calls {
+      if (old @calls).get(pair) is some(earlier) {
+        call.started == earlier.started and call.session.follows(earlier.session)
+      }
+    }
+  }
+
+// Whether every other pair's session, and its place in waiting, is just as it was.
+spec fn Switchboard.differs_only_at(self, pair: Pair, before: Switchboard) -> Bool {
+  @terms == before.terms and every other: Pair {
+    other == pair
+      or (identical(@calls.get(other), before.calls.get(other))
+        and @waiting.get(other) == before.waiting.get(other))
+  }
 }
 
 pub fn Switchboard.new(terms: Terms) -> Switchboard { Switchboard { terms } }
@@ -63,6 +93,15 @@ pub fn Switchboard.join(edit self, place: Place, now: MonotonicTime) -> Bool {
   }
 
   claim if (old @calls).has(place.pair) { not result and identical(self, old self) }
+  claim @differs_only_at(place.pair, old self)
+
+  // A free place is always given, and a new session has nothing left over from another.
+  claim result
+    == (not (old @calls).has(place.pair) and (old @waiting).get(place.pair) != place.side)
+  claim if result and not @calls.has(place.pair) { @waiting.get(place.pair) == place.side }
+  claim if result and @calls.get(place.pair) is some(call) {
+    identical(call, Call { session: Session(@terms), started: now, has_left: none })
+  }
 
   if @calls.has(place.pair) or @waiting.get(place.pair) == place.side { return false }
   if @waiting.swap_remove(place.pair) is none {
@@ -82,23 +121,71 @@ fn Switchboard.call_at(self, place: Place) -> edit Call {
 }
 
 pub fn Switchboard.accept(edit self, place: Place, frames: [Frame], now: MonotonicTime) {
+  spec before = (old @calls)[place.pair]
+
+  // The frames reach this caller's peer and nobody else, in cells that are still to come.
+  claim @calls[place.pair].session.has_taken(
+    before.session_at(now),
+    place.side,
+    frames,
+    now - before.started,
+  )
+  claim @differs_only_at(place.pair, old self)
+
   edit call = @call_at(place)
   elapsed = now - call.started
   call.session.run_until(elapsed)  // A frame can't ride in a cell that was due before it arrived.
-  for frame in frames { call.session.accept(place.side, frame, elapsed) }
+  call.session.accept_all(place.side, frames, elapsed)
 }
 
 pub fn Switchboard.refuse_large_message(edit self, place: Place) {
+  claim @differs_only_at(place.pair, old self)
+  claim not @calls[place.pair].session.is_listening_to(place.side)
+  claim @calls[place.pair].session.speech[1 - place.side]
+    == (old @calls)[place.pair].session.speech[1 - place.side]
+
   @call_at(place).session.refuse_large_message(place.side)
 }
 
-pub fn Switchboard.stop(edit self, place: Place) { @call_at(place).session.stop() }
+pub fn Switchboard.stop(edit self, place: Place) {
+  claim @differs_only_at(place.pair, old self) and @calls[place.pair].session.is_stopping
+
+  @call_at(place).session.stop()
+}
 
 // What a connection does once it has sent its cells.
 pub type Next = listen_until(MonotonicTime) | sleep_until(MonotonicTime) | report(Report) | hang_up
 
 // Returns the payloads of the caller's cells that have come due.
 pub fn Switchboard.collect(edit self, place: Place, now: MonotonicTime) -> (List<Payload>, Next) {
+  spec before = (old @calls)[place.pair].session_at(now)
+  spec caller = before.callers[place.side]
+
+  // The caller gets its own cells, each just once, and nobody else's.
+  claim result.0 == caller.outbox
+    and @calls[place.pair].session.callers[place.side].outbox.is_empty()
+  claim @calls[place.pair].session.callers[place.side].collected
+    == caller.collected + without_filler(result.0)
+  claim identical(@calls[place.pair].session.callers[place.side].lane, caller.lane)
+  claim identical(
+    @calls[place.pair].session.callers[1 - place.side],
+    before.callers[1 - place.side],
+  )
+  claim identical(@calls[place.pair].session.schedule, before.schedule)
+  claim @differs_only_at(place.pair, old self)
+
+  // It's told to come back just when its next cell is due, or else given its own report.
+  spec next_due = (old @calls)[place.pair].started + before.schedule.due
+  spec may_send =
+    before.speech[place.side] is :open and before.callers[1 - place.side].lane.backlog() < 1 << 20
+  claim (result.1 is :hang_up) == not caller.is_connected
+  claim match result.1 {
+    :listen_until(due) => before.ending is none and due == next_due and may_send
+    :sleep_until(due) => before.ending is none and due == next_due and not may_send
+    :report(report) => before.ending is not none and report == before.report(place.side)
+    :hang_up => true
+  }
+
   edit call = @call_at(place)
   call.session.run_until(now - call.started)
   payloads = call.session.collect(place.side)
@@ -118,6 +205,23 @@ fn Call.next_for(self, side: Side) -> Next {
 
 // Gives up a place. The second caller to leave a session gets its report, as side 0 saw it.
 pub fn Switchboard.leave(edit self, place: Place) -> Report? {
+  claim @differs_only_at(place.pair, old self) and not @waiting.has(place.pair)
+  claim if not (old @calls).has(place.pair) { result is none and not @calls.has(place.pair) }
+
+  // A session stays, with the peer's cells untouched, until the peer has left too.
+  claim if (old @calls).get(place.pair) is some(before) {
+    if before.has_left == 1 - place.side {
+      result == before.session.report(0) and not @calls.has(place.pair)
+    } else {
+      result is none
+        and @calls.get(place.pair) is some(after)
+        and after.has_left == place.side
+        and identical(after.session.schedule, before.session.schedule)
+        and after.session.ending == before.session.ending
+        and identical(after.session.callers[1 - place.side], before.session.callers[1 - place.side])
+    }
+  }
+
   if @waiting.swap_remove(place.pair) is not none { return none }
   edit call = try @calls.get(place.pair)
   call.session.disconnect(place.side)
