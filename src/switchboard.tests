@@ -1,3 +1,8 @@
+import random
+import ./model { Model }
+import ./report { Ending }
+import ./terms { Pace }
+
 const small: Terms = Terms { menu: [10ms, 100ms], interval: 1s, allowance: 2 }
 
 test "a frame can't ride in a cell that was due before it came, even if that's still to be sent" {
@@ -12,4 +17,147 @@ test "a frame can't ride in a cell that was due before it came, even if that's s
   board.stop(bob)
   :report(report) = board.collect(bob, start + 500ms).1 else panic("the session didn't end")
   expect report.received.total_delay_ms == 100 and report.received.max_delay_ms == 100
+}
+
+// Two pairs, which both have ann in them.
+table Seat   | pair: Size | side: Side | caller: Str | peer: Str {
+  ann_to_bob | 0          | 0          | "ann"       | "bob"
+  bob_to_ann | 0          | 1          | "bob"       | "ann"
+  ann_to_cy  | 1          | 0          | "ann"       | "cy"
+  cy_to_ann  | 1          | 1          | "cy"        | "ann"
+}
+
+fn Seat.place(self) -> Place { place_of(@caller, @peer) }
+
+// What a connection asks of the switchboard. One that has no place can only join.
+type Act = join | send(size: Size, times: Size) | finish | send_too_much | stop | collect | leave
+
+data ModelCall { model: Model, started: MonotonicTime }
+
+// The switchboard, beside a model of each pair's session.
+type World {
+  board: Switchboard,
+  now: MonotonicTime,
+  seated: Set<Seat> = Set(),
+  calls: [ModelCall?; 2] = [none, none],
+  reports: List<Report> = [],
+}
+
+fn World.has_peer(self, seat: Seat) -> Bool {
+  @seated.any(other => other.pair == seat.pair and other != seat)
+}
+
+fn World.join(edit self, seat: Seat) {
+  is_free = not @seated.has(seat) and @calls[seat.pair] is none
+  expect @board.join(seat.place(), @now) == is_free
+  if not is_free { return }
+  @seated.add(seat)
+  if @has_peer(seat) {
+    @calls[seat.pair] = ModelCall { model: Model(@board.terms), started: @now }
+  }
+}
+
+fn World.leave(edit self, seat: Seat) {
+  @seated.swap_remove(seat)
+  if edit @calls[seat.pair] is some(call) { call.model.leave(seat.side) }
+  over = if @has_peer(seat) { none } else { @calls[seat.pair].take() }
+  report = @board.leave(seat.place())
+  expect report == over.map(call => call.model.report(0))
+  if report is some(logged) { @reports.push(logged) }
+}
+
+fn World.act(edit self, seat: Seat, act: Act) {
+  if act is :join or not @seated.has(seat) { return @join(seat) }
+  if act is :leave { return @leave(seat) }
+  place = seat.place()
+  expect @board.is_paired(place) == (@calls[seat.pair] is not none)
+  edit call = @calls[seat.pair] else return
+  edit model = call.model
+  elapsed = @now - call.started
+  if act is not :stop { model.run_until(elapsed) }
+
+  match act {
+    :send(size, times) => {
+      bodies = List.filled_by(times, i => List.filled(size, u8.wrap(elapsed.micros() + i)))
+      @board.accept(place, bodies.map(body => Frame.message(body)), @now)
+      for body in bodies { model.send(seat.side, body, elapsed) }
+    }
+    :finish => {
+      @board.accept(place, [:end, :message("ignored")], @now)
+      model.finish(seat.side)
+    }
+    :send_too_much => {
+      @board.accept(place, [], @now)
+      @board.refuse_large_message(place)
+      model.send_too_much(seat.side)
+    }
+    :stop => {
+      @board.stop(place)
+      model.is_stopping = true
+    }
+    :collect => {
+      (payloads, next) = @board.collect(place, @now)
+      expect payloads.map(payload => copy payload[..]) == model.take_payloads(seat.side)
+      due = call.started + model.due
+      expect next
+        == if model.ending is not none {
+          Next.report(model.report(seat.side))
+        } else if model.is_listening_to(seat.side) {
+          :listen_until(due)
+        } else {
+          :sleep_until(due)
+        }
+    }
+    :join | :leave => {}
+  }
+}
+
+// Talk is far likelier than trouble, or few sessions would last until a choice.
+fn draw_act(edit rng: random.Rng) -> Act {
+  match rng.below(60) {
+    0 => :stop
+    1 | 2 => :send_too_much
+    3..=5 => :leave
+    6 | 7 => :join
+    8..=13 => :finish
+    14..=23 => :send(size: [0, 1, 1013, 1017, 1018][rng.below(5)], times: rng.below(4))
+    24..=39 => :send(size: rng.below(50_000), times: 1)
+    else => :collect
+  }
+}
+
+// Takes random steps in both, and returns the reports of the sessions that there were.
+fn play(seed: u64) -> List<Report> {
+  var rng = random.new(seed)
+  menu: List<Pace> = [10ms, 20ms, 30ms, 45ms, 70ms, 100ms]
+  terms = Terms { menu: menu[rng.below(6)..], interval: 1s, allowance: rng.below(4) }
+  var world = World { board: Switchboard(terms), now: Clock.monotonic() }
+  for _ in 0..80 {
+    world.act(Seat.all[rng.below(4)], draw_act(edit rng))
+    world.now += [0s, 333us, 10ms, 100ms, 600ms][rng.below(5)]
+  }
+
+  for act in [Act.finish, :collect, :leave] {
+    for seat in Seat.all {
+      if world.seated.has(seat) { world.act(seat, act) }
+    }
+
+    world.now += 1m
+  }
+
+  expect world.board.calls.is_empty() and world.board.waiting.is_empty()
+  world.reports
+}
+
+test "whatever its callers do, the switchboard agrees with a plain model" (seed: u64) {
+  _ = play(seed)
+}
+
+test "those steps reach every ending, with messages carried and lost, and the allowance spent" {
+  reports = List.filled_by(100, seed => play(u64(seed))).flat_map(each => each)
+  for ending in Ending.all {
+    ended = reports.filter(report => report.ending == ending and report.sent.messages > 0)
+    expect ended.any(report => report.pace_choices == report.allowance and report.allowance > 1)
+    expect ended.any(report => report.sent.undelivered > 0) == (ending is not :finished)
+  }
 }

@@ -1,0 +1,153 @@
+// A slow, plain session, written from README.md and NOTES.md. It calls none of the relay's code.
+import ./meter { Tally }
+import ./report { Ending, Report }
+import ./terms { Terms }
+
+// `end` is how long the stream was with this message in it, and `left` is its last cell's time.
+data Message { size: Size, end: Size, arrived: Duration, left: Duration? = none }
+
+// One caller, and what is on its way to it.
+data Party {
+  is_connected: Bool = true,
+  has_finished: Bool = false,
+  is_too_large: Bool = false,
+  stream: List<u8> = [],
+  cut: Size = 0,
+  messages: List<Message> = [],
+  cells: Size = 0,
+  payloads: List<List<u8>> = [],
+}
+
+fn Party.backlog(self) -> Size { @stream.size - @cut }
+
+fn Party.is_at_fault(self) -> Bool { @is_too_large or not @is_connected }
+
+fn Party.get_cell(edit self, due: Duration) {
+  payload = copy @stream[@cut..].first_items(1021)
+  @cut += payload.size
+  if not @is_connected { return }
+  @cells += 1
+  @payloads.push(payload)
+  for edit message in @messages {
+    if message.left is none and message.end <= @cut { message.left = due }
+  }
+}
+
+fn Party.tally(self) -> Tally {
+  delays = @messages.filter_map(message => message.left.map(left => left - message.arrived))
+  bytes = @messages.sum(message => if message.left is none { 0 } else { message.size })
+  Tally {
+    cells: @cells,
+    messages: delays.size,
+    message_bytes: bytes,
+    wasted_bytes: @cells * 1024 - bytes,
+    total_delay_ms: delays.sum(delay => delay.micros()) / 1000,
+    max_delay_ms: (delays.max() else 0s).ms(),
+    undelivered: @messages.count(message => message.left is none),
+  }
+}
+
+pub type Model {
+  terms: Terms,
+  parties: [Party; 2] = [Party {}, Party {}],
+  checkpoints: List<Duration> = [],
+  picks: List<Duration> = [],
+  pub readonly due: Duration,
+  pub readonly ending: Ending? = none,
+  pub is_stopping: Bool = false,
+}
+
+pub fn Model.new(terms: Terms) -> Model { Model { terms, due: terms.menu[terms.menu.size - 1] } }
+
+pub fn Model.is_listening_to(self, side: Int) -> Bool {
+  @ending is none and not @parties[side].has_finished and not @parties[side].is_too_large
+}
+
+pub fn Model.send(edit self, side: Int, body: [u8], now: Duration) {
+  if not @is_listening_to(side) { return }
+  edit peer = @parties[1 - side]
+  peer.stream.put_be32(u32(body.size))
+  peer.stream.extend(body)
+  peer.messages.push(Message { size: body.size, end: peer.stream.size, arrived: now })
+}
+
+pub fn Model.finish(edit self, side: Int) {
+  if not @is_listening_to(side) { return }
+  @parties[1 - side].stream.extend([255, 255, 255, 255])
+  @parties[side].has_finished = true
+}
+
+pub fn Model.send_too_much(edit self, side: Int) {
+  if @is_listening_to(side) { @parties[side].is_too_large = true }
+}
+
+pub fn Model.leave(edit self, side: Int) { @parties[side].is_connected = false }
+
+pub fn Model.take_payloads(edit self, side: Int) -> List<List<u8>> {
+  replace(edit @parties[side].payloads, [])
+}
+
+pub fn Model.run_until(edit self, now: Duration) {
+  while @ending is none and @due <= now {
+    is_checkpoint = @due >= (@checkpoints.last() else 0s) + @terms.interval
+    @ending = if @is_stopping { :shutdown } else if is_checkpoint { @reason_to_end() } else { none }
+    if @ending is not none {
+      for edit party in @parties {
+        if party.is_connected { party.cells += 1 }
+      }
+
+      return
+    }
+
+    for edit party in @parties { party.get_cell(@due) }
+    if is_checkpoint {
+      @checkpoints.push(@due)
+      if @picks.size < @terms.allowance { @picks.push(@best_pace()) }
+    }
+
+    @due += @picks.last() else @terms.menu[@terms.menu.size - 1]
+  }
+}
+
+fn Model.reason_to_end(self) -> Ending? {
+  for side, party in @parties {
+    peer = @parties[1 - side]
+    has_it_all = party.backlog() == 0 and (peer.has_finished or peer.is_at_fault())
+    if not has_it_all and not party.is_at_fault() { return none }
+  }
+
+  for party in @parties {
+    if party.is_too_large { return :message_too_large }
+    if not party.is_connected { return :caller_left }
+  }
+
+  :finished
+}
+
+fn Model.best_pace(self) -> Duration {
+  for pace in reverse @terms.menu {
+    if @parties.all(party => party.backlog() <= @terms.interval / pace * 1021) { return pace }
+  }
+
+  @terms.menu[0]
+}
+
+// The fewest bits that can tell this many things apart.
+fn bits_for(things: Int) -> Int {
+  var bits = 0
+  while 1 << bits < things { bits += 1 }
+  bits
+}
+
+pub fn Model.report(self, side: Int) -> Report {
+  last_checkpoint = @checkpoints.size + 1
+  Report {
+    ending: @ending else :caller_left,
+    duration_ms: @due.ms(),
+    pace_choices: @picks.size,
+    allowance: @terms.allowance,
+    revealed_bits: @picks.size * bits_for(@terms.menu.size) + bits_for(last_checkpoint + 1),
+    sent: @parties[1 - side].tally(),
+    received: @parties[side].tally(),
+  }
+}
