@@ -5,7 +5,7 @@ import server/auth_throttle
 import server/config
 import server/listener
 import /share/cell { Cell }
-import /share/frame { Frame }
+import /share/frame { Frame, stream_of }
 import ./refusal { Refusal }
 import ./switchboard { Board, Place, paired, place_of }
 import ./terms { Terms }
@@ -39,6 +39,15 @@ pub fn handle_connection(edit connection: listener.Connection, tokens: config.To
   claim before listener.Connection.send(_, bytes) { bytes.size == 1024 }
   claim never uses Net.write except [listener.Connection.send, listener.Connection.flush]
 
+  // A connection asks only for the place of the caller that signed in, and uses only one it got.
+  claim before Board.join(place, _) {
+    last sign_in returned names and place == place_of(names.0, names.1)
+  }
+
+  claim before Board.accept(place, _, _) { Board.join(place, _) returned true }
+  claim before Board.collect(place, _) { Board.join(place, _) returned true }
+  claim before Board.refuse_large_message(place) { Board.join(place, _) returned true }
+
   seat = meet_peer(edit connection, tokens) catch Refusal(refusal) {
     return send_cell(edit connection, refusal.cell())
   }
@@ -67,6 +76,13 @@ fn meet_peer(edit connection: listener.Connection, tokens: config.Tokens) -> Sea
 
 // Reads the line "call PEER TOKEN", and returns the names of the caller and its peer.
 fn sign_in(edit connection: listener.Connection, tokens: config.Tokens) -> (Text, Text) {
+  claim if succeeds {
+    last auth_throttle.verify_token_text(_, _, known) returned :valid(owner)
+      and identical(known, tokens)
+      and result.0 == owner
+      and result.1 != owner
+  }
+
   connection.mark_idle()
   line = connection.read_line(max_greeting_size)
   greeting = line.utf8() else fail Refusal.bad_greeting
@@ -83,6 +99,13 @@ fn sign_in(edit connection: listener.Connection, tokens: config.Tokens) -> (Text
 
 // Sends each cell as it comes due, and reads the caller's frames in between.
 fn relay(edit connection: listener.Connection, place: Place) {
+  // Cells are asked for by the real time, and only those that were given are sent.
+  claim before Board.collect(_, now) { last Clock.monotonic() returned time and now == time }
+  claim before send_cell(_, sent) {
+    last Board.collect returned due
+      and if sent.kind is :stream { due.0.has(sent.payload) } else { due.1 is :report(_) }
+  }
+
   loop {
     if listener.is_draining() { Board.stop(place) }
     (payloads, next) = Board.collect(place, Clock.monotonic())
@@ -109,8 +132,16 @@ fn sleep_until(due: MonotonicTime) {
 
 // Passes on each whole frame that has arrived, and leaves the rest of the input buffered.
 fn accept_frames(edit connection: listener.Connection, place: Place) {
+  // What's passed on is exactly what was taken from the input, stamped with the real time.
+  claim Board.accept.calls.size == 1
+  claim connection.consumed
+    == old connection.consumed + stream_of(Board.accept.calls[0].args.frames)
+  claim before Board.accept(_, _, now) { last Clock.monotonic() returned time and now == time }
+
   var frames = List<Frame>(), is_too_large = false
   loop {
+    invariant connection.consumed == old connection.consumed + stream_of(frames)
+
     next = frame.first(connection.buffered()) catch frame.TooLarge(_) {
       is_too_large = true
       break
