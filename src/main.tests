@@ -22,7 +22,7 @@ fn with_server(scenario: fn()) {
 fn greeting(name: Str, peer: Str) -> Text { "call {peer} {name}-0123456789abcdef\n" }
 
 // Sends a line on a new connection, and returns the reason that it's refused.
-fn refusal_of(line: Str) -> Text {
+fn refusal_of(line: [u8]) -> Text {
   reply = write_bytes("refused", line, 2m)
   expect reply.is_closed()
   close("refused")
@@ -35,6 +35,7 @@ test "a caller needs a token, and has to name another caller" {
   with_server(() => {
     expect refusal_of("hello\n") == "bad greeting"
     expect refusal_of("call bob {"x".repeat(2000)}\n") == "bad greeting"
+    expect refusal_of(concat(["call bob ", [255], "\n"])) == "bad greeting"
     expect refusal_of(greeting("eve", "bob")) == "bad token"
     expect refusal_of(greeting("eve", "nobody")) == "bad token"
     expect refusal_of(greeting("ann", "nobody")) == "unknown peer"
@@ -97,6 +98,21 @@ test "a caller is paired only with the one that it named, and only if that one n
     expect refusal_of(greeting("cy", "ann")) == "peer absent"
     expect finish("ann", []) == [Refusal.peer_absent.cell()]
     expect finish("bob", []) == [Refusal.peer_absent.cell()]
+  })
+}
+
+test "a caller waits a minute for its peer" {
+  is_late = each(false, true)
+  with_server(() => {
+    say("ann", concat([greeting("ann", "bob"), end]))
+    wait(if is_late { 61s } else { 59s })
+    say("bob", concat([greeting("bob", "ann"), end]))
+    cells = finish("ann", [])
+    if is_late {
+      expect cells == [Refusal.peer_absent.cell()]
+    } else {
+      expect report_in(cells).ending is :finished
+    }
   })
 }
 
@@ -267,6 +283,68 @@ test "a backlog changes the pace at a checkpoint, but not once the allowance is 
   })
 }
 
+test "by default, the paces are 200, 50, 20 and 5 ms, and there are eight choices" {
+  // Fifty cells leave before the first checkpoint, and what's left picks the pace.
+  (size, cells) = each((60_000, 50), (150_000, 200), (400_000, 500), (600_000, 2000))
+  with_server(() => {
+    from_ann = concat([greeting("ann", "bob"), message("x".repeat(size)), end])
+    (_, bob) = tasks.all(() => finish("ann", from_ann), () => watch_bob(end))
+    report = report_in(bob.cells)
+    expect bob.cells.size == 50 + cells and report.duration_ms == 20_000
+    expect report.pace_choices == 1 and report.allowance == 8 and report.revealed_bits == 2 + 2
+  })
+}
+
+test "another pair's backlog, choices and ending don't show in the timing or the report" {
+  with_quick_server(() => {
+    say("ann", concat([greeting("ann", "bob"), end]))
+    (bob, _) = tasks.all(
+      () => watch_bob(message("x".repeat(18_000)) + end),
+      () => {
+        wait(30ms)
+        say("ann-cy", concat([greeting("ann", "cy"), message("y".repeat(40_000))]))
+        say("cy", greeting("cy", "ann"))
+        wait(1300ms)
+        for name in ["ann-cy", "cy"] { close(name) }
+      },
+    )
+    expect bob.has_gaps(List.filled(19, 100ms)) and without_filler(bob.cells) == end
+    report = report_in(bob.cells)
+    expect report.ending is :finished and report.received.messages == 0
+    expect report.sent.messages == 1 and report.sent.message_bytes == 18_000
+  })
+}
+
+test "the reported delay is the one that the callers saw" {
+  with_quick_server(() => {
+    (bob, sent) = tasks.all(
+      () => watch_bob(end),
+      () => {
+        socket = net.connect("127.0.0.1", 8090)
+        socket.add(greeting("ann", "bob"))
+        var times = List<Moment>()
+        for _ in 0..3 {
+          wait(230ms)
+          times.push(Clock.now())
+          socket.add(message("hi"))
+        }
+
+        socket.add(end)
+        drain(socket)
+        times
+      },
+    )
+
+    // They're sent 70, 40 and 10 ms before a cell, and the network is slow in both directions.
+    delays = List.filled_by(3, i => bob.times[[2, 4, 6][i]] - sent[i])
+    for i in [2, 4, 6] { expect bob.cells[i].payload.starts_with(message("hi")) }
+    tally = report_in(bob.cells).received
+    expect (delays[0] - tally.max_delay_ms * 1ms).abs() <= 2 * simulated_jitter
+    expect (delays[0] + delays[1] + delays[2] - tally.total_delay_ms * 1ms).abs()
+      <= 6 * simulated_jitter
+  })
+}
+
 // Trouble
 
 // Reads until the connection is closed or reset.
@@ -295,6 +373,84 @@ test "a shutdown puts the report in the next cell, and turns away a caller that'
     expect report_in(finish("ann", [])).sent == report.received
     expect finish("cy", []) == [Refusal.try_later.cell()]
     expect since.exit_codes() == [0] and since.was_logged("ending=shutdown")
+  })
+}
+
+test "a shutdown waits for the next cell, however slow the pace" {
+  flags = "--listen 127.0.0.1:8090 --pace 1m --interval 10m"
+  sim.set_max_delay(0ms)
+  scenarios.run(main, settings: flags.words().list() + [tokens], () => {
+    say("ann", greeting("ann", "bob"))
+    (bob, _) = tasks.all(
+      () => watch_bob([]),
+      () => {
+        wait(95s)  // The scene kills a program that's still running 30 seconds after this.
+        send_sigterm()
+      },
+    )
+    expect bob.has_gaps([1m]) and report_in(bob.cells).ending is :shutdown
+  })
+}
+
+test "nothing is carried after a caller has finished, or has begun too large a message" {
+  too_large: List<u8> = [0, 16, 0, 1]
+  (last, ending) = each((end, Ending.finished), (too_large, Ending.message_too_large))
+  with_quick_server(() => {
+    say("ann", concat([greeting("ann", "bob"), message("hi"), last, message("no"), too_large]))
+    (bob, ann) = tasks.all(
+      () => watch_bob(end),
+      () => {
+        wait(300ms)
+        finish("ann", message("nor this"))
+      },
+    )
+    expect without_filler(bob.cells) == message("hi") + if ending is :finished { end } else { [] }
+    report = report_in(bob.cells)
+    expect report.ending == ending and report_in(ann).ending == ending
+    expect report.received.messages == 1 and report.received.undelivered == 0
+  })
+}
+
+test "a caller may close its sending side once it has finished, but not before" {
+  has_finished = each(false, true)
+  with_quick_server(() => {
+    stream = message("hi") + if has_finished { end } else { [] }
+    (bob, _) = tasks.all(
+      () => watch_bob(end),
+      () => {
+        socket = net.connect("127.0.0.1", 8090)
+        socket.add(greeting("ann", "bob"))
+        wait(250ms)
+        socket.add(stream)
+        Net.shutdown(socket)
+        drain(socket)
+      },
+    )
+    expect bob.has_gaps(List.filled(9, 100ms)) and without_filler(bob.cells) == stream
+    expect report_in(bob.cells).ending == if has_finished { Ending.finished } else { :caller_left }
+  })
+}
+
+test "a caller that pauses gets its cells in order, and is dropped only if it's 4,096 behind" {
+  set_time_limit(120s)
+  (pause, is_dropped) = each((4s, false), (5s, true))
+  flags = "--listen 127.0.0.1:8090 --pace 1ms --interval 6s"
+  scenarios.run(main, settings: flags.words().list() + [tokens], () => {
+    stream = message(List.filled_by(200_000, i => u8(i % 251))) + end
+    (ann, bob) = tasks.all(
+      () => finish("ann", concat([greeting("ann", "bob"), stream])),
+      () => {
+        socket = net.connect("127.0.0.1", 8090)
+        socket.add(concat([greeting("bob", "ann"), end]))
+        wait(pause)
+        var bytes = List<u8>()
+        while Net.read(socket, edit bytes, 1 << 16) is :ok(_) {}
+        bytes.chunks(1024).map(chunk => cell.decode(chunk) else panic("that isn't a cell"))
+      },
+    )
+    expect without_filler(bob) == stream and ann.size == 6000
+    expect bob.any(each => each.kind is :report) == not is_dropped
+    expect report_in(ann).ending == if is_dropped { Ending.caller_left } else { :finished }
   })
 }
 
