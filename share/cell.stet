@@ -19,6 +19,7 @@ pub data Cell { kind: Kind, payload: Payload }
 pub fn Cell.encode(self) -> List<u8> {
   claim result.size == size
   claim decode(result) == self
+  claim every byte in result[3 + @payload.size..] { byte == 0 }
 
   var bytes: List<u8> = [@kind.code]
   bytes.put_be16(u16(@payload.size))

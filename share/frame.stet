@@ -49,6 +49,7 @@ pub fn Frame.encode(self) -> List<u8> {
 // Returns the frame that the bytes begin with, or none if it hasn't all arrived.
 pub fn first(bytes: [u8]) -> Frame? {
   claim if succeeds and result is some(found) { bytes.starts_with(found.encode()) }
+  claim fails == (bytes.be32(0) is some(size) and 1 << 20 < size < 0xffff_ffff)
 
   header = try bytes.be32(0)
   if header == end_mark { return :end }

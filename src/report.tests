@@ -22,3 +22,30 @@ test "a report of the longest numbers fits in a cell, and reads back" {
 
   expect json.decode<Report>(report.cell().payload) == report
 }
+
+test "the log has the same figures as the cell" {
+  sent = Tally {
+    cells: 5,
+    messages: 6,
+    message_bytes: 7,
+    wasted_bytes: 8,
+    total_delay_ms: 9,
+    max_delay_ms: 10,
+    undelivered: 11,
+  }
+
+  report = Report {
+    ending: :shutdown,
+    duration_ms: 1,
+    pace_choices: 2,
+    allowance: 3,
+    revealed_bits: 4,
+    sent,
+    received: Tally { ..sent, cells: 12 },
+  }
+
+  rest = "messages=6 message_bytes=7 wasted_bytes=8 total_delay_ms=9 max_delay_ms=10 undelivered=11"
+  expect "{report}"
+    == "ending=shutdown duration_ms=1 pace_choices=2 allowance=3 revealed_bits=4"
+      + " sent(cells=5 {rest}) received(cells=12 {rest})"
+}

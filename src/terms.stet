@@ -24,6 +24,8 @@ pub fn Terms.slowest(self) -> Pace { @menu[@menu.size - 1] }
 // Whether one interval's cells at this pace have room for the backlog. A backlog that has reached
 // its limit has no known size, since the sender is holding the rest.
 fn Terms.can_clear(self, pace: Pace, backlog: Size) -> Bool {
+  claim result == (backlog < 1 << 20 and backlog <= @interval / pace * 1021)
+
   backlog < max_backlog and backlog.ceil_div(cell.capacity) <= @interval / pace
 }
 
