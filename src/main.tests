@@ -221,6 +221,10 @@ fn Watched.has_gaps(self, gaps: [Duration]) -> Bool {
 fn watch_bob(bytes: [u8]) -> Watched {
   socket = net.connect("127.0.0.1", 8090)
   socket.add(concat([greeting("bob", "ann"), bytes]))
+  watch(socket)
+}
+
+fn watch(socket: net.Conn) -> Watched {
   var watched = Watched {}
   while socket.next() is some(arrived) {
     watched.times.push(Clock.now())
@@ -258,6 +262,29 @@ test "between checkpoints, nothing that the peer does shows in the timing" {
     (bob, _) = tasks.all(() => watch_bob(end), () => act_as_ann(pieces, stay))
     expect bob.has_gaps(List.filled(9, 100ms))
     expect report_in(bob.cells).ending == ending
+  })
+}
+
+test "nor does anything that the caller itself sends" {
+  dripped = (message("dripped") + end).map(byte => List.filled(1, byte))
+  acts: List<List<List<u8>>> = [
+    dripped,
+    [message("x".repeat(5000)), [], [], [], end + "left unread"],
+    [[], [], [], [], [1, 0, 0, 0, 7]],
+  ]
+  pieces = acts[each(0..acts.size)]
+  with_quick_server(() => {
+    say("ann", concat([greeting("ann", "bob"), end]))
+    socket = net.connect("127.0.0.1", 8090)
+    socket.add(greeting("bob", "ann"))
+    (bob, _) = tasks.all(
+      () => watch(socket),
+      () => for piece in pieces {
+        wait(47ms)
+        socket.add(piece)
+      },
+    )
+    expect bob.has_gaps(List.filled(9, 100ms))
   })
 }
 
@@ -353,6 +380,13 @@ fn drain(socket: net.Conn) {
   while Net.read(socket, edit bytes, 1024) is :ok(_) { bytes.clear() }
 }
 
+// The same, but it returns the cells.
+fn read_cells(socket: net.Conn) -> List<Cell> {
+  var bytes = List<u8>()
+  while Net.read(socket, edit bytes, 1 << 16) is :ok(_) {}
+  bytes.chunks(1024).map(chunk => cell.decode(chunk) else panic("that isn't a cell"))
+}
+
 test "a shutdown puts the report in the next cell, and turns away a caller that's waiting" {
   with_quick_server(() => {
     since = checkpoint()
@@ -415,7 +449,7 @@ test "a caller may close its sending side once it has finished, but not before" 
   has_finished = each(false, true)
   with_quick_server(() => {
     stream = message("hi") + if has_finished { end } else { [] }
-    (bob, _) = tasks.all(
+    (bob, ann) = tasks.all(
       () => watch_bob(end),
       () => {
         socket = net.connect("127.0.0.1", 8090)
@@ -423,9 +457,12 @@ test "a caller may close its sending side once it has finished, but not before" 
         wait(250ms)
         socket.add(stream)
         Net.shutdown(socket)
-        drain(socket)
+        read_cells(socket)
       },
     )
+
+    // A caller that's dropped gets no goodbye, which would be off the schedule.
+    expect ann.size == if has_finished { 10 } else { 2 }
     expect bob.has_gaps(List.filled(9, 100ms)) and without_filler(bob.cells) == stream
     expect report_in(bob.cells).ending == if has_finished { Ending.finished } else { :caller_left }
   })
@@ -443,12 +480,11 @@ test "a caller that pauses gets its cells in order, and is dropped only if it's 
         socket = net.connect("127.0.0.1", 8090)
         socket.add(concat([greeting("bob", "ann"), end]))
         wait(pause)
-        var bytes = List<u8>()
-        while Net.read(socket, edit bytes, 1 << 16) is :ok(_) {}
-        bytes.chunks(1024).map(chunk => cell.decode(chunk) else panic("that isn't a cell"))
+        read_cells(socket)
       },
     )
     expect without_filler(bob) == stream and ann.size == 6000
+    expect bob.size == report_in(ann).sent.cells
     expect bob.any(each => each.kind is :report) == not is_dropped
     expect report_in(ann).ending == if is_dropped { Ending.caller_left } else { :finished }
   })
@@ -534,7 +570,7 @@ test "a sender that's held back for minutes in the middle of a message isn't tak
       },
       () => watch_bob(end),
     )
-    expect report_in(bob.cells).ending is :finished
+    expect report_in(bob.cells).ending is :finished and report_in(bob.cells).pace_choices == 0
     expect without_filler(bob.cells) == stream
   })
 }

@@ -4,7 +4,7 @@ import tasks
 import server/auth_throttle
 import server/config
 import server/listener
-import /share/cell { Cell }
+import /share/cell { Cell, Payload }
 import /share/frame { Frame, stream_of }
 import ./refusal { Refusal }
 import ./switchboard { Board, Place, paired, place_of }
@@ -47,6 +47,7 @@ pub fn handle_connection(edit connection: listener.Connection, tokens: config.To
   claim before Board.accept(place, _, _) { Board.join(place, _) returned true }
   claim before Board.collect(place, _) { Board.join(place, _) returned true }
   claim before Board.refuse_large_message(place) { Board.join(place, _) returned true }
+  claim before Board.stop(place) { Board.join(place, _) returned true }
 
   seat = meet_peer(edit connection, tokens) catch Refusal(refusal) {
     return send_cell(edit connection, refusal.cell())
@@ -101,15 +102,16 @@ fn sign_in(edit connection: listener.Connection, tokens: config.Tokens) -> (Text
 fn relay(edit connection: listener.Connection, place: Place) {
   // Cells are asked for by the real time, and only those that were given are sent.
   claim before Board.collect(_, now) { last Clock.monotonic() returned time and now == time }
+  claim before send_payloads(_, sent) { last Board.collect returned due and sent == due.0 }
   claim before send_cell(_, sent) {
-    last Board.collect returned due
-      and if sent.kind is :stream { due.0.has(sent.payload) } else { due.1 is :report(_) }
+    sent.kind is :stream
+      or (last Board.collect returned due and due.1 is :report(report) and sent == report.cell())
   }
 
   loop {
     if listener.is_draining() { Board.stop(place) }
     (payloads, next) = Board.collect(place, Clock.monotonic())
-    for payload in take payloads { send_cell(edit connection, Cell { kind: :stream, payload }) }
+    send_payloads(edit connection, payloads)
 
     match next {
       :listen_until(due) => {
@@ -156,7 +158,23 @@ fn accept_frames(edit connection: listener.Connection, place: Place) {
   if is_too_large { Board.refuse_large_message(place) }
 }
 
+fn send_payloads(edit connection: listener.Connection, take payloads: List<Payload>) {
+  // Each goes out once, in order.
+  claim before send_cell(_, sent) {
+    sent.kind is :stream and (old payloads).get(send_cell.calls.size) == sent.payload
+  }
+
+  claim if succeeds { send_cell.calls.size == old payloads.size }
+
+  for payload in take payloads { send_cell(edit connection, Cell { kind: :stream, payload }) }
+}
+
 fn send_cell(edit connection: listener.Connection, cell: Cell) {
+  claim before listener.Connection.send(_, bytes) { bytes == cell.encode() }
+  claim if succeeds {
+    listener.Connection.send.calls.size == 1 and listener.Connection.flush called
+  }
+
   connection.send(cell.encode())
   connection.flush()  // Otherwise the cell's time would depend on whether input is waiting.
 }
