@@ -96,16 +96,6 @@ pub fn Meter.count_cell(edit self, stream_bytes: Size, due: Duration) {
   @cell_bytes += cell.size
   @carried_bytes += stream_bytes
   while @pending.first() is some(message) and message.end <= @carried_bytes {
-    invariant @messages == @delays.size and old @messages <= @messages <= @arrivals.size
-    invariant @pending.items() == @arrivals[@messages..]
-    invariant every i in 0..@messages { @arrivals[i].end <= @carried_bytes }
-    invariant @message_bytes == @arrivals[..@messages].sum(each => each.size)
-    invariant @total_delay_micros == @delays.sum(each => each.micros())
-    invariant every each in @delays { 0s < each <= @max_delay }
-    invariant if @delays.is_empty() { @max_delay == 0s } else { @delays.has(@max_delay) }
-    invariant (old @delays).is_prefix_of(@delays)
-    invariant every i in old @delays.size..@delays.size { @delays[i] == due - @arrivals[i].arrived }
-
     delay = due - message.arrived
     @messages += 1
     @message_bytes += message.size

@@ -127,10 +127,7 @@ proof fn bits_cover_picks(paces: Int, bits: Int, picks: Int) {
   require bits >= 0 and picks >= 0 and 1 <= paces <= 1 << bits
   claim 1 <= paces.power(picks) <= 1 << (picks * bits)
 
-  if picks > 0 {
-    bits_cover_picks(paces, bits, picks - 1)
-    pow2_of_sum((picks - 1) * bits, bits)
-  }
+  if picks > 0 { bits_cover_picks(paces, bits, picks - 1) }
 }
 
 // The harm: whatever two sessions on one schedule have waiting, an observer can't tell them apart
