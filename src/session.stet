@@ -166,6 +166,7 @@ pub fn Session.accept_all(edit self, sender: Side, frames: [Frame], now: Duratio
 
 pub fn Session.refuse_large_message(edit self, sender: Side) {
   claim identical(self, Session { ..old self, speech: @speech })
+  claim not @is_listening_to(sender)
 
   if @is_listening_to(sender) { @speech[sender] = :too_large }
 }
@@ -173,13 +174,17 @@ pub fn Session.refuse_large_message(edit self, sender: Side) {
 pub fn Session.disconnect(edit self, side: Side) {
   // Until a checkpoint, the peer's cells go on as if nothing had happened.
   claim identical(@schedule, old @schedule) and @ending == old @ending
-  claim identical(@callers[1 - side], old @callers[1 - side])
+  claim identical(@callers[1 - side], old @callers[1 - side]) and not @callers[side].is_connected
 
   @callers[side].disconnect()
 }
 
 // Makes the next cell the last.
-pub fn Session.stop(edit self) { @is_stopping = true }
+pub fn Session.stop(edit self) {
+  claim identical(self, Session { ..old self, is_stopping: true })
+
+  @is_stopping = true
+}
 
 pub fn Session.collect(edit self, side: Side) -> List<Payload> {
   claim result == old @callers[side].outbox and identical(@schedule, old @schedule)
@@ -203,8 +208,11 @@ pub fn Session.run_until(edit self, now: Duration) {
     }
   }
 
+  // Those cells wait to be collected, and a caller is dropped only for leaving 4,096 of them.
+  claim every side in 0..2 { @callers[side].collected == old @callers[side].collected }
   claim every side in 0..2 {
-    old @callers[side].is_connected or not @callers[side].is_connected
+    @callers[side].is_connected == old @callers[side].is_connected
+      or (not @callers[side].is_connected and @callers[side].outbox.size == 4096)
   }
 
   // The pace changes only by a counted choice at a checkpoint, while the allowance lasts.
