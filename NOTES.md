@@ -23,11 +23,13 @@
    schedule could have revealed.
 
 ## Other rules
-- A session starts at the slowest pace. Both directions share one pace, chosen by the larger backlog.
+- A session starts at the slowest pace. Both directions share one pace, chosen by the larger backlog
+  that's left after the checkpoint's own cell.
 - A checkpoint is the first cell that's due an interval or more after the last checkpoint.
 - A session ends at the first checkpoint by which both callers have finished and all has been
   carried. If one has left or begun too large a message, the other still gets its earlier messages.
-- Once both callers have left, the session is over at once, and only the log has its report.
+- Once both callers have left, the session is over at once, and only the log has its report. Its
+  duration runs to the first cell that wasn't cut.
 - A shutdown makes each session's next cell its report, and whatever was waiting is undelivered.
 - A caller waits 60 seconds for its peer, and can't name itself. It may send frames meanwhile.
 - A caller is `busy` if it's already waiting for that peer, or the two have a session.
@@ -36,7 +38,9 @@
 - A caller may be silent between messages for as long as it likes. It counts as having left if it's
   silent for 60 seconds inside one, or closes its sending side before it has finished or been paired.
 - So does a caller that accepts no bytes for 60 seconds, or falls more than 4,096 cells behind.
+  A caller that counts as having left gets no report.
 - A message counts as carried once its last cell is cut for a connected caller. Nobody confirms it.
+  If only part of one left, those bytes count as wasted.
 - If the relay falls behind, it sends the overdue cells at once, and the schedule doesn't move.
 - Whatever a caller sends after it has finished is ignored.
 - `call` gives up on a relay that has been silent for three minutes.

@@ -61,29 +61,58 @@ Numbers are big-endian.
   tens of microseconds for the session's own, and by more if others keep the relay's one core busy.
 
 ## What's proved
-- Every write to a caller is 1,024 bytes, and a cell decodes to the payload that was put in it.
-- Each cell is due one pace after the last. Taking in a message, or losing a caller, leaves the
-  schedule alone, and a backlog changes the pace only through a choice that's counted.
-- The pace is always on the menu. Choices are at least an interval apart, and once the allowance is
-  spent, the pace never changes.
-- Apart from a shutdown, a last cell is due only at a checkpoint. A session is `finished` only if both
-  callers finished and no backlog is left.
-- The payloads cut for a connected caller, followed by its backlog, are exactly the frames accepted
-  from its peer. A frame reads back as itself, and part of one is never taken for a whole one.
-- Two callers get opposite places in one pair exactly when each has named the other.
+Times here are when cells are *due*. That they leave then is only tested.
+
+**Cells and frames**
+- Every write to a caller is 1,024 bytes. A cell decodes to its payload, and is padded with zeros.
+- A frame reads back as itself, and part of one is never taken for a whole one.
+
+**The schedule,** over the whole of a session
+- Each cell is due one pace after the last. None is cut early, and a connected caller has one cut at
+  every beat. Taking in a message, or losing a caller, leaves the schedule alone.
+- The pace is always on the menu, and changes only by a choice that's counted. Choices are at least
+  an interval apart, and once the allowance is spent, the pace never changes.
+- A choice is the slowest pace that can clear the larger backlog. It's the fastest if none can, or if
+  a sender was being held back.
+- Apart from a shutdown, a session ends only at a checkpoint, with no backlog left for a caller that's
+  connected and has kept to the size limit. It does end at one if all has been said and carried.
+
+**Messages**
+- A connection joins as the owner of its token, and sends and collects only at the place that it got.
+  Two callers get opposite places in one pair exactly when each has named the other.
+- The frames that it takes from its input, up to the one that finishes, join its own peer's backlog
+  in order, while the session is listening to it. Nothing that it does changes another pair's session.
+- The payloads cut for a connected caller, followed by its backlog, are exactly those frames. A caller
+  that left or was dropped had the start of them cut.
+- A connection collects its own payloads, each once, and writes a batch of them in order.
+- A session is kept until both callers have left, and the next one starts with nothing from it.
+
+**The report**
+- Each message that was accepted is counted once: as carried if its last byte was cut for a connected
+  caller, and otherwise as undelivered. `message_bytes` and `wasted_bytes` follow from those.
+- A carried message's delay runs from when it was accepted to when its last cell was due, and is above
+  zero. The report has their sum and the largest, rounded down to milliseconds.
+- It says `finished` only if both callers finished and no message is undelivered.
+- Two sessions on one schedule stay on one unless a counted choice picks different paces, or one ends.
+  `revealed_bits` is enough to number every run of picks, with every checkpoint so far to end at.
 
 ## What's only tested
-- That connections put those frames in, and send those cells when they're due. Tests watch the link
-  while the peer drips, floods, stalls or vanishes, and during a shutdown.
-- Signing in, and giving up a place.
-- The report's delays and counts, against what the callers saw, and `revealed_bits`, against every
-  timeline of a small session.
+- That a connection keeps reading, wakes when a cell is due, and writes every batch that it collects.
+  Tests watch the link while the caller or its peer drips, floods, stalls or vanishes, while another
+  pair is busy, and during a shutdown.
+- Reading the greeting, checking the token, the time limits, and that a connection gives up its place.
+- That a session with a caller at fault ends as soon as it should. The switchboard is compared with a
+  plain model, in sessions with every ending.
+- That sessions which report at most n bits have at most 2^n timelines among them. That's tried for
+  every timeline of a short session, with menus of one to eight paces.
+- The options, and the report's form in JSON and in the log.
 - `call`, with injected faults, and the built relay, with the largest messages and 50 pairs.
 
-That a report fits in a cell, and that a connection's session still exists, are checked at run time.
+That a report fits in a cell, that a connection's session still exists, and that no count overflows
+are checked at run time. The proofs say nothing about a run that fails one of those checks.
 
 ## The code
 share/ has the formats of cells and frames, and src/call/ has the caller. In src/, `terms` and
 `schedule` decide when cells are due, `lane`, `meter` and `caller` fill and count them, and `session`
 puts those together, with no clock or socket. `switchboard` holds all the sessions, and `talk` serves
-one connection.
+one connection. src/model.tests is the plain model.
