@@ -81,7 +81,8 @@ Times here are when cells are *due*. That they leave then is only tested.
 - A connection joins as the owner of its token, and sends and collects only at the place that it got.
   Two callers get opposite places in one pair exactly when each has named the other.
 - The frames that it takes from its input, up to the one that finishes, join its own peer's backlog
-  in order, while the session is listening to it. Nothing that it does changes another pair's session.
+  in order, while the session is listening to it.
+- Joining, sending, collecting or leaving at one place changes nothing for any other pair.
 - The payloads cut for a connected caller, followed by its backlog, are exactly those frames. A caller
   that left or was dropped had the start of them cut.
 - A connection collects its own payloads, each once, and writes a batch of them in order.
@@ -100,7 +101,7 @@ Times here are when cells are *due*. That they leave then is only tested.
 - That a connection keeps reading, wakes when a cell is due, and writes every batch that it collects.
   Tests watch the link while the caller or its peer drips, floods, stalls or vanishes, while another
   pair is busy, and during a shutdown.
-- Reading the greeting, checking the token, the time limits, and that a connection gives up its place.
+- Reading the greeting, checking the token, the time limits, and that a connection gives up its own place.
 - That a session with a caller at fault ends as soon as it should. The switchboard is compared with a
   plain model, in sessions with every ending.
 - That sessions which report at most n bits have at most 2^n timelines among them. That's tried for
