@@ -501,6 +501,24 @@ test "a caller that stops reading doesn't disturb its peer's cells, and is dropp
   })
 }
 
+test "a message that was never written to a stalled caller is reported as undelivered" {
+  with_quick_server(() => {
+    say("ann", concat([greeting("ann", "bob"), end]))
+    socket = net.connect("127.0.0.1", 8090)
+    socket.add(greeting("bob", "ann"))
+    (bob, _) = tasks.all(
+      () => read_cells(socket),
+      () => {
+        wait(10s)  // By now ann's link is full.
+        socket.add(message("vital") + end)
+      },
+    )
+    report = report_in(bob)
+    expect report.ending is :caller_left
+    expect report.sent.messages == 0 and report.sent.undelivered == 1
+  })
+}
+
 test "a sender that fills its backlog loses nothing" {
   set_time_limit(120s)
   with_quick_server(() => {
