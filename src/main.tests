@@ -519,6 +519,50 @@ test "a message that was never written to a stalled caller is reported as undeli
   })
 }
 
+// The cells that the system took from the relay. A reset may keep a caller from reading them all.
+fn cells_written() -> List<Cell> {
+  Net.write.calls
+    .filter(call => call.result is :sent)
+    .filter_map(call => cell.decode(call.args.bytes))
+}
+
+type StallEnd = reads_again | reads_a_little | times_out | shutdown
+
+test "however a caller's stall ends, the messages reported are the ones that were written to it" {
+  set_time_limit(120s)
+  stall_end = each(StallEnd.all)
+  start = each(1s, 6s, 6350ms, 8s)  // Ann's link is full after 64 cells, at 6.4 s.
+  size = each(0, 1017, 1500)
+  stream = message("x".repeat(size)).repeat(6) + end
+  with_quick_server(() => {
+    since = checkpoint()
+    ann = net.connect("127.0.0.1", 8090)
+    ann.add(concat([greeting("ann", "bob"), end]))
+    bob = net.connect("127.0.0.1", 8090)
+    bob.add(greeting("bob", "ann"))
+    (_, told) = tasks.all(
+      () => {
+        wait(start)
+        bob.add(stream)
+        wait(12s - start)
+        var bytes = List<u8>()
+        if stall_end is :reads_a_little { _ = Net.read(ann, edit bytes, 3 * 1024) }
+        if stall_end is :shutdown { send_sigterm() }
+        if stall_end is not :reads_again { wait(3m) }
+        drain(ann)
+      },
+      () => report_in(read_cells(bob)),
+    )
+
+    written = copy without_filler(cells_written())[end.size..]  // Ann's end went first.
+    count = min(written.size / (4 + size), 6)
+    expect stream.starts_with(written) and (told.ending is :finished) == (written == stream)
+    expect told.sent.messages == count and told.sent.undelivered == 6 - count
+    expect told.sent.message_bytes == count * size
+    expect since.was_logged("received(cells={told.sent.cells} messages={count} ")
+  })
+}
+
 test "a sender that fills its backlog loses nothing" {
   set_time_limit(120s)
   with_quick_server(() => {
