@@ -10,6 +10,9 @@
   quiet at its last choice keeps the slowest pace for good.
 - **Should an allowance outlast its session?** Here each session gets a new one. Two callers can
   have only one session at a time, but they can start another when it ends.
+- **Should `finished` mean that the peer has read everything?** Here it means that everything was
+  written to the peer's socket. A peer that stalls or vanishes can still lose what the system holds
+  for it, about 260 cells on loopback. To rule that out, callers would have to confirm what they read.
 
 ## Rules that must always hold
 1. Every cell that I get is the same size, whatever is in it.
@@ -30,7 +33,8 @@
   carried. If one has left or begun too large a message, the other still gets its earlier messages.
 - Once both callers have left, the session is over at once, and only the log has its report. Its
   duration runs to the first cell that wasn't cut.
-- A shutdown makes each session's next cell its report, and whatever was waiting is undelivered.
+- A shutdown makes each session's next cell its report, and whatever was waiting is undelivered. A
+  caller that's behind may still get messages that its peer's report called undelivered.
 - A caller waits 60 seconds for its peer, and can't name itself. It may send frames meanwhile.
 - A caller is `busy` if it's already waiting for that peer, or the two have a session.
 - The relay stops reading from a caller while 1 MiB or more of its frames are waiting, and a choice
@@ -39,8 +43,8 @@
   silent for 60 seconds inside one, or closes its sending side before it has finished or been paired.
 - So does a caller that accepts no bytes for 60 seconds, or falls more than 4,096 cells behind.
   A caller that counts as having left gets no report.
-- A message counts as carried once its last cell is cut for a connected caller. Nobody confirms it.
-  If only part of one left, those bytes count as wasted.
+- A message counts as carried once its last cell has been written to its caller's socket. Every other
+  byte of the cells that were cut for a connected caller is wasted, even if they were never written.
 - If the relay falls behind, it sends the overdue cells at once, and the schedule doesn't move.
 - Whatever a caller sends after it has finished is ignored.
 - `call` gives up on a relay that has been silent for three minutes.

@@ -74,8 +74,9 @@ Times here are when cells are *due*. That they leave then is only tested.
   an interval apart, and once the allowance is spent, the pace never changes.
 - A choice is the slowest pace that can clear the larger backlog. It's the fastest if none can, or if
   a sender was being held back.
-- Apart from a shutdown, a session ends only at a checkpoint, with no backlog left for a caller that's
-  connected and has kept to the size limit. It does end at one if all has been said and carried.
+- Apart from a shutdown, a session ends only at a checkpoint, with all that was sent written to a
+  caller that's connected and has kept to the size limit. It does end at one if all has been said
+  and carried.
 
 **Messages**
 - A connection joins as the owner of its token, and sends and collects only at the place that it got.
@@ -89,8 +90,9 @@ Times here are when cells are *due*. That they leave then is only tested.
 - A session is kept until both callers have left, and the next one starts with nothing from it.
 
 **The report**
-- Each message that was accepted is counted once: as carried if its last byte was cut for a connected
-  caller, and otherwise as undelivered. `message_bytes` and `wasted_bytes` follow from those.
+- Each message that was accepted is counted once: as carried if its last cell was marked as written,
+  and otherwise as undelivered. `message_bytes` and `wasted_bytes` follow from those.
+- Cells are marked in the order that they were cut, one after each write that succeeds.
 - A carried message's delay runs from when it was accepted to when its last cell was due, and is above
   zero. The report has their sum and the largest, rounded down to milliseconds.
 - It says `finished` only if both callers finished and no message is undelivered.
@@ -101,6 +103,7 @@ Times here are when cells are *due*. That they leave then is only tested.
 - That a connection keeps reading, wakes when a cell is due, and writes every batch that it collects.
   Tests watch the link while the caller or its peer drips, floods, stalls or vanishes, while another
   pair is busy, and during a shutdown.
+- That the messages in a report are the ones in the relay's real writes, however a stall ends.
 - Reading the greeting, checking the token, the time limits, and that a connection gives up its own place.
 - That a session with a caller at fault ends as soon as it should. The switchboard is compared with a
   plain model, in sessions with every ending.
@@ -109,8 +112,9 @@ Times here are when cells are *due*. That they leave then is only tested.
 - The options, and the report's form in JSON and in the log.
 - `call`, with injected faults, and the built relay, with the largest messages and 50 pairs.
 
-That a report fits in a cell, that a connection's session still exists, and that no count overflows
-are checked at run time. The proofs say nothing about a run that fails one of those checks.
+That a report fits in a cell, that a connection's session still exists, that no more cells are
+written than were cut, and that no count overflows are checked at run time. The proofs say nothing
+about a run that fails one of those checks.
 
 ## The code
 share/ has the formats of cells and frames, and src/call/ has the caller. In src/, `terms` and

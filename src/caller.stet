@@ -20,7 +20,7 @@ pub type Caller {
 
   // One that was dropped got the start of that. Either way, the meter counts just what it got.
   claim (@collected + without_filler(@outbox)).is_prefix_of(@lane.carried)
-  claim @meter.carried_bytes == @collected.size + without_filler(@outbox).size
+  claim @meter.cut.stream_bytes == @collected.size + without_filler(@outbox).size
   claim @meter.accepted_bytes == @lane.accepted.size
   claim if @is_connected { @meter.written_off == 0 }
 
@@ -70,5 +70,7 @@ pub fn Caller.collect(edit self) -> List<Payload> {
   @collected = proof_only(@collected + without_filler(@outbox))
   replace(edit @outbox, [])
 }
+
+pub fn Caller.mark_written(edit self) { @meter.mark_written() }
 
 pub fn Caller.disconnect(edit self) { @is_connected = false }

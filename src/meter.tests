@@ -6,6 +6,7 @@ test "a message is delayed until the cell that holds its last byte" {
   meter.count_frame(:message("x".repeat(1012).bytes), 90ms)
   meter.count_frame(:end, 95ms)
   meter.count_cell(1021, 100ms)
+  meter.mark_written()
   expect meter.tally() == Tally {
     cells: 1,
     messages: 1,
@@ -17,7 +18,9 @@ test "a message is delayed until the cell that holds its last byte" {
   }
 
   meter.count_cell(5, 200ms)
+  meter.mark_written()
   meter.count_cell(0, 300ms)
+  meter.mark_written()
   expect meter.tally() == Tally {
     cells: 3,
     messages: 2,
@@ -33,6 +36,7 @@ test "delays under a millisecond add up" {
   var meter = Meter()
   for _ in 0..10 { meter.count_frame(:message(""), 500us) }
   meter.count_cell(40, 1ms)
+  meter.mark_written()
   expect meter.tally().total_delay_ms == 5
 }
 
@@ -42,5 +46,6 @@ test "a total delay that's too long for a Duration is still exact" {
   for _ in 0..40_000 { meter.count_frame(:message(""), 0s) }
   year = 24h * 365
   meter.count_cell(160_000, year)
+  meter.mark_written()
   expect meter.tally().total_delay_ms == 40_000 * year.ms()
 }

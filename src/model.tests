@@ -16,6 +16,7 @@ data Party {
   messages: List<Message> = [],
   cells: Size = 0,
   payloads: List<List<u8>> = [],
+  written: Size = 0,  // how much of the stream
 }
 
 fn Party.backlog(self) -> Size { @stream.size - @cut }
@@ -34,8 +35,9 @@ fn Party.get_cell(edit self, due: Duration) {
 }
 
 fn Party.tally(self) -> Tally {
-  delays = @messages.filter_map(message => message.left.map(left => left - message.arrived))
-  bytes = @messages.sum(message => if message.left is none { 0 } else { message.size })
+  carried = @messages.filter(message => message.end <= @written)
+  delays = carried.filter_map(message => message.left.map(left => left - message.arrived))
+  bytes = carried.sum(message => message.size)
   Tally {
     cells: @cells,
     messages: delays.size,
@@ -43,7 +45,7 @@ fn Party.tally(self) -> Tally {
     wasted_bytes: @cells * 1024 - bytes,
     total_delay_ms: delays.sum(delay => delay.micros()) / 1000,
     max_delay_ms: (delays.max() else 0s).ms(),
-    undelivered: @messages.count(message => message.left is none),
+    undelivered: @messages.size - carried.size,
   }
 }
 
@@ -87,6 +89,8 @@ pub fn Model.take_payloads(edit self, side: Int) -> List<List<u8>> {
   replace(edit @parties[side].payloads, [])
 }
 
+pub fn Model.write(edit self, side: Int, payload: [u8]) { @parties[side].written += payload.size }
+
 pub fn Model.run_until(edit self, now: Duration) {
   while @ending is none and @due <= now {
     is_checkpoint = @due >= (@checkpoints.last() else 0s) + @terms.interval
@@ -112,7 +116,7 @@ pub fn Model.run_until(edit self, now: Duration) {
 fn Model.reason_to_end(self) -> Ending? {
   for side, party in @parties {
     peer = @parties[1 - side]
-    has_it_all = party.backlog() == 0 and (peer.has_finished or peer.is_at_fault())
+    has_it_all = party.written == party.stream.size and (peer.has_finished or peer.is_at_fault())
     if not has_it_all and not party.is_at_fault() { return none }
   }
 

@@ -3,7 +3,7 @@ import /share/cell { Cell, Payload }
 import ./meter { Tally }
 
 pub type Ending =
-  | finished           // Both callers finished, and everything that they sent has left in cells.
+  | finished           // Both callers finished, and everything that they sent has been written.
   | caller_left        // A caller's connection closed, or it stopped reading.
   | message_too_large  // A caller began a message that's over the limit.
   | shutdown           // The relay is stopping.

@@ -22,12 +22,12 @@ pub type Session {
   pub readonly is_stopping: Bool = false,
   pub readonly ending: Ending? = none,
 }
-  // A session never says that it finished while anything is unsaid or still waiting.
+  // A session never says that it finished while anything is unsaid or hasn't been written.
   claim if @ending == :finished {
     every side in 0..2 {
       @speech[side] is :finished
         and @callers[side].lane.backlog() == 0
-        and @callers[side].meter.carried_bytes == @callers[side].lane.accepted.size
+        and @callers[side].meter.written.stream_bytes == @callers[side].lane.accepted.size
     }
   }
 
@@ -37,6 +37,7 @@ pub type Session {
     @schedule.due - @schedule.last_checkpoint >= @schedule.terms.interval and every side in 0..2 {
       if @callers[side].is_connected and @speech[side] is not :too_large {
         @callers[side].lane.backlog() == 0
+          and @callers[side].meter.written.stream_bytes == @callers[side].lane.accepted.size
       }
     }
   }
@@ -193,6 +194,8 @@ pub fn Session.collect(edit self, side: Side) -> List<Payload> {
   @callers[side].collect()
 }
 
+pub fn Session.mark_written(edit self, side: Side) { @callers[side].mark_written() }
+
 // Cuts every cell that's due by `now`.
 pub fn Session.run_until(edit self, now: Duration) {
   claim @ending is not none or @schedule.due > now
@@ -313,7 +316,8 @@ fn Session.pulse(edit self) {
 spec fn Session.has_nothing_left(self) -> Bool {
   every side in 0..2 {
     (@speech[side] is not :open or not @callers[side].is_connected)
-      and @callers[side].lane.backlog() == 0
+      and (@callers[side].meter.written.stream_bytes == @callers[side].lane.accepted.size
+        or not @callers[side].is_connected)
   }
 }
 
@@ -332,7 +336,7 @@ fn Session.fault(self, side: Side) -> Ending? {
 fn Session.is_owed_more(self, side: Side) -> Bool {
   peer = peer_of(side)
   may_send_more = @speech[peer] is :open and @callers[peer].is_connected
-  @fault(side) is none and (may_send_more or @callers[side].lane.backlog() > 0)
+  @fault(side) is none and (may_send_more or not @callers[side].meter.has_written_all())
 }
 
 // A session that hasn't ended only needs a report once both callers have left it.

@@ -3,14 +3,28 @@ import ./caller { max_outbox_size }
 
 const small: Terms = Terms { menu: [10ms, 100ms], interval: 1s, allowance: 2 }
 
+// Collects a caller's cells, and writes them at once.
+fn Session.deliver(edit self, side: Side) -> List<Payload> {
+  payloads = @collect(side)
+  for _ in payloads { @mark_written(side) }
+  payloads
+}
+
+fn Session.deliver_until(edit self, now: Duration) {
+  while @ending is none and @schedule.due <= now {
+    @run_until(@schedule.due)
+    for side in 0..2 { _ = @deliver(side) }
+  }
+}
+
 test "a session that is over waits for a checkpoint to end" {
   var session = Session(small)
   session.accept(0, :message("hi"), 10ms)
   session.accept(0, :end, 10ms)
   session.accept(1, :end, 20ms)
-  session.run_until(999ms)
+  session.deliver_until(999ms)
   expect session.ending is none
-  session.run_until(1h)
+  session.deliver_until(1h)
   expect session.ending == :finished and session.report(0).duration_ms == 1000
 }
 
@@ -19,7 +33,7 @@ test "what a caller sent before it left still arrives, and what it missed is rep
   session.accept(0, :message(List.filled(15_000, 7)), 0s)
   session.disconnect(0)
   session.accept(1, :message("too late"), 0s)
-  session.run_until(1h)
+  session.deliver_until(1h)
   report = session.report(1)
   expect report.ending is :caller_left and report.duration_ms == 2000
   expect report.received.messages == 1
@@ -42,7 +56,7 @@ test "a caller that takes no cells is dropped, and its peer misses none" {
   var session = Session(small), count = 0
   while session.ending is none {
     session.run_until(session.schedule.due)
-    count += session.collect(1).size
+    count += session.deliver(1).size
   }
 
   expect session.ending == :caller_left
@@ -93,7 +107,7 @@ fn Session.watch_until(edit self, now: Duration, edit diaries: [Diary; 2]) {
     for side in 0..2 {
       edit diary = diaries[side]
       diary.cells += 1
-      for payload in @collect(side) { diary.unread.extend(payload) }
+      for payload in @deliver(side) { diary.unread.extend(payload) }
       while frame.first(diary.unread) is some(:message(body)) {
         diary.unread.remove_range(0, 4 + body.size)
         diary.received.push(Timed { body, at: due })

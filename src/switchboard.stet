@@ -21,6 +21,7 @@ pub shared port Board = Switchboard {
   refuse_large_message,
   stop,
   collect,
+  mark_written,
   leave,
 }
 
@@ -174,33 +175,53 @@ pub fn Switchboard.collect(edit self, place: Place, now: MonotonicTime) -> (List
   claim identical(@calls[place.pair].session.schedule, before.schedule)
   claim @differs_only_at(place.pair, old self)
 
-  // It's told to come back just when its next cell is due, or else given its own report.
+  // It's told to come back just when its next cell is due, or else given its own report. That
+  // waits until there's no cell left to write, since it counts what was written.
   spec next_due = (old @calls)[place.pair].started + before.schedule.due
-  spec may_send =
-    before.speech[place.side] is :open and before.callers[1 - place.side].lane.backlog() < 1 << 20
+  spec may_send = before.ending is none
+    and before.speech[place.side] is :open
+    and before.callers[1 - place.side].lane.backlog() < 1 << 20
+  spec is_over = before.ending is not none and result.0.is_empty()
   claim (result.1 is :hang_up) == not caller.is_connected
   claim match result.1 {
-    :listen_until(due) => before.ending is none and due == next_due and may_send
-    :sleep_until(due) => before.ending is none and due == next_due and not may_send
-    :report(report) => before.ending is not none and report == before.report(place.side)
+    :listen_until(due) => due == next_due and may_send
+    :sleep_until(due) => not is_over and due == next_due and not may_send
+    :report(report) => is_over and report == before.report(place.side)
     :hang_up => true
   }
 
   edit call = @call_at(place)
   call.session.run_until(now - call.started)
   payloads = call.session.collect(place.side)
-  (payloads, call.next_for(place.side))
+  next = call.next_for(place.side, has_cells: not payloads.is_empty())
+  (payloads, next)
 }
 
-fn Call.next_for(self, side: Side) -> Next {
+fn Call.next_for(self, side: Side, has_cells: Bool) -> Next {
   if not @session.callers[side].is_connected { return :hang_up }
-  if @session.ending is not none { return :report(@session.report(side)) }
+  if @session.ending is not none and not has_cells { return :report(@session.report(side)) }
   due = @started + @session.schedule.due
   if @session.is_listening_to(side) and @session.has_room(side) {
     :listen_until(due)
   } else {
     :sleep_until(due)
   }
+}
+
+// Notes that one more of the cells that the caller collected has been written to its connection.
+pub fn Switchboard.mark_written(edit self, place: Place) {
+  spec before = (old @calls)[place.pair].session
+  claim @calls[place.pair].session.callers[place.side].meter.written
+    == before.callers[place.side].meter.unwritten.first()
+  claim identical(
+    @calls[place.pair].session.callers[1 - place.side],
+    before.callers[1 - place.side],
+  )
+  claim identical(@calls[place.pair].session.schedule, before.schedule)
+    and @calls[place.pair].session.ending == before.ending
+  claim @differs_only_at(place.pair, old self)
+
+  @call_at(place).session.mark_written(place.side)
 }
 
 // Gives up a place. The second caller to leave a session gets its report, as side 0 saw it.

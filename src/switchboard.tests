@@ -14,6 +14,7 @@ test "a frame can't ride in a cell that was due before it came, even if that's s
 
   board.accept(ann, [:message("hi")], start + 300ms)
   expect board.collect(bob, start + 400ms).0 == ["", "", "", "\0\0\0\x02hi"]
+  for _ in 0..4 { board.mark_written(bob) }
   board.stop(bob)
   :report(report) = board.collect(bob, start + 500ms).1 else panic("the session didn't end")
   expect report.received.total_delay_ms == 100 and report.received.max_delay_ms == 100
@@ -30,7 +31,15 @@ table Seat   | pair: Size | side: Side | caller: Str | peer: Str {
 fn Seat.place(self) -> Place { place_of(@caller, @peer) }
 
 // What a connection asks of the switchboard. One that has no place can only join.
-type Act = join | send(size: Size, times: Size) | finish | send_too_much | stop | collect | leave
+type Act =
+  | join
+  | send(size: Size, times: Size)
+  | finish
+  | send_too_much
+  | stop
+  | collect
+  | break_off
+  | leave
 
 data ModelCall { model: Model, started: MonotonicTime }
 
@@ -98,15 +107,29 @@ fn World.act(edit self, seat: Seat, act: Act) {
     :collect => {
       (payloads, next) = @board.collect(place, @now)
       expect payloads.map(payload => copy payload[..]) == model.take_payloads(seat.side)
+      for payload in payloads {
+        @board.mark_written(place)
+        model.write(seat.side, payload)
+      }
+
       due = call.started + model.due
       expect next
-        == if model.ending is not none {
+        == if model.ending is not none and payloads.is_empty() {
           Next.report(model.report(seat.side))
         } else if model.is_listening_to(seat.side) {
           :listen_until(due)
         } else {
           :sleep_until(due)
         }
+    }
+    :break_off => {
+      (payloads, _) = @board.collect(place, @now)
+      for payload in payloads[..payloads.size / 2] {
+        @board.mark_written(place)
+        model.write(seat.side, payload)
+      }
+
+      @leave(seat)
     }
     :join | :leave => {}
   }
@@ -117,7 +140,8 @@ fn draw_act(edit rng: random.Rng) -> Act {
   match rng.below(60) {
     0 => :stop
     1 | 2 => :send_too_much
-    3..=5 => :leave
+    3 | 4 => :leave
+    5 => :break_off
     6 | 7 => :join
     8..=13 => :finish
     14..=23 => :send(size: [0, 1, 1013, 1017, 1018][rng.below(5)], times: rng.below(4))
@@ -137,12 +161,12 @@ fn play(seed: u64) -> List<Report> {
     world.now += [0s, 333us, 10ms, 100ms, 600ms][rng.below(5)]
   }
 
-  for act in [Act.finish, :collect, :leave] {
+  for act in [Act.finish] + List.filled(7, Act.collect) + [Act.leave] {
     for seat in Seat.all {
       if world.seated.has(seat) { world.act(seat, act) }
     }
 
-    world.now += 1m
+    world.now += 10s
   }
 
   expect world.board.calls.is_empty() and world.board.waiting.is_empty()

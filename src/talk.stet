@@ -35,9 +35,10 @@ fn leave(place: Place) {
 }
 
 pub fn handle_connection(edit connection: listener.Connection, tokens: config.Tokens) {
-  // Every write to a caller is one cell.
+  // Every write to a caller is one cell, and only the code that writes one may count it.
   claim before listener.Connection.send(_, bytes) { bytes.size == 1024 }
   claim never uses Net.write except [listener.Connection.send, listener.Connection.flush]
+  claim never uses Board.mark_written except [send_payloads]
 
   // A connection asks only for the place of the caller that signed in, and uses only one it got.
   claim before Board.join(place, _) {
@@ -46,6 +47,7 @@ pub fn handle_connection(edit connection: listener.Connection, tokens: config.To
 
   claim before Board.accept(place, _, _) { Board.join(place, _) returned true }
   claim before Board.collect(place, _) { Board.join(place, _) returned true }
+  claim before Board.mark_written(place) { Board.join(place, _) returned true }
   claim before Board.refuse_large_message(place) { Board.join(place, _) returned true }
   claim before Board.stop(place) { Board.join(place, _) returned true }
 
@@ -102,7 +104,7 @@ fn sign_in(edit connection: listener.Connection, tokens: config.Tokens) -> (Text
 fn relay(edit connection: listener.Connection, place: Place) {
   // Cells are asked for by the real time, and only those that were given are sent.
   claim before Board.collect(_, now) { last Clock.monotonic() returned time and now == time }
-  claim before send_payloads(_, sent) { last Board.collect returned due and sent == due.0 }
+  claim before send_payloads(_, _, sent) { last Board.collect returned due and sent == due.0 }
   claim before send_cell(_, sent) {
     sent.kind is :stream
       or (last Board.collect returned due and due.1 is :report(report) and sent == report.cell())
@@ -111,7 +113,7 @@ fn relay(edit connection: listener.Connection, place: Place) {
   loop {
     if listener.is_draining() { Board.stop(place) }
     (payloads, next) = Board.collect(place, Clock.monotonic())
-    send_payloads(edit connection, payloads)
+    send_payloads(edit connection, place, payloads)
 
     match next {
       :listen_until(due) => {
@@ -158,7 +160,7 @@ fn accept_frames(edit connection: listener.Connection, place: Place) {
   if is_too_large { Board.refuse_large_message(place) }
 }
 
-fn send_payloads(edit connection: listener.Connection, take payloads: List<Payload>) {
+fn send_payloads(edit connection: listener.Connection, place: Place, take payloads: List<Payload>) {
   // Each goes out once, in order.
   claim before send_cell(_, sent) {
     sent.kind is :stream and (old payloads).get(send_cell.calls.size) == sent.payload
@@ -166,7 +168,18 @@ fn send_payloads(edit connection: listener.Connection, take payloads: List<Paylo
 
   claim if succeeds { send_cell.calls.size == old payloads.size }
 
-  for payload in take payloads { send_cell(edit connection, Cell { kind: :stream, payload }) }
+  // A cell counts as written only once its write has succeeded.
+  claim before Board.mark_written(_) {
+    last send_cell returned _ and send_cell.calls.size == Board.mark_written.calls.size + 1
+  }
+
+  claim before send_cell(_, _) { Board.mark_written.calls.size == send_cell.calls.size }
+  claim if succeeds { Board.mark_written.calls.size == old payloads.size }
+
+  for payload in take payloads {
+    send_cell(edit connection, Cell { kind: :stream, payload })
+    Board.mark_written(place)
+  }
 }
 
 fn send_cell(edit connection: listener.Connection, cell: Cell) {
