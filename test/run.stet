@@ -1,5 +1,6 @@
-// Runs the built relay on real sockets, at its fastest pace, with the largest messages and with
-// many pairs. It speaks the protocol as README.md describes it, and shares no code with the relay.
+// Runs the built relay on real sockets, at its fastest pace, with the largest messages, many pairs
+// and callers that hang up. It speaks the protocol as README.md describes it, and shares no code
+// with the relay.
 import exec
 import json
 import net
@@ -32,23 +33,32 @@ fn read_all(socket: net.Conn) -> List<u8> {
   bytes
 }
 
-fn call(port: net.Port, caller: Int) {
-  peer = caller ^ 1
-  socket = net.connect("127.0.0.1", port)
-  started = Clock.monotonic()
-  (bytes, _) = tasks.all(
-    () => read_all(socket),
-    () => socket.add(concat(["call c{peer} {token_of(caller)}\n", stream_of(caller)])),
-  )
-  elapsed = Clock.monotonic() - started
-  if bytes.size % 1024 != 0 { panic("the cells aren't all the same size") }
-
+// Returns the stream that's in the cells, and the report.
+fn without_filler(cells: [u8]) -> (List<u8>, List<u8>) {
   var stream = List<u8>(), last = List<u8>()
-  for cell in bytes.chunks(1024) {
+  for cell in cells.chunks(1024) {
     payload = cell[3..][..Int(cell.be16(1) else panic("a cell has a header"))]
     if cell[0] == 'S' { stream.extend(payload) } else { last = payload }
   }
 
+  (stream, last)
+}
+
+fn greet(port: net.Port, caller: Int) -> net.Conn {
+  socket = net.connect("127.0.0.1", port)
+  socket.add("call c{caller ^ 1} {token_of(caller)}\n")
+  socket
+}
+
+fn call(port: net.Port, caller: Int) {
+  peer = caller ^ 1
+  started = Clock.monotonic()
+  socket = greet(port, caller)
+  (bytes, _) = tasks.all(() => read_all(socket), () => socket.add(stream_of(caller)))
+  elapsed = Clock.monotonic() - started
+  if bytes.size % 1024 != 0 { panic("the cells aren't all the same size") }
+
+  (stream, last) = without_filler(bytes)
   if stream != stream_of(peer) { panic("the messages changed on the way") }
   report = json.parse(last)
   if report.at("ending").text() != "finished" { panic("the session didn't finish") }
@@ -56,11 +66,21 @@ fn call(port: net.Port, caller: Int) {
   if elapsed.ms() < report.at("duration_ms").int() { panic("the cells came early") }
 }
 
-fn main() {
+// A scene can't test this, since its network drops unread input at a reset, and Linux keeps it.
+fn hang_up(port: net.Port, caller: Int) {
+  peer = greet(port, caller + 1)
+  socket = greet(port, caller)
+  _ = socket.next()
+  socket.add(message(10, caller))
+  net.reset(socket)
+  (stream, _) = without_filler(read_all(peer))
+  if stream != message(10, caller) { panic("a caller's last message was lost") }
+}
+
+fn with_relay<E>(flags: Str, scenario: fn(net.Port) fails E) {
   program = Env.get("PROGRAM") else panic("PROGRAM isn't set")
   port = settings.port("PORT") else panic("PORT isn't set")
-  flags = "--listen 127.0.0.1:{port} --pace 1ms --pace 10ms --pace 50ms --interval 500ms"
-  words: List<Text> = "{flags} --allowance 1000".words().map(word => copy word)
+  words: List<Text> = "--listen 127.0.0.1:{port} {flags}".words().map(word => copy word)
   tokens = List.filled_by(2 * pairs, i => "c{i}:{token_of(i)}").join(",")
   start = exec.Start {
     output: :pipe,
@@ -72,6 +92,12 @@ fn main() {
     exec.start(exec.any_program(program, words), start) else panic("the relay didn't start")
   if Exec.stream(server, :output)?.next() is none { panic("the relay didn't start") }
 
-  tasks.limit_waits(50s, () => tasks.each_index(2 * pairs, caller => call(port, caller)))
+  tasks.limit_waits(50s, () => scenario(port))
   if exec.stop(server, :term, 10s) is not :exited(0) { panic("the relay didn't stop cleanly") }
+}
+
+fn main() {
+  flags = "--pace 1ms --pace 10ms --pace 50ms --interval 500ms --allowance 1000"
+  with_relay(flags, port => tasks.each_index(2 * pairs, caller => call(port, caller)))
+  with_relay("--pace 2ms --interval 20ms", port => for pair in 0..pairs { hang_up(port, 2 * pair) })
 }
