@@ -4,6 +4,7 @@
 import exec
 import json
 import net
+import random
 import settings
 import tasks
 
@@ -66,15 +67,37 @@ fn call(port: net.Port, caller: Int) {
   if elapsed.ms() < report.at("duration_ms").int() { panic("the cells came early") }
 }
 
-// A scene can't test this, since its network drops unread input at a reset, and Linux keeps it.
+type LastBytes = nothing | part_of_a_message | too_large | finish
+
+// However and whenever a caller hangs up, its peer gets each whole frame that it sent. A scene
+// can't test this, since its network drops unread input at a reset, and Linux keeps it.
 fn hang_up(port: net.Port, caller: Int) {
+  var rng = random.new(u64(caller))
+  count = 1 + rng.below(4)
+  sizes: [u32] = [0, 10, 1017, 5000]
+  messages = List.filled_by(count, i => message(sizes[rng.below(4)], i)).join([])
+  (sent, expected) = match LastBytes.all[rng.below(4)] {
+    :nothing => (messages, messages)
+    :part_of_a_message => (messages + message(10, 0)[..7], messages)
+    :too_large => (messages + [1, 0, 0, 0], messages)
+    :finish => (messages + end, messages + end)
+  }
+
   peer = greet(port, caller + 1)
   socket = greet(port, caller)
-  _ = socket.next()
-  socket.add(message(10, caller))
-  net.reset(socket)
-  (stream, _) = without_filler(read_all(peer))
-  if stream != message(10, caller) { panic("a caller's last message was lost") }
+  split = rng.below(sent.size)
+  for piece in [sent[..split], sent[split..]] {
+    _ = socket.next()
+    _ = tasks.sleep(500us * rng.below(10))
+    socket.add(piece)
+  }
+
+  if rng.below(2) == 0 { net.reset(socket) } else { Net.close(socket) }
+  (stream, report) = without_filler(read_all(peer))
+  if stream != expected { panic("a caller's last frames were lost") }
+  if json.parse(report).at("received").at("messages").int() != count {
+    panic("a caller's last messages were miscounted")
+  }
 }
 
 fn with_relay<E>(flags: Str, scenario: fn(net.Port) fails E) {
@@ -99,5 +122,9 @@ fn with_relay<E>(flags: Str, scenario: fn(net.Port) fails E) {
 fn main() {
   flags = "--pace 1ms --pace 10ms --pace 50ms --interval 500ms --allowance 1000"
   with_relay(flags, port => tasks.each_index(2 * pairs, caller => call(port, caller)))
-  with_relay("--pace 2ms --interval 20ms", port => for pair in 0..pairs { hang_up(port, 2 * pair) })
+  for pace in [2ms, 5ms] {
+    with_relay("--pace {pace} --interval {pace * 10}", port => {
+      for pair in 0..pairs { hang_up(port, 2 * pair) }
+    })
+  }
 }
