@@ -31,6 +31,7 @@
 - A checkpoint is the first cell that's due an interval or more after the last checkpoint.
 - A session ends at the first checkpoint by which both callers have finished and all has been
   carried. If one has left or begun too large a message, the other still gets its earlier messages.
+  That leaves out any that were being held back, or that a reset discarded on their way to the relay.
 - Once both callers have left, the session is over at once, and only the log has its report. Its
   duration runs to the first cell that wasn't cut.
 - A shutdown makes each session's next cell its report, and whatever was waiting is undelivered. A

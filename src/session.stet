@@ -71,12 +71,16 @@ pub fn Session.new(terms: Terms) -> Session {
   Session { schedule: Schedule(terms) }
 }
 
-pub fn Session.has_room(self, sender: Side) -> Bool {
+fn Session.has_room(self, sender: Side) -> Bool {
   @callers[peer_of(sender)].lane.backlog() < max_backlog
 }
 
 pub fn Session.is_listening_to(self, sender: Side) -> Bool {
   @ending is none and @speech[sender] is :open
+}
+
+pub fn Session.may_send(self, sender: Side) -> Bool {
+  @is_listening_to(sender) and @has_room(sender)
 }
 
 pub fn Session.accept(edit self, sender: Side, frame: Frame, now: Duration) {

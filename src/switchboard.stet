@@ -17,6 +17,7 @@ pub const paired = tasks.Notify.new()
 pub shared port Board = Switchboard {
   join,
   is_paired,
+  may_send,
   accept,
   refuse_large_message,
   stop,
@@ -121,6 +122,10 @@ fn Switchboard.call_at(self, place: Place) -> edit Call {
   @calls.get(place.pair) else panic("a call lasts until both of its callers have left")
 }
 
+pub fn Switchboard.may_send(self, place: Place) -> Bool {
+  @call_at(place).session.may_send(place.side)
+}
+
 pub fn Switchboard.accept(edit self, place: Place, frames: [Frame], now: MonotonicTime) {
   spec before = (old @calls)[place.pair]
 
@@ -201,11 +206,7 @@ fn Call.next_for(self, side: Side, has_cells: Bool) -> Next {
   if not @session.callers[side].is_connected { return :hang_up }
   if @session.ending is not none and not has_cells { return :report(@session.report(side)) }
   due = @started + @session.schedule.due
-  if @session.is_listening_to(side) and @session.has_room(side) {
-    :listen_until(due)
-  } else {
-    :sleep_until(due)
-  }
+  if @session.may_send(side) { :listen_until(due) } else { :sleep_until(due) }
 }
 
 // Notes that one more of the cells that the caller collected has been written to its connection.

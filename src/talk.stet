@@ -56,7 +56,10 @@ pub fn handle_connection(edit connection: listener.Connection, tokens: config.To
   }
 
   // Once the cells have begun, send_goodbye mustn't add one that's off the schedule.
-  relay(edit connection, seat.place) catch _ { fail listener.EndReason.aborted }
+  relay(edit connection, seat.place) catch _ {
+    accept_last_frames(connection, seat.place)
+    fail listener.EndReason.aborted
+  }
 }
 
 fn meet_peer(edit connection: listener.Connection, tokens: config.Tokens) -> Seat {
@@ -119,7 +122,7 @@ fn relay(edit connection: listener.Connection, place: Place) {
       :listen_until(due) => {
         timeout = max(due - quiet_time - Clock.monotonic(), 0s)
         woke = connection.wait_for_more_input_or(never_woken, timeout, () => false)
-        if woke is :input { accept_frames(edit connection, place) }
+        if woke is :input { accept_buffered(edit connection, place) }
         if Clock.monotonic() >= due - quiet_time { sleep_until(due) }
       }
       :sleep_until(due) => sleep_until(due)
@@ -135,29 +138,49 @@ fn sleep_until(due: MonotonicTime) {
 }
 
 // Passes on each whole frame that has arrived, and leaves the rest of the input buffered.
-fn accept_frames(edit connection: listener.Connection, place: Place) {
-  // What's passed on is exactly what was taken from the input, stamped with the real time.
+fn accept_buffered(edit connection: listener.Connection, place: Place) {
+  // What's passed on is exactly what was taken from the input.
   claim Board.accept.calls.size == 1
   claim connection.consumed
     == old connection.consumed + stream_of(Board.accept.calls[0].args.frames)
+
+  connection.skip(accept_frames(connection.buffered(), place))
+}
+
+// Passes on what arrived before the connection broke. It reads the socket itself, since a
+// Connection refuses to once a write has failed.
+fn accept_last_frames(connection: listener.Connection, place: Place) {
+  var input = copy connection.buffered(), has_more = true
+  while has_more and Board.may_send(place) {
+    has_more = Net.read_some(connection.socket, edit input, 64 << 10) is :ok(count) and count > 0
+    input.remove_range(0, accept_frames(input, place))
+  }
+}
+
+// Passes on the whole frames that the input begins with, and returns their size.
+fn accept_frames(input: [u8], place: Place) -> Size {
+  // They're passed on as they came, stamped with the real time.
+  claim Board.accept.calls.size == 1
+  claim result <= input.size and input[..result] == stream_of(Board.accept.calls[0].args.frames)
   claim before Board.accept(_, _, now) { last Clock.monotonic() returned time and now == time }
 
-  var frames = List<Frame>(), is_too_large = false
+  var frames = List<Frame>(), size: Size = 0, is_too_large = false
   loop {
-    invariant connection.consumed == old connection.consumed + stream_of(frames)
+    invariant size <= input.size and input[..size] == stream_of(frames)
 
-    next = frame.first(connection.buffered()) catch frame.TooLarge(_) {
+    next = frame.first(input[size..]) catch frame.TooLarge(_) {
       is_too_large = true
       break
     }
 
     found = next else break
-    connection.skip(found.encoded_size())
+    size += found.encoded_size()
     frames.push(found)
   }
 
   Board.accept(place, frames, Clock.monotonic())
   if is_too_large { Board.refuse_large_message(place) }
+  size
 }
 
 fn send_payloads(edit connection: listener.Connection, place: Place, take payloads: List<Payload>) {
