@@ -288,6 +288,32 @@ test "nor does anything that the caller itself sends" {
   })
 }
 
+// How many cells the relay had written at each read that got some input. Work takes no time in a
+// scene, so only this order shows whether input would hold up a cell. The callers mustn't read.
+fn cells_before_each_read() -> List<Int> {
+  waited = Net.read.calls.filter(call => call.result is :ok(_)).filter_map(call => call.end_index)
+  polled = Net.read_some.calls
+    .filter(call => call.result is :ok(count) and count > 0)
+    .map(call => call.start_index)
+  cells = Net.write.calls.filter(call => cell.decode(call.args.bytes) is not none)
+  (waited + polled).map(index => cells.count(call => call.start_index < index))
+}
+
+test "a caller's input isn't handled while its peer's cell is due" {
+  with_quick_server(() => {
+    sockets = [("ann", "bob"), ("bob", "ann")].map(((name, peer)) => {
+      socket = net.connect("127.0.0.1", 8090)
+      socket.add(greeting(name, peer))
+      socket
+    })
+
+    wait(299ms)
+    for socket in sockets { socket.add(message("hi")) }
+    wait(50ms)
+    expect cells_before_each_read().sorted() == [0, 0, 6, 6]
+  })
+}
+
 test "a backlog changes the pace at a checkpoint, but not once the allowance is spent" {
   with_quick_server(() => {
     burst = message("x".repeat(30_000))
