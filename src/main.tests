@@ -299,18 +299,39 @@ fn cells_before_each_read() -> List<Int> {
   (waited + polled).map(index => cells.count(call => call.start_index < index))
 }
 
+fn connect_pair() -> List<net.Conn> {
+  [("ann", "bob"), ("bob", "ann")].map(((name, peer)) => {
+    socket = net.connect("127.0.0.1", 8090)
+    socket.add(greeting(name, peer))
+    socket
+  })
+}
+
 test "a caller's input isn't handled while its peer's cell is due" {
   with_quick_server(() => {
-    sockets = [("ann", "bob"), ("bob", "ann")].map(((name, peer)) => {
-      socket = net.connect("127.0.0.1", 8090)
-      socket.add(greeting(name, peer))
-      socket
-    })
-
+    sockets = connect_pair()
     wait(299ms)
     for socket in sockets { socket.add(message("hi")) }
     wait(50ms)
     expect cells_before_each_read().sorted() == [0, 0, 6, 6]
+  })
+}
+
+data Send { pause: u8, is_bob: Bool, size: u8 }
+
+test "whenever callers send, both of a beat's cells go before any input" (sends: [Send; 12]) {
+  sim.set_max_delay(0ms)
+  flags = "--listen 127.0.0.1:8090 --pace {each(3ms, 5ms)}"
+  scenarios.run(main, settings: flags.words().list() + [tokens], () => {
+    sockets = connect_pair()
+    for send in sends {
+      wait(40us * send.pause)
+      sockets[if send.is_bob { 1 } else { 0 }].add(message("x".repeat(send.size)))
+    }
+
+    wait(20ms)
+    counts = cells_before_each_read()
+    expect counts.size >= 2 and counts.all(cells => cells % 2 == 0)
   })
 }
 
