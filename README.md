@@ -105,6 +105,7 @@ Times here are when cells are *due*. That they leave then is only tested.
   pair is busy, and during a shutdown.
 - That the messages in a report are the ones in the relay's real writes, however a stall ends.
 - That a caller's last frames are still read when its connection breaks. That's tested on Linux.
+- That neither caller's input is handled between the two cells of a beat.
 - Reading the greeting, checking the token, the time limits, and that a connection gives up its own place.
 - That a session with a caller at fault ends as soon as it should. The switchboard is compared with a
   plain model, in sessions with every ending.

@@ -116,7 +116,9 @@ fn relay(edit connection: listener.Connection, place: Place) {
   loop {
     if listener.is_draining() { Board.stop(place) }
     (payloads, next) = Board.collect(place, Clock.monotonic())
+    has_sent = not payloads.is_empty()
     send_payloads(edit connection, place, payloads)
+    if has_sent { give_way() }
 
     match next {
       :listen_until(due) => {
@@ -137,6 +139,9 @@ fn sleep_until(due: MonotonicTime) {
   if Timer.sleep(due - Clock.monotonic()) is not :woke { fail listener.EndReason.aborted }
 }
 
+// Lets other connections send the cells that are due, before this one spends time on its input.
+fn give_way() { _ = tasks.sleep(0s) }
+
 // Passes on each whole frame that has arrived, and leaves the rest of the input buffered.
 fn accept_buffered(edit connection: listener.Connection, place: Place) {
   // What's passed on is exactly what was taken from the input.
@@ -152,6 +157,7 @@ fn accept_buffered(edit connection: listener.Connection, place: Place) {
 fn accept_last_frames(connection: listener.Connection, place: Place) {
   var input = copy connection.buffered(), has_more = true
   while has_more and Board.may_send(place) {
+    give_way()
     has_more = Net.read_some(connection.socket, edit input, 64 << 10) is :ok(count) and count > 0
     input.remove_range(0, accept_frames(input, place))
   }
