@@ -29,6 +29,32 @@ test "each caller prints the other's lines, and then its report" {
   })
 }
 
+test "a line keeps every byte but its line feed" {
+  with_relay(() => {
+    lines = "\u{feff}one\r\n\r\n two\t\0\r\r\nlast\r"
+    (_, bob) = tasks.all(() => call("ann", "bob", lines), () => call("bob", "ann", ""))
+    expect bob.stdout == lines + "\n" and bob.exit_code == 0
+  })
+}
+
+test "a line that's too long is refused without waiting for its end" {
+  ending = each("x", "\n")
+  with_relay(() => {
+    ann = start_command(arguments("ann", "bob"), program: "call")
+    ann.type_text("x".repeat((1 << 20) + 1) + ending)
+    expect ann.wait_for_exit(1s) == 1 and ann.stderr().contains("too long")
+  })
+}
+
+test "a line may be as long as the largest message" {
+  set_time_limit(120s)
+  with_relay(() => {
+    line = "x".repeat(1 << 20) + "\n"
+    (_, bob) = tasks.all(() => call("ann", "bob", line), () => call("bob", "ann", ""))
+    expect bob.stdout == line
+  })
+}
+
 test "a refusal is explained" {
   with_relay(() => {
     refused = call("eve", "bob", "hi\n")
