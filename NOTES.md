@@ -49,3 +49,4 @@
 - If the relay falls behind, it sends the overdue cells at once, and the schedule doesn't move.
 - Whatever a caller sends after it has finished is ignored.
 - `call` gives up on a relay that has been silent for three minutes.
+- `call` ends a line only at a line feed, and sends every other byte as it is.

@@ -5,6 +5,7 @@ import io
 import json { Json }
 import net
 import settings
+import streams
 import tasks
 import server/listener
 import /share/cell
@@ -55,14 +56,18 @@ fn main() {
 }
 
 fn send_lines(socket: net.Conn) {
-  io.each_stdin_line(line => {
-    send(socket, :message(Message.of(copy line) else fail CallError.line_too_long))
-  }) catch io.Error(e) {
-    if tasks.is_canceled() { return }  // The session is over.
-    fail e
-  }
+  var lines = streams.LineReader.new_fail_fast(frame.max_message_size + 1)
+  loop {
+    has_line = lines.next(() => io.read_stdin_chunk()) catch e {
+      if tasks.is_canceled() { return }  // The session is over.
+      if e is streams.LineTooLong(_) { fail CallError.line_too_long }
+      fail e
+    }
 
-  send(socket, :end)
+    if not has_line { return send(socket, :end) }
+    (body, _) = lines.line_with_ending().cut('\n')  // A carriage return is part of the message.
+    send(socket, :message(Message.of(copy body) else fail CallError.line_too_long))
+  }
 }
 
 // The relay may hold a sender back for as long as its pace requires. If the connection breaks,
