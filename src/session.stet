@@ -31,6 +31,13 @@ pub type Session {
     }
   }
 
+  // A caller has finished only if the last thing that it sent says so.
+  claim every side in 0..2 {
+    if @speech[side] is :finished {
+      @callers[1 - side].lane.accepted.ends_with([255, 255, 255, 255])
+    }
+  }
+
   // Only the operator can end a session between checkpoints, or cut short what a caller is owed.
   claim if @ending == :shutdown { @is_stopping }
   claim if @ending is not none and @ending != :shutdown {

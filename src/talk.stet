@@ -51,6 +51,10 @@ pub fn handle_connection(edit connection: listener.Connection, tokens: config.To
   claim before Board.refuse_large_message(place) { Board.join(place, _) returned true }
   claim before Board.stop(place) { Board.join(place, _) returned true }
 
+  // Nothing that a caller does can pass for a shutdown, which would end a session between
+  // checkpoints.
+  claim before Board.stop(_) { listener.is_draining() returned true }
+
   seat = meet_peer(edit connection, tokens) catch Refusal(refusal) {
     return send_cell(edit connection, refusal.cell())
   }
@@ -169,6 +173,10 @@ fn accept_frames(input: [u8], place: Place) -> Size {
   claim Board.accept.calls.size == 1
   claim result <= input.size and input[..result] == stream_of(Board.accept.calls[0].args.frames)
   claim before Board.accept(_, _, now) { last Clock.monotonic() returned time and now == time }
+
+  // A caller is refused exactly when the size that follows them is over the limit.
+  claim (Board.refuse_large_message called)
+    == (input[result..].be32(0) is some(header) and 1 << 20 < header < 0xffff_ffff)
 
   var frames = List<Frame>(), size: Size = 0, is_too_large = false
   loop {
