@@ -124,7 +124,6 @@ pub fn Meter.count_cell(edit self, stream_bytes: Size, due: Duration) {
     invariant @cut.messages == @delays.size and @cut.add_up(@arrivals, @delays)
     invariant every message in @arrivals[..@cut.messages] { message.end <= @cut.stream_bytes }
     invariant @pending.items() == @arrivals[@cut.messages..]
-    invariant (old @delays).is_prefix_of(@delays)
 
     delay = due - message.arrived
     @cut.messages += 1

@@ -159,6 +159,7 @@ pub fn Session.accept_all(edit self, sender: Side, frames: [Frame], now: Duratio
   claim @has_taken(old self, sender, frames, now)
 
   for at, frame in frames {
+    // The claim holds of the frames so far, and the session listens until one of them is the end.
     invariant @has_taken(old self, sender, frames[..at], now)
     invariant @is_listening_to(sender)
       == ((old self).is_listening_to(sender) and not frames[..at].any(each => each is :end))
