@@ -206,6 +206,19 @@ pub fn Session.collect(edit self, side: Side) -> List<Payload> {
   @callers[side].collect()
 }
 
+// Whether one more of the caller's cells counts as written, and none has been moved or changed.
+pub spec fn Session.has_written_cell(self, before: Session, side: Side) -> Bool {
+  caller = @callers[side]
+  was = before.callers[side]
+  [caller.meter.written] + caller.meter.unwritten.items() == was.meter.unwritten.items()
+    and identical(caller.lane, was.lane)
+    and caller.outbox == was.outbox
+    and caller.is_connected == was.is_connected
+    and identical(@callers[1 - side], before.callers[1 - side])
+    and identical(@schedule, before.schedule)
+    and @ending == before.ending
+}
+
 pub fn Session.mark_written(edit self, side: Side) { @callers[side].mark_written() }
 
 // Cuts every cell that's due by `now`.

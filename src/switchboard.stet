@@ -211,15 +211,7 @@ fn Call.next_for(self, side: Side, has_cells: Bool) -> Next {
 
 // Notes that one more of the cells that the caller collected has been written to its connection.
 pub fn Switchboard.mark_written(edit self, place: Place) {
-  spec before = (old @calls)[place.pair].session
-  claim @calls[place.pair].session.callers[place.side].meter.written
-    == before.callers[place.side].meter.unwritten.first()
-  claim identical(
-    @calls[place.pair].session.callers[1 - place.side],
-    before.callers[1 - place.side],
-  )
-  claim identical(@calls[place.pair].session.schedule, before.schedule)
-    and @calls[place.pair].session.ending == before.ending
+  claim @calls[place.pair].session.has_written_cell((old @calls)[place.pair].session, place.side)
   claim @differs_only_at(place.pair, old self)
 
   @call_at(place).session.mark_written(place.side)
