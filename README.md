@@ -58,7 +58,8 @@ Numbers are big-endian.
 - **The link into the relay,** which shows when its caller sends, and how much.
 - **When sessions start,** and how many there are.
 - **A cell's lateness.** On a quiet machine, it varied by about 0.1 ms. It does depend on load, by
-  tens of microseconds for the session's own, and by more if others keep the relay's one core busy.
+  tens of microseconds for the session's own, and by milliseconds if another pair floods the
+  relay's one core.
 
 ## What's proved
 Times here are when cells are *due*. That they leave then is only tested.
@@ -104,7 +105,8 @@ Times here are when cells are *due*. That they leave then is only tested.
   Tests watch the link while the caller or its peer drips, floods, stalls or vanishes, while another
   pair is busy, and during a shutdown.
 - That the messages in a report are the ones in the relay's real writes, however a stall ends.
-- That a caller's last frames are still read when its connection breaks. That's tested on Linux.
+- That a caller's last frames are read, each once, when its connection breaks. That relies on the
+  system keeping them after a reset, as Linux does.
 - That neither caller's input is handled between the two cells of a beat.
 - Reading the greeting, checking the token, the time limits, and that a connection gives up its own place.
 - That a session with a caller at fault ends as soon as it should. The switchboard is compared with a
