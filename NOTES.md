@@ -1,24 +1,7 @@
 # Notes
 
 ## Open questions about the spec
-- **Can the observer read the bytes?** The spec speaks only of size and timing, so the relay doesn't
-  encrypt. Whoever can read a link sees its messages, its token and which cells are filler.
-- **Should the link into the relay be disguised too?** The spec has the relay cut the messages, so
-  only what leaves it is paced. The link from a sender shows when it sends, and how much.
-- **Is keeping the same pace a choice?** Here it is, and it spends one of the allowance, because an
-  observer learns as much from a pace that stays as from one that changes. So a session that is
-  quiet at its last choice keeps the slowest pace for good.
-- **Should an allowance outlast its session?** Here each session gets a new one. Two callers can
-  have only one session at a time, but they can start another when it ends.
-- **Should `finished` mean that the peer has read everything?** Here it means that everything was
-  written to the peer's socket. A peer that stalls or vanishes can still lose what the system holds
-  for it, about 260 cells on loopback. To rule that out, callers would have to confirm what they read.
-- **Should delay include the time before the relay reads a message?** Here it doesn't. Of 4 MB sent
-  at once at a 1 ms pace, the last message took 4 s, and the report's largest delay was 1 s. The
-  report could also say how long each sender was held back, or waited for its peer.
-- **Should a session survive a long pause of the relay's machine?** Here a pause of 4,096 cells, or
-  20 s at a 5 ms pace, drops both callers, and the log says `caller_left`. The relay could instead
-  send every overdue cell, however many, or skip them and move the schedule.
+None.
 
 ## Rules that must always hold
 1. Every cell that I get is the same size, whatever is in it.
@@ -45,10 +28,10 @@
 - A caller waits 60 seconds for its peer, and can't name itself. It may send frames meanwhile.
 - A caller is `busy` if it's already waiting for that peer, or the two have a session.
 - The relay stops reading from a caller while 1 MiB or more of its frames are waiting, and a choice
-  made then is the fastest pace. Time spent held back, or waiting for the peer, isn't reported as delay.
-  Nor is a wait of up to 3 ms before each cell, when input is left alone.
+  made then is the fastest pace. Input is also left alone for up to 3 ms before each cell, which isn't
+  reported as delay.
 - A caller may be silent between messages for as long as it likes. It counts as having left if it's
-  silent for 60 seconds inside one, or closes its sending side before it has finished or been paired.
+  silent for 60 seconds inside one, or closes its sending side before it has finished.
 - So does a caller that accepts no bytes for 60 seconds, or falls more than 4,096 cells behind.
   A caller that counts as having left gets no report.
 - A caller has to read while it sends, since the relay doesn't read from one whose link is full.

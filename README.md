@@ -52,10 +52,24 @@ Numbers are big-endian.
 | `total_delay_ms`, `max_delay_ms` | From when the relay had a whole message to when its last cell was due |
 | `undelivered` | Messages that the relay took and didn't pass on |
 
+## Limits to know about
+- **Keeping the same pace spends a choice.** With the defaults, a session that's quiet for its first
+  80 seconds stays at the slowest pace, 5 KB/s, until it ends.
+- **Each session has its own allowance.** A pair that reconnects gets a new one, so add up
+  `revealed_bits` over its sessions.
+- **`finished` means written to the peer's socket,** and not read by the peer. One that stalls or
+  vanishes can still lose what the system holds for it, about 260 cells on loopback.
+- **Delay leaves out** the wait for a peer, the time before the relay reads a message, and any
+  lateness of the cells themselves.
+- **Pairs share the relay's time,** and aren't isolated from each other. A busy one can make another's
+  cells late.
+- **A caller that closes its sending side before it's paired has left,** even if it has finished. It
+  gets no cell.
+
 ## What it doesn't hide
 `revealed_bits` covers the schedule, and none of these:
 - **The bytes.** Nothing is encrypted, so use a tunnel wherever a link can be read.
-- **The link into the relay,** which shows when its caller sends, and how much.
+- **The link into the relay,** which isn't paced, and so shows when its caller sends, and how much.
 - **When sessions start,** and how many there are.
 - **A cell's lateness.** On a quiet machine, it varied by about 0.1 ms. It does depend on load, by
   tens of microseconds for the session's own, and by milliseconds if another pair floods the
