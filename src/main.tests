@@ -4,7 +4,7 @@ import net
 import sim
 import tasks
 import server/scenarios {
-  checkpoint, close, run_command, send_sigterm, wait, write_bytes, write_bytes_until,
+  checkpoint, close, main_host, run_command, send_sigterm, wait, write_bytes, write_bytes_until,
 }
 import /share/cell { Cell }
 import /share/frame { Frame }
@@ -711,5 +711,49 @@ test "a caller may be silent for long, but not in the middle of a message" {
     } else {
       expect without_filler(bob.cells) == message("hello") + end and report.ending is :finished
     }
+  })
+}
+
+// Pauses of the relay
+
+fn with_fast_server(scenario: fn()) {
+  sim.set_max_delay(0ms)
+  flags = "--listen 127.0.0.1:8090 --pace 1ms --interval 1s --allowance 0"
+  scenarios.run(main, settings: flags.words().list() + [tokens], scenario)
+}
+
+// Reads the cells of both callers until their connections end, while `meanwhile` acts.
+fn read_both(sockets: [net.Conn], meanwhile: concurrent fn()) -> [List<Cell>; 2] {
+  (ann, bob, _) = tasks.all(() => read_cells(sockets[0]), () => read_cells(sockets[1]), meanwhile)
+  [ann, bob]
+}
+
+// Returns as soon as the relay has written both callers this many cells.
+fn wait_for_cell(sockets: [net.Conn], number: Int) {
+  wait(1ms * (number - 20))
+  while cells_written().size < 2 * number { wait(1ms) }
+}
+
+test "a long pause of the relay ends the session, and both callers are told why" {
+  with_fast_server(() => {
+    since = checkpoint()
+    sockets = connect_pair()
+    sockets[1].add(end)
+    heard = read_both(sockets, () => {
+      wait_for_cell(sockets, 700)
+      main_host().pause(5s)
+      wait(1s)
+      sockets[0].add(message("hi"))
+    })
+
+    for cells in heard {
+      report = report_in(cells)
+      expect cells.size == 4797 and report.ending.name == "relay_stalled"
+      expect report.duration_ms == 4797 and report.revealed_bits == 3
+      expect report.sent.cells == 4797 and report.received.cells == 4797
+    }
+
+    wait(5s)
+    expect since.was_logged("{report_in(heard[0])}")
   })
 }
