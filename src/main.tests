@@ -716,9 +716,9 @@ test "a caller may be silent for long, but not in the middle of a message" {
 
 // Pauses of the relay
 
-fn with_fast_server(scenario: fn()) {
+fn with_one_pace(pace: Duration, scenario: fn()) {
   sim.set_max_delay(0ms)
-  flags = "--listen 127.0.0.1:8090 --pace 1ms --interval 1s --allowance 0"
+  flags = "--listen 127.0.0.1:8090 --pace {pace} --interval 1s --allowance 0"
   scenarios.run(main, settings: flags.words().list() + [tokens], scenario)
 }
 
@@ -729,18 +729,18 @@ fn read_both(sockets: [net.Conn], meanwhile: concurrent fn()) -> [List<Cell>; 2]
 }
 
 // Returns as soon as the relay has written both callers this many cells.
-fn wait_for_cell(sockets: [net.Conn], number: Int) {
+fn wait_for_cell(number: Int) {
   wait(1ms * (number - 20))
   while cells_written().size < 2 * number { wait(1ms) }
 }
 
 test "a long pause of the relay ends the session, and both callers are told why" {
-  with_fast_server(() => {
+  with_one_pace(1ms, () => {
     since = checkpoint()
     sockets = connect_pair()
     sockets[1].add(end)
     heard = read_both(sockets, () => {
-      wait_for_cell(sockets, 700)
+      wait_for_cell(700)
       main_host().pause(5s)
       wait(1s)
       sockets[0].add(message("hi"))
@@ -754,6 +754,56 @@ test "a long pause of the relay ends the session, and both callers are told why"
     }
 
     wait(5s)
+    expect since.was_logged("{report_in(heard[0])}")
+  })
+}
+
+// A later pause comes while the cells that the last one delayed are still being written.
+const pauses_in_cells: List<List<Int>> = [
+  [4080],
+  [4110],
+  [15_000],
+  [3000, 4110],
+  [2500, 2500, 2500],
+]
+
+test "however the relay pauses, a caller that keeps reading gets every cell and a true report" {
+  set_time_limit(120s)
+  pace = each(1ms, 5ms)
+  pauses = pauses_in_cells[each(0..pauses_in_cells.size)]
+
+  // Ann sends this much before the relay pauses, and the rest while it's paused.
+  (stream, split) =
+    each((message("hi"), 0), (message("hi"), 5), (message("x".repeat(300_000)), 200_000))
+  with_one_pace(pace, () => {
+    since = checkpoint()
+    sockets = connect_pair()
+    sockets[0].add(stream[..split])
+    sockets[1].add(end)
+    heard = read_both(sockets, () => {
+      wait(101ms)
+      tasks.all(
+        () => for cells in pauses {
+          main_host().pause(pace * cells)
+          wait(pace * cells + 10ms)
+        },
+        () => {
+          wait(1s)
+          _ = tasks.idle_write_timeout(forever, () => Net.write(sockets[0], stream[split..] + end))
+        },
+      )
+    })
+
+    is_long = pauses.any(cells => cells > 4096)
+    for cells in heard {
+      report = report_in(cells)
+      expect report.ending.name == if is_long { "relay_stalled" } else { "finished" }
+      expect report.received.cells == cells.size and report.duration_ms == (pace * cells.size).ms()
+    }
+
+    carried = without_filler(heard[1])
+    expect (stream + end).starts_with(carried) and (is_long or carried == stream + end)
+    wait(10s)
     expect since.was_logged("{report_in(heard[0])}")
   })
 }
