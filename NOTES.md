@@ -1,7 +1,9 @@
 # Notes
 
 ## Open questions about the spec
-None.
+- **Should a pause of the relay count toward a caller's 60 seconds of silence?** Here it does, if the
+  session outlasts the pause. At a 20 ms pace or slower, a caller that was partway through a message,
+  and none of whose bytes arrive during a pause of a minute, counts as having left.
 
 ## Rules that must always hold
 1. Every cell that I get is the same size, whatever is in it.
@@ -13,6 +15,10 @@ None.
 6. My messages go only to the caller that I named, and only if that caller named me.
 7. The report tells the truth about delay, waste and choices, and never understates what the
    schedule could have revealed.
+8. A report says `caller_left` only if a caller really left or failed to keep up, and `relay_stalled`
+   only if the relay fell behind.
+9. Nothing that a caller sends, or declines to read, can end a session between checkpoints while its
+   peer is still there.
 
 ## Other rules
 - A session starts at the slowest pace. Both directions share one pace, chosen by the larger backlog
@@ -23,8 +29,9 @@ None.
   That leaves out any that were being held back, or that a reset discarded on their way to the relay.
 - Once both callers have left, the session is over at once, and only the log has its report. Its
   duration runs to the first cell that wasn't cut.
-- A shutdown makes each session's next cell its report, and whatever was waiting is undelivered. A
-  caller that's behind may still get messages that its peer's report called undelivered.
+- A shutdown makes each session's next cell its report, and whatever was waiting is undelivered.
+- After a shutdown or a stall, a report doesn't wait for the peer's cells to be written. So a caller
+  that's behind may still get messages that its peer's report called undelivered.
 - A caller waits 60 seconds for its peer, and can't name itself. It may send frames meanwhile.
 - A caller is `busy` if it's already waiting for that peer, or the two have a session.
 - The relay stops reading from a caller while 1 MiB or more of its frames are waiting, and a choice
@@ -38,7 +45,11 @@ None.
 - A message counts as carried once its last cell has been written to its caller's socket. Every other
   byte of the cells that were cut for a connected caller is wasted, even if they were never written.
 - If the relay falls behind, it sends the overdue cells at once, and the schedule doesn't move.
-  They count toward the 4,096 that a caller may be behind.
+  They count toward the 4,096 that a caller may be behind, but can't get one dropped that had kept up.
+- A caller has kept up unless two checks in a row find the same cell waiting for it. They're 100 ms
+  apart, and one that's 100 ms late itself doesn't count.
+- A stall gives way to any other ending at or before its cell. Whatever a caller sent during the pause
+  isn't taken, so it's neither carried nor counted as undelivered.
 - Whatever a caller sends after it has finished is ignored.
 - `call` gives up on a relay that has been silent for three minutes.
 - `call` ends a line only at a line feed, and sends every other byte as it is. It prints a message

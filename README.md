@@ -5,7 +5,8 @@ way out. Both callers get a 1,024-byte cell at every beat, with filler when ther
 
 The pace can change only at a *checkpoint*, every ten seconds. There the relay picks the slowest pace
 on its menu that can clear the backlog by the next one, or else the fastest. After eight such
-choices, the pace is fixed. A session also ends only at a checkpoint, and its last cell is a report.
+choices, the pace is fixed. A session also ends only at a checkpoint, unless the relay is shut down
+or stalls. Its last cell is a report.
 
 ## Running it
 
@@ -42,7 +43,7 @@ Numbers are big-endian.
 
 | In the report | |
 |-|-|
-| `ending` | `finished`, `caller_left`, `message_too_large` or `shutdown` |
+| `ending` | `finished`, `caller_left`, `message_too_large`, `shutdown` or `relay_stalled` |
 | `duration_ms` | When the last cell was due |
 | `pace_choices`, `allowance` | The choices made, and allowed |
 | `revealed_bits` | The most that the schedule gave away: the bits needed to write down each choice, and the checkpoint at which the session ended |
@@ -53,6 +54,9 @@ Numbers are big-endian.
 | `undelivered` | Messages that the relay took and didn't pass on |
 
 ## Limits to know about
+- **A long pause of the relay ends its sessions.** If it finds more than 4,096 of a session's cells
+  overdue, which is about 20 seconds at a 5 ms pace, it sends the first 4,096. The next cell is the
+  report, which says `relay_stalled`. `call` waits only three minutes for the relay to come back.
 - **Keeping the same pace spends a choice.** With the defaults, a session that's quiet for its first
   80 seconds stays at the slowest pace, 5 KB/s, until it ends.
 - **Each session has its own allowance.** A pair that reconnects gets a new one, so add up
@@ -89,9 +93,11 @@ Times here are when cells are *due*. That they leave then is only tested.
   an interval apart, and once the allowance is spent, the pace never changes.
 - A choice is the slowest pace that can clear the larger backlog. It's the fastest if none can, or if
   a sender was being held back.
-- Apart from a shutdown, a session ends only at a checkpoint, with all that was sent written to a
-  caller that's connected and has kept to the size limit. It does end at one if all has been said
-  and carried.
+- Apart from a shutdown or a stall, a session ends only at a checkpoint, with all that was sent
+  written to a caller that's connected and has kept to the size limit. It does end at one if all has
+  been said and carried.
+- A stall ends a session only at the 4,097th cell that's found overdue at one time, and only if nothing
+  else ends it there. While it has a caller, no more than 4,096 are cut at one time.
 
 **Messages**
 - A connection joins as the owner of its token, and sends and collects only at the place that it got.
@@ -111,6 +117,9 @@ Times here are when cells are *due*. That they leave then is only tested.
 - A carried message's delay runs from when it was accepted to when its last cell was due, and is above
   zero. The report has their sum and the largest, rounded down to milliseconds.
 - It says `finished` only if both callers finished and no message is undelivered.
+- A session ends with `caller_left` only if a connection gave up its place, or a caller was dropped.
+  One is dropped only with 4,096 cells waiting, and after two checks that each found some, since it
+  last collected any.
 - Two sessions on one schedule stay on one unless a counted choice picks different paces, or one ends.
   `revealed_bits` is enough to number every run of picks, with every checkpoint so far to end at.
 
@@ -118,7 +127,10 @@ Times here are when cells are *due*. That they leave then is only tested.
 - That a connection keeps reading, wakes when a cell is due, and writes every batch that it collects.
   Tests watch the link while the caller or its peer drips, floods, stalls or vanishes, while another
   pair is busy, and during a shutdown.
-- That the messages in a report are the ones in the relay's real writes, however a stall ends.
+- That the messages in a report are the ones in the relay's real writes, however a caller's stall ends.
+- That cells are found overdue only when the relay is late, even if neither caller reads, and that
+  checks count against a caller only while the relay is running. Tests pause the relay for different
+  times, once or several times in a row, while callers send or don't read.
 - That a caller's last frames are read, each once, when its connection breaks. That relies on the
   system keeping them after a reset, as Linux does.
 - That neither caller's input is handled between the two cells of a beat.
@@ -128,7 +140,7 @@ Times here are when cells are *due*. That they leave then is only tested.
 - That sessions which report at most n bits have at most 2^n timelines among them. That's tried for
   every timeline of a short session, with menus of one to eight paces.
 - The options, and the report's form in JSON and in the log.
-- `call`, with injected faults, and the built relay, with the largest messages and 50 pairs.
+- `call`, with injected faults, and the built relay, with the largest messages, 50 pairs and a pause.
 
 That a report fits in a cell, that a connection's session still exists, that no more cells are
 written than were cut, and that no count overflows are checked at run time. The proofs say nothing
@@ -138,4 +150,4 @@ about a run that fails one of those checks.
 share/ has the formats of cells and frames, and src/call/ has the caller. In src/, `terms` and
 `schedule` decide when cells are due, `lane`, `meter` and `caller` fill and count them, and `session`
 puts those together, with no clock or socket. `switchboard` holds all the sessions, and `talk` serves
-one connection. src/model.tests is the plain model.
+one connection and runs the checks. src/model.tests is the plain model.

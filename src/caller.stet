@@ -4,7 +4,7 @@ import /share/frame { Frame }
 import ./lane { Lane }
 import ./meter { Meter }
 
-// A caller that falls further behind than this many cells is disconnected.
+// A caller that's lagging is disconnected once it's further behind than this many cells.
 pub const max_outbox_size = 4096
 
 pub type Caller {
@@ -12,11 +12,11 @@ pub type Caller {
   pub readonly meter: Meter = Meter(),
   pub readonly outbox: List<Payload> = [],  // cells that have come due, for its connection to send
   pub readonly is_connected: Bool = true,
+  pub readonly missed_checks: Size = 0,  // the checks since it last collected that found cells
   pub readonly collected: ProofOnly<List<u8>> = proof_only([]),
 }
   // Without their filler, a connected caller's cells are exactly what has left its lane.
   claim if @is_connected { @lane.carried == @collected + without_filler(@outbox) }
-  claim @outbox.size <= max_outbox_size
 
   // One that was dropped got the start of that. Either way, the meter counts just what it got.
   claim (@collected + without_filler(@outbox)).is_prefix_of(@lane.carried)
@@ -31,6 +31,14 @@ pub spec fn without_filler(payloads: [Payload]) -> [u8] {
 
 pub fn Caller.new() -> Caller { Caller {} }
 
+// Whether it has left cells waiting from one check to another. Their number alone can't tell, since
+// a relay that's late cuts thousands at once.
+pub fn Caller.is_lagging(self) -> Bool { @missed_checks >= 2 }
+
+pub fn Caller.check_progress(edit self) {
+  if not @outbox.is_empty() { @missed_checks += 1 }
+}
+
 pub fn Caller.enqueue(edit self, frame: Frame, now: Duration) {
   claim @lane.accepted == old @lane.accepted + frame.encode()
   claim @outbox == old @outbox and @is_connected == old @is_connected
@@ -42,16 +50,18 @@ pub fn Caller.enqueue(edit self, frame: Frame, now: Duration) {
 // Cuts the cell that's due, which is filler if nothing is waiting.
 pub fn Caller.cut_cell(edit self, due: Duration) {
   proved require @meter.all_arrived_before(due)
-  claim @is_connected == (old @is_connected and old @outbox.size < max_outbox_size)
+  claim @is_connected == (old @is_connected and (old @outbox.size < 4096 or @missed_checks < 2))
+  claim @missed_checks == old @missed_checks
   claim if @is_connected { @outbox.size == old @outbox.size + 1 }
   claim @lane.accepted == old @lane.accepted
   claim @lane.backlog() == max(old @lane.backlog() - cell.capacity, 0)
   claim @meter.has_counted_cell(old @meter, due) or not @is_connected
   claim if not @is_connected { @meter.pending.is_empty() }
 
+  if @is_lagging() and @outbox.size >= max_outbox_size { @is_connected = false }
+
   // The lane drains even with nobody there. If it backed up, the peer's link would show that early.
   payload = @lane.cut()
-  if @outbox.size == max_outbox_size { @is_connected = false }
   if not @is_connected { return @meter.write_off() }
   @meter.count_cell(payload.size, due)
   @outbox.push(payload)
@@ -64,10 +74,11 @@ pub fn Caller.count_report_cell(edit self, due: Duration) {
 }
 
 pub fn Caller.collect(edit self) -> List<Payload> {
-  claim result == old @outbox and @outbox.is_empty()
+  claim result == old @outbox and @outbox.is_empty() and @missed_checks == 0
   claim @collected == old @collected + without_filler(result)
 
   @collected = proof_only(@collected + without_filler(@outbox))
+  @missed_checks = 0
   replace(edit @outbox, [])
 }
 

@@ -44,6 +44,7 @@ fn main() {
       port => Console.line("listening on {options.listen.line_with_port(port)}"),
       connection => talk.handle_connection(edit connection, tokens),
       talk.send_goodbye,
+      background: talk.keep_time,
     )
     if not has_listened { tasks.quit(1) }
   }

@@ -728,33 +728,113 @@ fn read_both(sockets: [net.Conn], meanwhile: concurrent fn()) -> [List<Cell>; 2]
   [ann, bob]
 }
 
-// Returns as soon as the relay has written both callers this many cells.
-fn wait_for_cell(number: Int) {
-  wait(1ms * (number - 20))
-  while cells_written().size < 2 * number { wait(1ms) }
+// Pauses a relay with a 1 ms pace between cells 700 and 701, until this many are overdue.
+fn pause_after_cell_700(overdue: Int) {
+  wait(680ms)
+  while cells_written().size < 2 * 700 { wait(1ms) }
+  main_host().pause(1ms * (overdue - 1))  // The loop ends just as cell 701 comes due.
 }
 
 test "a long pause of the relay ends the session, and both callers are told why" {
+  overdue = each(5000, 4097)
   with_one_pace(1ms, () => {
     since = checkpoint()
     sockets = connect_pair()
     sockets[1].add(end)
     heard = read_both(sockets, () => {
-      wait_for_cell(700)
-      main_host().pause(5s)
+      pause_after_cell_700(overdue)
       wait(1s)
       sockets[0].add(message("hi"))
     })
 
     for cells in heard {
       report = report_in(cells)
-      expect cells.size == 4797 and report.ending.name == "relay_stalled"
+      expect cells.size == 4797 and report.ending is :relay_stalled
       expect report.duration_ms == 4797 and report.revealed_bits == 3
       expect report.sent.cells == 4797 and report.received.cells == 4797
     }
 
     wait(5s)
     expect since.was_logged("{report_in(heard[0])}")
+  })
+}
+
+test "a session goes on after a pause that leaves just 4,096 cells overdue" {
+  with_one_pace(1ms, () => {
+    sockets = connect_pair()
+    sockets[1].add(end)
+    heard = read_both(sockets, () => {
+      pause_after_cell_700(overdue: 4096)
+      wait(4199ms)
+      sockets[0].add(end)
+    })
+
+    for cells in heard {
+      expect report_in(cells).ending is :finished and report_in(cells).duration_ms == 5000
+    }
+  })
+}
+
+test "a session that was ready to end keeps its ending through a pause" {
+  with_one_pace(1ms, () => {
+    sockets = connect_pair()
+    for socket in sockets { socket.add(message("hi") + end) }
+    heard = read_both(sockets, () => pause_after_cell_700(overdue: 5000))
+    for cells in heard {
+      expect report_in(cells).ending is :finished and report_in(cells).duration_ms == 1000
+    }
+  })
+}
+
+test "callers that both stop reading can't pass for a stall of the relay" {
+  // Their links hold 64 cells, and the relay is writing one more.
+  (silence, is_dropped) = each((4150ms, false), (4170ms, true), (10s, true))
+  with_one_pace(1ms, () => {
+    since = checkpoint()
+    sockets = connect_pair()
+    sockets[1].add(end)
+    wait(silence)
+    heard = read_both(sockets, () => { _ = Net.write(sockets[0], end) })
+    for cells in heard {
+      expect cells.any(each => each.kind is :report) == not is_dropped
+    }
+
+    wait(5s)
+    expect since.was_logged(if is_dropped { "ending=caller_left" } else { "ending=finished" })
+  })
+}
+
+test "a caller that wasn't reading before a pause is still dropped, and its peer is not" {
+  // Bob is dropped at about cell 4,160, and the next checkpoint is at 5,000.
+  (start, ending, cells) = each((700ms, Ending.relay_stalled, 4797), (2s, Ending.caller_left, 5000))
+  with_one_pace(1ms, () => {
+    sockets = connect_pair()
+    sockets[1].add(end)
+    (ann, bob) = tasks.all(
+      () => read_cells(sockets[0]),
+      () => {
+        wait(start)
+        main_host().pause(5s)
+        wait(6s)
+        read_cells(sockets[1])
+      },
+    )
+    expect report_in(ann).ending == ending and (ann.size - cells).abs() <= 3
+    expect bob.all(each => each.kind is :stream)
+  })
+}
+
+test "a pause that ends the session isn't taken for silence in the middle of a message" {
+  start = 100ms + 1ms * each(0..5)
+  with_one_pace(5ms, () => {
+    sockets = connect_pair()
+    sockets[0].add(message("hello")[..6])
+    heard = read_both(sockets, () => {
+      wait(start)
+      main_host().pause(2m)
+    })
+
+    for cells in heard { expect report_in(cells).ending is :relay_stalled }
   })
 }
 
@@ -797,7 +877,7 @@ test "however the relay pauses, a caller that keeps reading gets every cell and 
     is_long = pauses.any(cells => cells > 4096)
     for cells in heard {
       report = report_in(cells)
-      expect report.ending.name == if is_long { "relay_stalled" } else { "finished" }
+      expect report.ending == if is_long { Ending.relay_stalled } else { :finished }
       expect report.received.cells == cells.size and report.duration_ms == (pace * cells.size).ms()
     }
 

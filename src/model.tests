@@ -92,9 +92,12 @@ pub fn Model.take_payloads(edit self, side: Int) -> List<List<u8>> {
 pub fn Model.write(edit self, side: Int, payload: [u8]) { @parties[side].written += payload.size }
 
 pub fn Model.run_until(edit self, now: Duration) {
+  var overdue = 0
   while @ending is none and @due <= now {
+    overdue += 1
     is_checkpoint = @due >= (@checkpoints.last() else 0s) + @terms.interval
     @ending = if @is_stopping { :shutdown } else if is_checkpoint { @reason_to_end() } else { none }
+    if @ending is none and overdue > 4096 { @ending = :relay_stalled }
     if @ending is not none {
       for edit party in @parties {
         if party.is_connected { party.cells += 1 }

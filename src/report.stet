@@ -7,6 +7,7 @@ pub type Ending =
   | caller_left        // A caller's connection closed, or it stopped reading.
   | message_too_large  // A caller began a message that's over the limit.
   | shutdown           // The relay is stopping.
+  | relay_stalled      // The relay itself fell too far behind the schedule.
 
 // One caller's account of a session.
 pub data Report {

@@ -8,6 +8,9 @@ import ./report { Ending, Report }
 import ./schedule { Schedule }
 import ./terms { Terms, max_backlog }
 
+// A relay that finds more of a session's cells overdue than this has stalled.
+const max_overdue_cells = 4096
+
 pub type Side = Int where 0 <= it <= 1
 
 pub fn peer_of(side: Side) -> Side { 1 - side }
@@ -38,9 +41,10 @@ pub type Session {
     }
   }
 
-  // Only the operator can end a session between checkpoints, or cut short what a caller is owed.
+  // Only a shutdown or a stall of the relay can end a session between checkpoints, or cut short
+  // what a caller is owed.
   claim if @ending == :shutdown { @is_stopping }
-  claim if @ending is not none and @ending != :shutdown {
+  claim if @ending is not none and @ending != :shutdown and @ending != :relay_stalled {
     @schedule.due - @schedule.last_checkpoint >= @schedule.terms.interval and every side in 0..2 {
       if @callers[side].is_connected and @speech[side] is not :too_large {
         @callers[side].lane.backlog() == 0
@@ -63,6 +67,13 @@ pub type Session {
   }
 
   claim every method { @follows(old self) }
+
+  // Only a check counts against a caller.
+  claim every method except [check_progress] {
+    every side in 0..2 {
+      @callers[side].missed_checks <= old @callers[side].missed_checks
+    }
+  }
 
 // Whether this is the earlier session, some time later. Its terms and its past cells are the same,
 // its pace has changed only by counted choices, and if it had ended, it has no more cells.
@@ -221,7 +232,30 @@ pub spec fn Session.has_written_cell(self, before: Session, side: Side) -> Bool 
 
 pub fn Session.mark_written(edit self, side: Side) { @callers[side].mark_written() }
 
-// Cuts every cell that's due by `now`.
+// Whether a check has counted against just the callers that had cells waiting, and has left their
+// cells and the schedule alone.
+pub spec fn Session.has_checked(self, before: Session) -> Bool {
+  identical(self, Session { ..before, callers: @callers }) and every side in 0..2 {
+    was = before.callers[side]
+    caller = @callers[side]
+    caller.missed_checks == was.missed_checks + (if was.outbox.is_empty() { 0 } else { 1 })
+      and identical(caller.lane, was.lane)
+      and identical(caller.meter, was.meter)
+      and caller.outbox == was.outbox
+      and caller.is_connected == was.is_connected
+  }
+}
+
+// Notes which callers have cells waiting.
+pub fn Session.check_progress(edit self) {
+  claim @has_checked(old self)
+
+  @callers[0].check_progress()
+  @callers[1].check_progress()
+}
+
+// Cuts every cell that's due by `now`. If it finds too many overdue, it takes the relay to have
+// stalled, so it has to be called regularly even while no connection is ready for a cell.
 pub fn Session.run_until(edit self, now: Duration) {
   claim @ending is not none or @schedule.due > now
   claim if old @schedule.due > now { identical(self, old self) }
@@ -236,11 +270,20 @@ pub fn Session.run_until(edit self, now: Duration) {
     }
   }
 
-  // Those cells wait to be collected, and a caller is dropped only for leaving 4,096 of them.
+  // The relay has stalled only if it cut 4,096 cells here, and the next was overdue too. It cuts no
+  // more than that while there's a caller to get them.
+  spec limit = (old @schedule).past.size + 4096
+  claim if @ending == :relay_stalled and old @ending is none { @schedule.past.size == limit }
+  claim if @callers[0].is_connected or @callers[1].is_connected { @schedule.past.size <= limit }
+
+  // Those cells wait to be collected. A caller is dropped only for leaving 4,096 of them, and only
+  // if it was lagging already, so lateness of the relay alone drops nobody.
   claim every side in 0..2 { @callers[side].collected == old @callers[side].collected }
   claim every side in 0..2 {
     @callers[side].is_connected == old @callers[side].is_connected
-      or (not @callers[side].is_connected and @callers[side].outbox.size == 4096)
+      or (not @callers[side].is_connected
+        and @callers[side].outbox.size >= 4096
+        and old @callers[side].missed_checks >= 2)
   }
 
   // The pace changes only by a counted choice at a checkpoint, while the allowance lasts.
@@ -249,9 +292,11 @@ pub fn Session.run_until(edit self, now: Duration) {
     @schedule.pace == old @schedule.pace
   }
 
-  // Before the next checkpoint, whatever is waiting, there's no choice, and no end but a shutdown.
+  // Before the next checkpoint, whatever is waiting, there's no choice, and no end but a shutdown
+  // or a stall.
   claim if now - old @schedule.last_checkpoint < @schedule.terms.interval {
-    @schedule.choices == old @schedule.choices and (@ending == old @ending or old @is_stopping)
+    @schedule.choices == old @schedule.choices
+      and (@ending == old @ending or old @is_stopping or @ending == :relay_stalled)
   }
 
   // After a shutdown, the next cell is the last.
@@ -268,17 +313,37 @@ pub fn Session.run_until(edit self, now: Duration) {
   claim never uses Schedule.advance except [Session.pulse]
   claim never uses Caller.cut_cell except [Session.pulse]
 
-  while @ending is none and @schedule.due <= now { @pulse() }
+  var count: Size = 0
+  while @ending is none and @schedule.due <= now {
+    invariant @schedule.past.size
+      == old @schedule.past.size + count - if @ending is none or count == 0 { 0 } else { 1 }
+    invariant if @has_caller() { @schedule.past.size <= limit }
+    invariant if @ending == :relay_stalled and old @ending is none { @schedule.past.size == limit }
+    invariant if now - old @schedule.last_checkpoint < @schedule.terms.interval {
+      @schedule.last_checkpoint == old @schedule.last_checkpoint
+        and @schedule.choices == old @schedule.choices
+        and (@ending == old @ending or old @is_stopping or @ending == :relay_stalled)
+    }
+
+    @pulse(has_stalled: count == max_overdue_cells and @has_caller())
+    count += 1
+  }
 }
 
+fn Session.has_caller(self) -> Bool { @callers[0].is_connected or @callers[1].is_connected }
+
 // Gives both callers the cell that's due, or ends the session, whose report is then that cell.
-fn Session.pulse(edit self) {
+fn Session.pulse(edit self, has_stalled: Bool) {
   require @ending is none
 
-  // Only the operator can end a session between checkpoints.
-  claim if @ending is not none {
+  // Only a shutdown or a stall can end a session between checkpoints.
+  claim if @ending is not none and not has_stalled {
     old @is_stopping or @schedule.due - @schedule.last_checkpoint >= @schedule.terms.interval
   }
+
+  // A stall ends the session, and gives way to any other reason to end it here.
+  claim (@ending == :relay_stalled) == (has_stalled and (old self).ending_now() is none)
+  claim if has_stalled { @ending is not none }
 
   claim if @ending is not none { identical(@schedule, old @schedule) }
 
@@ -323,7 +388,8 @@ fn Session.pulse(edit self) {
   }
 
   due = @schedule.due
-  if @ending_now() is some(ending) {
+  if @ending_now() is not none or has_stalled {
+    ending = @ending_now() else :relay_stalled
     @callers[0].count_report_cell(due)
     @callers[1].count_report_cell(due)
     @ending = ending

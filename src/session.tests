@@ -57,6 +57,7 @@ test "a caller that takes no cells is dropped, and its peer misses none" {
   while session.ending is none {
     session.run_until(session.schedule.due)
     count += session.deliver(1).size
+    session.check_progress()
   }
 
   expect session.ending == :caller_left

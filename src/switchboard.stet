@@ -23,6 +23,7 @@ pub shared port Board = Switchboard {
   stop,
   collect,
   mark_written,
+  keep_time,
   leave,
 }
 
@@ -172,6 +173,7 @@ pub fn Switchboard.collect(edit self, place: Place, now: MonotonicTime) -> (List
     and @calls[place.pair].session.callers[place.side].outbox.is_empty()
   claim @calls[place.pair].session.callers[place.side].collected
     == caller.collected + without_filler(result.0)
+  claim @calls[place.pair].session.callers[place.side].missed_checks == 0
   claim identical(@calls[place.pair].session.callers[place.side].lane, caller.lane)
   claim identical(
     @calls[place.pair].session.callers[1 - place.side],
@@ -215,6 +217,34 @@ pub fn Switchboard.mark_written(edit self, place: Place) {
   claim @differs_only_at(place.pair, old self)
 
   @call_at(place).session.mark_written(place.side)
+}
+
+// Cuts every session's cells that are due, and may then note which callers have some waiting.
+pub fn Switchboard.keep_time(edit self, now: MonotonicTime, checks_progress: Bool) {
+  claim @waiting == old @waiting
+  claim every pair, before in old @calls {
+    @calls.get(pair) is some(call) and call.has_kept_time(before, now, checks_progress)
+  }
+
+  for _, edit call in @calls { call.keep_time(now, checks_progress) }
+}
+
+spec fn Call.has_kept_time(self, before: Call, now: MonotonicTime, checks_progress: Bool) -> Bool {
+  @started == before.started
+    and @has_left == before.has_left
+    and @session.follows(before.session)
+    and if checks_progress {
+      @session.has_checked(before.session_at(now))
+    } else {
+      identical(@session, before.session_at(now))
+    }
+}
+
+fn Call.keep_time(edit self, now: MonotonicTime, checks_progress: Bool) {
+  claim @has_kept_time(old self, now, checks_progress)
+
+  @session.run_until(now - @started)
+  if checks_progress { @session.check_progress() }
 }
 
 // Gives up a place. The second caller to leave a session gets its report, as side 0 saw it.

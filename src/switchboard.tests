@@ -20,6 +20,33 @@ test "a frame can't ride in a cell that was due before it came, even if that's s
   expect report.received.total_delay_ms == 100 and report.received.max_delay_ms == 100
 }
 
+test "a pause drops no caller that had kept up, whichever connection or check comes first" {
+  places = [place_of("ann", "bob"), place_of("bob", "ann")]
+  start = Clock.monotonic()
+  var board = Switchboard(Terms { ..small, allowance: 0 })
+  for place in places { expect board.join(place, start) }
+
+  // The pause begins when ann has had the first cell, and a check has just found bob's waiting.
+  _ = board.collect(places[0], start + 100ms)
+  board.keep_time(start + 100ms, checks_progress: true)
+  overdue = each(4096, 4097)
+  var now = start + 100ms * (1 + overdue)
+  if each(false, true) { board.keep_time(now, checks_progress: false) }
+  if each(false, true) { board.accept(places[each(0, 1)], [:message("hi")], now) }
+
+  var cells = [1, 0]
+  for side in each([0, 1], [1, 0]) {
+    cells[side] += board.collect(places[side], now).0.size
+    now += 200ms
+  }
+
+  for side, place in places {
+    (payloads, next) = board.collect(place, now)
+    expect cells[side] + payloads.size == if overdue == 4096 { 4101 } else { 4097 }
+    expect (next is :report(report) and report.ending is :relay_stalled) == (overdue == 4097)
+  }
+}
+
 // Two pairs, which both have ann in them.
 table Seat   | pair: Size | side: Side | caller: Str | peer: Str {
   ann_to_bob | 0          | 0          | "ann"       | "bob"
@@ -159,6 +186,7 @@ fn play(seed: u64) -> List<Report> {
   for _ in 0..80 {
     world.act(Seat.all[rng.below(4)], draw_act(edit rng))
     world.now += [0s, 333us, 10ms, 100ms, 600ms][rng.below(5)]
+    if rng.below(100) == 0 { world.now += terms.slowest() * (4080 + rng.below(40)) }
   }
 
   for act in [Act.finish] + List.filled(7, Act.collect) + [Act.leave] {

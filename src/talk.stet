@@ -1,4 +1,4 @@
-// Handles one caller's connection.
+// Handles one caller's connection, and keeps time for those that are waiting to write.
 import net
 import tasks
 import server/auth_throttle
@@ -7,6 +7,7 @@ import server/listener
 import /share/cell { Cell, Payload }
 import /share/frame { Frame, stream_of }
 import ./refusal { Refusal }
+import ./session { Session }
 import ./switchboard { Board, Place, paired, place_of }
 import ./terms { Terms }
 
@@ -17,12 +18,27 @@ const never_woken = tasks.Notify.new()
 // Input is left alone for this long before each cell, so that handling it doesn't delay the cell.
 const quiet_time = 3ms
 
+const check_interval = 100ms
+
 pub fn options(terms: Terms) -> listener.Options {
   listener.Options {
     shutdown_timeout: terms.slowest() + 4s,  // A session's report has to wait for its cell.
     files_per_connection: 0,
     memory_per_connection: 20 << 20,  // A full backlog of empty messages was measured at 16 MB.
     limits: tasks.Limits { cpu: :per_slice(10s), memory: 64 << 20 },
+  }
+}
+
+// Keeps each session up to date even while all its connections are waiting to write. Otherwise
+// callers that stop reading could leave cells overdue, which would pass for a stall of the relay.
+pub fn keep_time() {
+  loop {
+    started = Clock.monotonic()
+    if tasks.sleep(check_interval) is not :woke { return }
+    now = Clock.monotonic()
+
+    // If the relay itself was held up, the callers have had no chance to take their cells.
+    Board.keep_time(now, checks_progress: now - started < check_interval * 2)
   }
 }
 
@@ -54,6 +70,9 @@ pub fn handle_connection(edit connection: listener.Connection, tokens: config.To
   // Nothing that a caller does can pass for a shutdown, which would end a session between
   // checkpoints.
   claim before Board.stop(_) { listener.is_draining() returned true }
+
+  // Nor can it cause a check, which could count against its peer.
+  claim never uses Session.check_progress
 
   seat = meet_peer(edit connection, tokens) catch Refusal(refusal) {
     return send_cell(edit connection, refusal.cell())

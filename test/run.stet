@@ -1,12 +1,13 @@
-// Runs the built relay on real sockets, at its fastest pace, with the largest messages, many pairs
-// and callers that hang up. It speaks the protocol as README.md describes it, and shares no code
-// with the relay.
+// Runs the built relay on real sockets, at its fastest pace, with the largest messages, many pairs,
+// callers that hang up and a pause. It speaks the protocol as README.md describes it, and shares no
+// code with the relay.
 import exec
 import json
 import net
 import random
 import settings
 import tasks
+import unix
 
 const pairs = 50
 const end: [u8] = [255, 255, 255, 255]
@@ -100,7 +101,25 @@ fn hang_up(port: net.Port, caller: Int) {
   }
 }
 
-fn with_relay<E>(flags: Str, scenario: fn(net.Port) fails E) {
+// One caller is still sending when the relay goes on, and input that's unread mustn't cost it its
+// report.
+fn sit_out_pause(port: net.Port, caller: Int) {
+  socket = greet(port, caller)
+  stream = if caller == 0 { message(1 << 20, 0).repeat(20) } else { [] }
+  (bytes, _) = tasks.all(() => read_all(socket), () => socket.add(stream))
+  report = json.parse(without_filler(bytes).1)
+  if report.at("ending").text() != "relay_stalled" { panic("the pause wasn't reported") }
+  if report.at("received").at("cells").int() != bytes.size / 1024 { panic("cells were miscounted") }
+}
+
+fn pause(relay: exec.Child) {
+  for (delay, signal) in [(1s, unix.SignalKind.stop), (5s, unix.SignalKind.cont)] {
+    _ = tasks.sleep(delay)
+    if Exec.signal(relay, signal, false) is not :done { panic("the relay couldn't be signaled") }
+  }
+}
+
+fn with_relay<E>(flags: Str, scenario: fn(net.Port, exec.Child) fails E) {
   program = Env.get("PROGRAM") else panic("PROGRAM isn't set")
   port = settings.port("PORT") else panic("PORT isn't set")
   words: List<Text> = "--listen 127.0.0.1:{port} {flags}".words().map(word => copy word)
@@ -115,16 +134,23 @@ fn with_relay<E>(flags: Str, scenario: fn(net.Port) fails E) {
     exec.start(exec.any_program(program, words), start) else panic("the relay didn't start")
   if Exec.stream(server, :output)?.next() is none { panic("the relay didn't start") }
 
-  tasks.limit_waits(50s, () => scenario(port))
+  tasks.limit_waits(50s, () => scenario(port, server))
   if exec.stop(server, :term, 10s) is not :exited(0) { panic("the relay didn't stop cleanly") }
 }
 
 fn main() {
   flags = "--pace 1ms --pace 10ms --pace 50ms --interval 500ms --allowance 1000"
-  with_relay(flags, port => tasks.each_index(2 * pairs, caller => call(port, caller)))
+  with_relay(flags, (port, _) => tasks.each_index(2 * pairs, caller => call(port, caller)))
   for pace in [2ms, 5ms] {
-    with_relay("--pace {pace} --interval {pace * 10}", port => {
+    with_relay("--pace {pace} --interval {pace * 10}", (port, _) => {
       for pair in 0..pairs { hang_up(port, 2 * pair) }
     })
   }
+
+  with_relay("--pace 1ms --interval 1s --allowance 0", (port, relay) => {
+    _ = tasks.all(
+      () => tasks.each_index(4, caller => sit_out_pause(port, caller)),
+      () => pause(relay),
+    )
+  })
 }

@@ -1,12 +1,13 @@
 // These tests run the real caller against the real relay, on a simulated network and clock.
 import tasks
-import server/scenarios { CommandResult, run_command, start_command, wait }
+import server/scenarios { CommandResult, host, main_host, run_command, start_command, wait }
 import /src/main as relay
 
 with scenarios
 
+const tokens = "TOKENS=ann:ann-0123456789abcdef,bob:bob-0123456789abcdef"
+
 fn with_relay(scenario: fn()) {
-  tokens = "TOKENS=ann:ann-0123456789abcdef,bob:bob-0123456789abcdef"
   settings: [Str] = ["--listen", "127.0.0.1:8090", tokens]
   scenarios.run(relay.main, settings: settings, other_programs: _ => main(), scenario)
 }
@@ -72,6 +73,22 @@ test "a caller whose peer dies fails, without waiting for more input" {
     expect bob.wait_for_exit(10s) == 1
     expect bob.stdout_bytes() == "last words\n"
     expect bob.stderr().contains(`"ending":"caller_left"`)
+  })
+}
+
+test "a caller prints the report of a relay that stalled, and fails" {
+  settings: [Str] = ["--listen", "0.0.0.0:8090", "--pace", "5ms", tokens]
+  scenarios.run(relay.main, settings: settings, other_programs: _ => main(), () => {
+    callers = [("ann", "bob"), ("bob", "ann")].map(((name, peer)) => {
+      line = "TOKEN={name}-0123456789abcdef --relay {main_host().address()}:8090 {peer}"
+      host(name).start_command(line, program: "call")
+    })
+
+    wait(1s)
+    main_host().pause(22s)
+    for caller in callers {
+      expect caller.wait_for_exit(30s) == 1 and caller.stderr().contains(`"ending":"relay_stalled"`)
+    }
   })
 }
 
