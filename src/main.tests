@@ -887,3 +887,29 @@ test "however the relay pauses, a caller that keeps reading gets every cell and 
     expect since.was_logged("{report_in(heard[0])}")
   })
 }
+
+// Time held back
+
+fn held_back_ms(cells: [Cell], direction: Str) -> Int {
+  last = cells.last() else panic("no cell came")
+  json.parse(last.payload).at(direction).at("held_back_ms").int()
+}
+
+test "the report says how long a large transfer was held back" {
+  set_time_limit(120s)
+  (count, least, most) = each((4000, 2500, 3100), (500, 0, 0))
+  with_one_pace(1ms, () => {
+    since = checkpoint()
+    sockets = connect_pair()
+    sockets[1].add(end)
+    stream = message("x".repeat(1000)).repeat(count) + end
+    [ann, bob] = read_both(sockets, () => { _ = Net.write(sockets[0], stream) })
+    expect report_in(ann).ending is :finished
+
+    held = held_back_ms(ann, "sent")
+    expect least <= held <= most and held == held_back_ms(bob, "received")
+    expect held_back_ms(ann, "received") == 0 and held_back_ms(bob, "sent") == 0
+    wait(5s)
+    expect since.was_logged("held_back_ms={held} undelivered=0) received(")
+  })
+}
