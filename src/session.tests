@@ -1,3 +1,5 @@
+import json
+import random
 import /share/frame
 import ./caller { max_outbox_size }
 
@@ -150,5 +152,36 @@ test "the messages and the report match what the callers saw" (steps: List<Step>
     expect report.received.wasted_bytes == cells * 1024 - sent.sum(message => message.body.size)
     expect report.received.total_delay_ms == delays.sum()
     expect report.received.max_delay_ms == (delays.max() else 0)
+  }
+}
+
+// Each millisecond, this asks whether a caller that has more to say would have to wait.
+test "held_back_ms is all the time that a sender had to wait, and no other time" (seed: u64) {
+  var rng = random.new(seed), session = Session(small), waited = [0, 0], now = 0s
+  while session.ending is none {
+    side = rng.below(2)
+    if rng.below(20) == 0 and session.may_send(side) {
+      room = max_backlog - session.callers[1 - side].lane.backlog()
+      size = (room - 4 + [-1, 0, 1021, 1022, rng.below(9000)][rng.below(5)]).clamp(0, 1 << 20)
+      session.accept(side, :message(List.filled(size, 7)), now)
+    }
+
+    if rng.below(2000) == 0 { session.accept(side, :end, now) }
+    if rng.below(2000) == 0 { session.disconnect(side) }
+    if now == 2s + 1ms * Int(seed % 1000) { session.stop() }
+
+    for sender in 0..2 {
+      has_more = session.is_listening_to(sender) and session.callers[sender].is_connected
+      if has_more and not session.may_send(sender) { waited[sender] += 1 }
+    }
+
+    now += 1ms
+    session.deliver_until(now)
+  }
+
+  for side in 0..2 {
+    report = json.parse(session.report(side).cell().payload)
+    expect report.at("sent").at("held_back_ms").int() == waited[side]
+    expect report.at("received").at("held_back_ms").int() == waited[1 - side]
   }
 }
