@@ -4,6 +4,9 @@
 - **Should a pause of the relay count toward a caller's 60 seconds of silence?** Here it does, if the
   session outlasts the pause. At a 20 ms pace or slower, a caller that was partway through a message,
   and none of whose bytes arrive during a pause of a minute, counts as having left.
+- **Should the relay watch for a held sender's leaving?** Here it doesn't read from one, so it finds
+  out when a write fails, a cell or two later. If the sender closes only its sending side, the hold
+  runs its course, since its end mark could be among the bytes that are still to be read.
 
 ## Rules that must always hold
 1. Every cell that I get is the same size, whatever is in it.
@@ -17,8 +20,9 @@
    schedule could have revealed.
 8. A report says `caller_left` only if a caller really left or failed to keep up, and `relay_stalled`
    only if the relay fell behind.
-9. Nothing that a caller sends, or declines to read, can end a session between checkpoints while its
-   peer is still there.
+9. `held_back_ms` counts all the time that I was held back, and no other time.
+10. Nothing that a caller sends, or declines to read, can end a session between checkpoints while its
+    peer is still there.
 
 ## Other rules
 - A session starts at the slowest pace. Both directions share one pace, chosen by the larger backlog
@@ -37,6 +41,10 @@
 - The relay stops reading from a caller while 1 MiB or more of its frames are waiting, and a choice
   made then is the fastest pace. Input is also left alone for up to 3 ms before each cell, which isn't
   reported as delay.
+- A hold runs from when the relay took the frames that reached that limit, to when the cell that brings
+  them under it is due. It stops sooner at the report's cell, or when the relay finds that the sender
+  has finished, left or begun too large a message.
+- A sender is held back, and that's counted, even if its peer has left.
 - A caller may be silent between messages for as long as it likes. It counts as having left if it's
   silent for 60 seconds inside one, or closes its sending side before it has finished.
 - So does a caller that accepts no bytes for 60 seconds, or falls more than 4,096 cells behind.

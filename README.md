@@ -51,6 +51,7 @@ Numbers are big-endian.
 | `cells`, `messages`, `message_bytes` | What was carried |
 | `wasted_bytes` | Every byte of those cells that wasn't in a message |
 | `total_delay_ms`, `max_delay_ms` | From when the relay had a whole message to when its last cell was due |
+| `held_back_ms` | How long the relay read no more from a sender that hadn't finished, because 1 MiB or more of its frames were waiting |
 | `undelivered` | Messages that the relay took and didn't pass on |
 
 ## Limits to know about
@@ -64,7 +65,7 @@ Numbers are big-endian.
 - **`finished` means written to the peer's socket,** and not read by the peer. One that stalls or
   vanishes can still lose what the system holds for it, about 260 cells on loopback.
 - **Delay leaves out** the wait for a peer, the time before the relay reads a message, and any
-  lateness of the cells themselves.
+  lateness of the cells themselves. When you choose a menu, look at `held_back_ms` too.
 - **Pairs share the relay's time,** and aren't isolated from each other. A busy one can make another's
   cells late.
 - **A caller that closes its sending side before it's paired has left,** even if it has finished. It
@@ -96,8 +97,8 @@ Times here are when cells are *due*. That they leave then is only tested.
 - Apart from a shutdown or a stall, a session ends only at a checkpoint, with all that was sent
   written to a caller that's connected and has kept to the size limit. It does end at one if all has
   been said and carried.
-- A stall ends a session only at the 4,097th cell that's found overdue at one time, and only if nothing
-  else ends it there. While it has a caller, no more than 4,096 are cut at one time.
+- A stall ends a session only at the 4,097th cell that's found overdue at one time, and only if
+  nothing else ends it there. While it has a caller, no more than 4,096 are cut at one time.
 
 **Messages**
 - A connection joins as the owner of its token, and sends and collects only at the place that it got.
@@ -116,6 +117,10 @@ Times here are when cells are *due*. That they leave then is only tested.
 - Cells are marked in the order that they were cut, one after each write that succeeds.
 - A carried message's delay runs from when it was accepted to when its last cell was due, and is above
   zero. The report has their sum and the largest, rounded down to milliseconds.
+- A hold is running exactly while its sender has 1 MiB or more waiting, and hasn't finished, given up
+  its place, been dropped or begun too large a message, and the session hasn't ended. It starts and
+  stops at the time of the frames, the leaving or the cell that changes that. `held_back_ms` is the
+  sum of the holds, rounded down.
 - It says `finished` only if both callers finished and no message is undelivered.
 - A session ends with `caller_left` only if a connection gave up its place, or a caller was dropped.
   One is dropped only with 4,096 cells waiting, and after two checks that each found some, since it
@@ -127,10 +132,11 @@ Times here are when cells are *due*. That they leave then is only tested.
 - That a connection keeps reading, wakes when a cell is due, and writes every batch that it collects.
   Tests watch the link while the caller or its peer drips, floods, stalls or vanishes, while another
   pair is busy, and during a shutdown.
-- That the messages in a report are the ones in the relay's real writes, however a caller's stall ends.
+- That the messages in a report are the ones in the relay's real writes, even if a caller stalls.
 - That cells are found overdue only when the relay is late, even if neither caller reads, and that
   checks count against a caller only while the relay is running. Tests pause the relay for different
   times, once or several times in a row, while callers send or don't read.
+- That a hold stops soon after a real connection breaks.
 - That a caller's last frames are read, each once, when its connection breaks. That relies on the
   system keeping them after a reset, as Linux does.
 - That neither caller's input is handled between the two cells of a beat.
@@ -148,6 +154,6 @@ about a run that fails one of those checks.
 
 ## The code
 share/ has the formats of cells and frames, and src/call/ has the caller. In src/, `terms` and
-`schedule` decide when cells are due, `lane`, `meter` and `caller` fill and count them, and `session`
-puts those together, with no clock or socket. `switchboard` holds all the sessions, and `talk` serves
-one connection and runs the checks. src/model.tests is the plain model.
+`schedule` decide when cells are due, `lane`, `meter` and `caller` fill and count them, `holds` times
+a sender's waits, and `session` puts those together, with no clock or socket. `switchboard` holds all
+the sessions, and `talk` serves one connection and runs the checks. src/model.tests is the plain model.

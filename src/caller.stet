@@ -3,6 +3,7 @@ import /share/cell { Payload }
 import /share/frame { Frame }
 import ./lane { Lane }
 import ./meter { Meter }
+import ./terms { max_backlog }
 
 // A caller that's lagging is disconnected once it's further behind than this many cells.
 pub const max_outbox_size = 4096
@@ -30,6 +31,9 @@ pub spec fn without_filler(payloads: [Payload]) -> [u8] {
 }
 
 pub fn Caller.new() -> Caller { Caller {} }
+
+// Whether so much is waiting for this caller that the relay takes no more from its peer.
+pub fn Caller.is_full(self) -> Bool { @lane.backlog() >= max_backlog }
 
 // Whether it has left cells waiting from one check to another. Their number alone can't tell, since
 // a relay that's late cuts thousands at once.

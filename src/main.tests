@@ -890,11 +890,6 @@ test "however the relay pauses, a caller that keeps reading gets every cell and 
 
 // Time held back
 
-fn held_back_ms(cells: [Cell], direction: Str) -> Int {
-  last = cells.last() else panic("no cell came")
-  json.parse(last.payload).at(direction).at("held_back_ms").int()
-}
-
 test "the report says how long a large transfer was held back" {
   set_time_limit(120s)
   (count, least, most) = each((4000, 2500, 3100), (500, 0, 0))
@@ -906,10 +901,41 @@ test "the report says how long a large transfer was held back" {
     [ann, bob] = read_both(sockets, () => { _ = Net.write(sockets[0], stream) })
     expect report_in(ann).ending is :finished
 
-    held = held_back_ms(ann, "sent")
-    expect least <= held <= most and held == held_back_ms(bob, "received")
-    expect held_back_ms(ann, "received") == 0 and held_back_ms(bob, "sent") == 0
+    held = report_in(ann).sent.held_back_ms
+    expect least <= held <= most and held == report_in(bob).received.held_back_ms
+    expect report_in(ann).received.held_back_ms == 0 and report_in(bob).sent.held_back_ms == 0
     wait(5s)
     expect since.was_logged("held_back_ms={held} undelivered=0) received(")
+  })
+}
+
+type HoldEnd = sender_leaves | shutdown | stall
+
+test "a hold stops when its sender leaves, or the session ends" {
+  set_time_limit(120s)
+  hold_end = each(HoldEnd.all)
+  with_one_pace(1ms, () => {
+    sockets = connect_pair()
+    sockets[1].add(end)
+
+    // The second message takes the backlog to nearly 2 MB, or up to 932 cells over the limit.
+    stream = message("x".repeat(1_000_000)).repeat(2)
+    (bob, _, _) = tasks.all(
+      () => read_cells(sockets[1]),
+      () => drain(sockets[0]),
+      () => {
+        sockets[0].add(stream)
+        wait(300ms)
+        match hold_end {
+          :sender_leaves => Net.close(sockets[0])
+          :shutdown => send_sigterm()
+          :stall => main_host().pause(5s)
+        }
+      },
+    )
+
+    // The cells that follow a pause bring the backlog under its limit when they were due to.
+    (least, most) = if hold_end is :stall { (900, 932) } else { (298, 301) }
+    expect least <= report_in(bob).received.held_back_ms <= most
   })
 }

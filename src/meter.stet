@@ -9,6 +9,7 @@ pub data Tally {
   wasted_bytes: Int,    // every other byte of those cells: filler, headers and the report
   total_delay_ms: Int,  // from each message's arrival to the due time of its last cell
   max_delay_ms: Int,
+  held_back_ms: Int,  // how long the sender had a full backlog, and hadn't finished
   undelivered: Size,  // the messages that were accepted and weren't all written
 }
 
@@ -173,9 +174,9 @@ pub spec fn Meter.is_told_by(self, tally: Tally) -> Bool {
       or any delay in @delays[..tally.messages] { delay.ms() == tally.max_delay_ms })
 }
 
-pub fn Meter.tally(self) -> Tally {
+pub fn Meter.tally(self, held_back: Duration) -> Tally {
   claim result.message_bytes + result.wasted_bytes == result.cells * cell.size
-  claim @is_told_by(result)
+  claim @is_told_by(result) and result.held_back_ms == held_back.ms()
 
   Tally {
     cells: @cells,
@@ -184,6 +185,7 @@ pub fn Meter.tally(self) -> Tally {
     wasted_bytes: @cell_bytes - @written.message_bytes,
     total_delay_ms: Int(@written.total_delay_micros / 1000),
     max_delay_ms: @written.max_delay.ms(),
+    held_back_ms: held_back.ms(),
     undelivered: @cut.messages - @written.messages + @pending.size + @written_off,
   }
 }

@@ -16,7 +16,8 @@ data Party {
   messages: List<Message> = [],
   cells: Size = 0,
   payloads: List<List<u8>> = [],
-  written: Size = 0,  // how much of the stream
+  written: Size = 0,         // how much of the stream
+  held_back: Duration = 0s,  // how long its peer was
 }
 
 fn Party.backlog(self) -> Size { @stream.size - @cut }
@@ -45,6 +46,7 @@ fn Party.tally(self) -> Tally {
     wasted_bytes: @cells * 1024 - bytes,
     total_delay_ms: delays.sum(delay => delay.micros()) / 1000,
     max_delay_ms: (delays.max() else 0s).ms(),
+    held_back_ms: @held_back.ms(),
     undelivered: @messages.size - carried.size,
   }
 }
@@ -54,6 +56,7 @@ pub type Model {
   parties: [Party; 2] = [Party {}, Party {}],
   checkpoints: List<Duration> = [],
   picks: List<Duration> = [],
+  now: Duration = 0s,
   pub readonly due: Duration,
   pub readonly ending: Ending? = none,
   pub is_stopping: Bool = false,
@@ -63,6 +66,18 @@ pub fn Model.new(terms: Terms) -> Model { Model { terms, due: terms.menu[terms.m
 
 pub fn Model.is_listening_to(self, side: Int) -> Bool {
   @ending is none and not @parties[side].has_finished and not @parties[side].is_too_large
+}
+
+pub fn Model.is_held_back(self, side: Int) -> Bool {
+  @is_listening_to(side) and @parties[side].is_connected and @parties[1 - side].backlog() >= 1 << 20
+}
+
+fn Model.pass_time(edit self, until: Duration) {
+  for side in 0..2 {
+    if @is_held_back(side) { @parties[1 - side].held_back += until - @now }
+  }
+
+  @now = until
 }
 
 pub fn Model.send(edit self, side: Int, body: [u8], now: Duration) {
@@ -94,6 +109,7 @@ pub fn Model.write(edit self, side: Int, payload: [u8]) { @parties[side].written
 pub fn Model.run_until(edit self, now: Duration) {
   var overdue = 0
   while @ending is none and @due <= now {
+    @pass_time(@due)
     overdue += 1
     is_checkpoint = @due >= (@checkpoints.last() else 0s) + @terms.interval
     @ending = if @is_stopping { :shutdown } else if is_checkpoint { @reason_to_end() } else { none }
@@ -106,14 +122,19 @@ pub fn Model.run_until(edit self, now: Duration) {
       return
     }
 
+    was_full = @parties.any(party => party.backlog() >= 1 << 20)
     for edit party in @parties { party.get_cell(@due) }
     if is_checkpoint {
       @checkpoints.push(@due)
-      if @picks.size < @terms.allowance { @picks.push(@best_pace()) }
+      if @picks.size < @terms.allowance {
+        @picks.push(if was_full { @terms.menu[0] } else { @best_pace() })
+      }
     }
 
     @due += @picks.last() else @terms.menu[@terms.menu.size - 1]
   }
+
+  @pass_time(now)
 }
 
 fn Model.reason_to_end(self) -> Ending? {

@@ -41,6 +41,6 @@ fn describe(tally: Tally) -> LogLine {
   var line: LogLine = "cells={tally.cells} messages={tally.messages}"
   line.add(" message_bytes={tally.message_bytes} wasted_bytes={tally.wasted_bytes}")
   line.add(" total_delay_ms={tally.total_delay_ms} max_delay_ms={tally.max_delay_ms}")
-  line.add(" undelivered={tally.undelivered}")
+  line.add(" held_back_ms={tally.held_back_ms} undelivered={tally.undelivered}")
   line
 }

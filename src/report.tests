@@ -7,6 +7,7 @@ test "a report of the longest numbers fits in a cell, and reads back" {
     wasted_bytes: Int.min_value(),
     total_delay_ms: Int.min_value(),
     max_delay_ms: Int.min_value(),
+    held_back_ms: Int.min_value(),
     undelivered: count,
   }
 
@@ -31,6 +32,7 @@ test "the log has the same figures as the cell" {
     wasted_bytes: 8,
     total_delay_ms: 9,
     max_delay_ms: 10,
+    held_back_ms: 13,
     undelivered: 11,
   }
 
@@ -44,7 +46,8 @@ test "the log has the same figures as the cell" {
     received: Tally { ..sent, cells: 12 },
   }
 
-  rest = "messages=6 message_bytes=7 wasted_bytes=8 total_delay_ms=9 max_delay_ms=10 undelivered=11"
+  rest = "messages=6 message_bytes=7 wasted_bytes=8 total_delay_ms=9 max_delay_ms=10"
+    + " held_back_ms=13 undelivered=11"
   expect "{report}"
     == "ending=shutdown duration_ms=1 pace_choices=2 allowance=3 revealed_bits=4"
       + " sent(cells=5 {rest}) received(cells=12 {rest})"

@@ -3,6 +3,7 @@
 import /share/cell { Payload }
 import /share/frame { Frame, stream_of }
 import ./caller { Caller }
+import ./holds { Holds }
 import ./meter { Arrival }
 import ./report { Ending, Report }
 import ./schedule { Schedule }
@@ -22,6 +23,7 @@ pub type Session {
   pub readonly schedule: Schedule,
   pub readonly callers: [Caller; 2] = [Caller(), Caller()],
   pub readonly speech: [Speech; 2] = [:open, :open],
+  pub readonly holds: [Holds; 2] = [Holds(), Holds()],  // by sender
   pub readonly is_stopping: Bool = false,
   pub readonly ending: Ending? = none,
 }
@@ -66,6 +68,25 @@ pub type Session {
     }
   }
 
+  // A hold is running exactly while its sender has 1 MiB waiting, and could otherwise send more.
+  claim every side in 0..2 {
+    (@holds[side].since is not none)
+      == (@callers[1 - side].lane.backlog() >= 1 << 20
+        and @speech[side] is :open
+        and @callers[side].is_connected
+        and @ending is none)
+  }
+
+  // The methods that can start or stop one each say when.
+  claim every method except [
+    accept,
+    accept_all,
+    refuse_large_message,
+    disconnect,
+    run_until,
+    pulse,
+  ] { @holds == old @holds }
+
   claim every method { @follows(old self) }
 
   // Only a check counts against a caller.
@@ -83,15 +104,18 @@ pub spec fn Session.follows(self, earlier: Session) -> Bool {
       or (@ending == earlier.ending and identical(@schedule, earlier.schedule)))
 }
 
+pub spec fn Session.holds_changed_only_at(self, now: Duration, before: Session) -> Bool {
+  every side in 0..2 { @holds[side].changed_only_at(now, before.holds[side]) }
+}
+
 pub fn Session.new(terms: Terms) -> Session {
   claim result.schedule.terms == terms and result.schedule.past.is_empty()
+  claim every holds in result.holds { holds.total == 0s }
 
   Session { schedule: Schedule(terms) }
 }
 
-fn Session.has_room(self, sender: Side) -> Bool {
-  @callers[peer_of(sender)].lane.backlog() < max_backlog
-}
+fn Session.has_room(self, sender: Side) -> Bool { not @callers[peer_of(sender)].is_full() }
 
 pub fn Session.is_listening_to(self, sender: Side) -> Bool {
   @ending is none and @speech[sender] is :open
@@ -126,9 +150,18 @@ pub fn Session.accept(edit self, sender: Side, frame: Frame, now: Duration) {
   claim identical(@schedule, old @schedule) and @ending == old @ending
   claim @callers[1 - sender].outbox == old @callers[1 - sender].outbox
 
+  // A hold that it starts or stops is timed by its arrival.
+  claim @holds_changed_only_at(now, old self)
+
   if not @is_listening_to(sender) { return }
-  @callers[peer_of(sender)].enqueue(frame, now)
-  if frame is :end { @speech[sender] = :finished }
+  peer = peer_of(sender)
+  @callers[peer].enqueue(frame, now)
+  if frame is :end {
+    @speech[sender] = :finished
+    @holds[sender].stop(now)
+  } else if @callers[peer].is_full() and @callers[sender].is_connected {
+    @holds[sender].start(now)
+  }
 }
 
 // The frames up to and including the first that says that their sender has finished.
@@ -160,6 +193,7 @@ pub spec fn Session.has_taken(
     })
     and peer.outbox == was.outbox
     and peer.is_connected == was.is_connected
+    and @holds_changed_only_at(now, before)
     and identical(@callers[sender], before.callers[sender])
     and identical(@schedule, before.schedule)
     and @ending == before.ending
@@ -188,19 +222,26 @@ pub fn Session.accept_all(edit self, sender: Side, frames: [Frame], now: Duratio
   }
 }
 
-pub fn Session.refuse_large_message(edit self, sender: Side) {
-  claim identical(self, Session { ..old self, speech: @speech })
-  claim not @is_listening_to(sender)
+pub fn Session.refuse_large_message(edit self, sender: Side, now: Duration) {
+  proved require @ending is not none or now < @schedule.due
+  claim identical(self, Session { ..old self, speech: @speech, holds: @holds })
+  claim not @is_listening_to(sender) and @holds_changed_only_at(now, old self)
 
   if @is_listening_to(sender) { @speech[sender] = :too_large }
+  @holds[sender].stop(now)
 }
 
-pub fn Session.disconnect(edit self, side: Side) {
+pub fn Session.disconnect(edit self, side: Side, now: Duration) {
+  proved require @ending is not none or now < @schedule.due
+
   // Until a checkpoint, the peer's cells go on as if nothing had happened.
   claim identical(@schedule, old @schedule) and @ending == old @ending
   claim identical(@callers[1 - side], old @callers[1 - side]) and not @callers[side].is_connected
+  claim identical(@callers[side].meter, old @callers[side].meter)
+  claim @holds_changed_only_at(now, old self)
 
   @callers[side].disconnect()
+  @holds[side].stop(now)
 }
 
 // Makes the next cell the last.
@@ -309,7 +350,9 @@ pub fn Session.run_until(edit self, now: Duration) {
     @callers[side].lane.accepted == old @callers[side].lane.accepted
   }
 
-  // What `pulse` claims of a choice, a delay and the ending holds at every beat.
+  // What `pulse` claims of a choice, a delay, a hold and the ending is true at every beat.
+  claim never uses Holds.start
+  claim never uses Holds.stop except [Session.pulse]
   claim never uses Schedule.advance except [Session.pulse]
   claim never uses Caller.cut_cell except [Session.pulse]
 
@@ -387,11 +430,16 @@ fn Session.pulse(edit self, has_stalled: Bool) {
     @callers[side].lane.accepted == old @callers[side].lane.accepted
   }
 
+  // A hold that stops here runs to when this cell was due, however late it's cut.
+  claim @holds_changed_only_at(old @schedule.due, old self)
+
   due = @schedule.due
   if @ending_now() is not none or has_stalled {
     ending = @ending_now() else :relay_stalled
     @callers[0].count_report_cell(due)
     @callers[1].count_report_cell(due)
+    @holds[0].stop(due)
+    @holds[1].stop(due)
     @ending = ending
     return
   }
@@ -400,6 +448,8 @@ fn Session.pulse(edit self, has_stalled: Bool) {
   is_holding_back = not @has_room(0) or not @has_room(1)
   @callers[0].cut_cell(due)
   @callers[1].cut_cell(due)
+  if not @callers[1].is_full() or not @callers[0].is_connected { @holds[0].stop(due) }
+  if not @callers[0].is_full() or not @callers[1].is_connected { @holds[1].stop(due) }
   backlog = max(@callers[0].lane.backlog(), @callers[1].lane.backlog())
   @schedule.advance(if is_holding_back { max_backlog } else { backlog })
 }
@@ -438,6 +488,8 @@ pub fn Session.report(self, side: Side) -> Report {
   claim result.ending == @ending or (@ending is none and result.ending is :caller_left)
   claim @callers[side].meter.is_told_by(result.received)
   claim @callers[1 - side].meter.is_told_by(result.sent)
+  claim result.sent.held_back_ms == @holds[side].total.ms()
+  claim result.received.held_back_ms == @holds[1 - side].total.ms()
 
   // The harm: a caller is never told that all went well when a message was lost.
   claim if result.ending is :finished {
@@ -450,7 +502,7 @@ pub fn Session.report(self, side: Side) -> Report {
     pace_choices: @schedule.choices,
     allowance: @schedule.terms.allowance,
     revealed_bits: @schedule.revealed_bits(),
-    sent: @callers[peer_of(side)].meter.tally(),
-    received: @callers[side].meter.tally(),
+    sent: @callers[peer_of(side)].meter.tally(@holds[side].total),
+    received: @callers[side].meter.tally(@holds[peer_of(side)].total),
   }
 }

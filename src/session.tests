@@ -1,4 +1,3 @@
-import json
 import random
 import /share/frame
 import ./caller { max_outbox_size }
@@ -33,7 +32,7 @@ test "a session that is over waits for a checkpoint to end" {
 test "what a caller sent before it left still arrives, and what it missed is reported" {
   var session = Session(small)
   session.accept(0, :message(List.filled(15_000, 7)), 0s)
-  session.disconnect(0)
+  session.disconnect(0, 0s)
   session.accept(1, :message("too late"), 0s)
   session.deliver_until(1h)
   report = session.report(1)
@@ -44,7 +43,7 @@ test "what a caller sent before it left still arrives, and what it missed is rep
 
 test "messages for a caller that has left are counted, and don't pile up" {
   var session = Session(small)
-  session.disconnect(1)
+  session.disconnect(1, 0s)
   for _ in 0..9 {
     for _ in 0..200 { session.accept(0, :message(""), session.schedule.due - 1ms) }
     session.run_until(session.schedule.due)
@@ -155,6 +154,31 @@ test "the messages and the report match what the callers saw" (steps: List<Step>
   }
 }
 
+const steady: Terms = Terms { menu: [5ms], interval: 1s, allowance: 0 }
+
+test "a hold runs from the frames that reach the limit to the cell that brings them under it" {
+  (last, held) = each((List<Frame>(), 54), (List.filled(1, Frame.end), 0))
+  var session = Session(steady)
+  session.deliver_until(5ms)
+  messages = [10_202, 1 << 20].map(size => Frame.message(List.filled(size, 7)))
+  session.accept_all(0, messages + last, 6ms)
+  session.deliver_until(100ms)
+  for side in 0..2 { session.accept(side, :end, 100ms) }
+  session.deliver_until(1h)
+  expect session.ending == :finished and session.report(0).sent.held_back_ms == held
+}
+
+test "holds under a millisecond add up" {
+  var session = Session(steady)
+  for _ in 0..10 {
+    room = max_backlog - session.callers[1].lane.backlog()
+    session.accept(0, :message(List.filled(room - 4, 7)), session.schedule.due - 390us)
+    session.deliver_until(session.schedule.due)
+  }
+
+  expect session.report(0).sent.held_back_ms == 3
+}
+
 // Each millisecond, this asks whether a caller that has more to say would have to wait.
 test "held_back_ms is all the time that a sender had to wait, and no other time" (seed: u64) {
   var rng = random.new(seed), session = Session(small), waited = [0, 0], now = 0s
@@ -167,7 +191,8 @@ test "held_back_ms is all the time that a sender had to wait, and no other time"
     }
 
     if rng.below(2000) == 0 { session.accept(side, :end, now) }
-    if rng.below(2000) == 0 { session.disconnect(side) }
+    if rng.below(2000) == 0 { session.disconnect(side, now) }
+    if rng.below(4000) == 0 { session.refuse_large_message(side, now) }
     if now == 2s + 1ms * Int(seed % 1000) { session.stop() }
 
     for sender in 0..2 {
@@ -180,8 +205,7 @@ test "held_back_ms is all the time that a sender had to wait, and no other time"
   }
 
   for side in 0..2 {
-    report = json.parse(session.report(side).cell().payload)
-    expect report.at("sent").at("held_back_ms").int() == waited[side]
-    expect report.at("received").at("held_back_ms").int() == waited[1 - side]
+    expect session.report(side).sent.held_back_ms == waited[side]
+    expect session.report(side).received.held_back_ms == waited[1 - side]
   }
 }

@@ -59,6 +59,13 @@ fn Call.session_at(self, now: MonotonicTime) -> Session {
   session
 }
 
+// For claims: the same, once that side has left at `now`.
+fn Call.session_without(self, side: Side, now: MonotonicTime) -> Session {
+  var session = @session_at(now)
+  session.disconnect(side, now - @started)
+  session
+}
+
 pub type Switchboard {
   terms: Terms,
   waiting: Map<Pair, Side> = Map(),
@@ -145,13 +152,21 @@ pub fn Switchboard.accept(edit self, place: Place, frames: [Frame], now: Monoton
   call.session.accept_all(place.side, frames, elapsed)
 }
 
-pub fn Switchboard.refuse_large_message(edit self, place: Place) {
+pub fn Switchboard.refuse_large_message(edit self, place: Place, now: MonotonicTime) {
+  spec before = (old @calls)[place.pair]
+
   claim @differs_only_at(place.pair, old self)
   claim not @calls[place.pair].session.is_listening_to(place.side)
-  claim @calls[place.pair].session.speech[1 - place.side]
-    == (old @calls)[place.pair].session.speech[1 - place.side]
+  claim @calls[place.pair].session.speech[1 - place.side] == before.session.speech[1 - place.side]
+  claim @calls[place.pair].session.holds_changed_only_at(
+    now - before.started,
+    before.session_at(now),
+  )
 
-  @call_at(place).session.refuse_large_message(place.side)
+  edit call = @call_at(place)
+  elapsed = now - call.started
+  call.session.run_until(elapsed)
+  call.session.refuse_large_message(place.side, elapsed)
 }
 
 pub fn Switchboard.stop(edit self, place: Place) {
@@ -248,27 +263,27 @@ fn Call.keep_time(edit self, now: MonotonicTime, checks_progress: Bool) {
 }
 
 // Gives up a place. The second caller to leave a session gets its report, as side 0 saw it.
-pub fn Switchboard.leave(edit self, place: Place) -> Report? {
+pub fn Switchboard.leave(edit self, place: Place, now: MonotonicTime) -> Report? {
   claim @differs_only_at(place.pair, old self) and not @waiting.has(place.pair)
   claim if not (old @calls).has(place.pair) { result is none and not @calls.has(place.pair) }
 
   // A session stays, with the peer's cells untouched, until the peer has left too.
   claim if (old @calls).get(place.pair) is some(before) {
     if before.has_left == 1 - place.side {
-      result == before.session.report(0) and not @calls.has(place.pair)
+      result == before.session_without(place.side, now).report(0) and not @calls.has(place.pair)
     } else {
       result is none
         and @calls.get(place.pair) is some(after)
         and after.has_left == place.side
-        and identical(after.session.schedule, before.session.schedule)
-        and after.session.ending == before.session.ending
-        and identical(after.session.callers[1 - place.side], before.session.callers[1 - place.side])
+        and identical(after.session, before.session_without(place.side, now))
     }
   }
 
   if @waiting.swap_remove(place.pair) is not none { return none }
   edit call = try @calls.get(place.pair)
-  call.session.disconnect(place.side)
+  elapsed = now - call.started
+  call.session.run_until(elapsed)
+  call.session.disconnect(place.side, elapsed)
   if call.has_left != peer_of(place.side) {
     call.has_left = place.side
     return none

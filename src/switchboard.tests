@@ -95,9 +95,13 @@ fn World.join(edit self, seat: Seat) {
 
 fn World.leave(edit self, seat: Seat) {
   @seated.swap_remove(seat)
-  if edit @calls[seat.pair] is some(call) { call.model.leave(seat.side) }
+  if edit @calls[seat.pair] is some(call) {
+    call.model.run_until(@now - call.started)
+    call.model.leave(seat.side)
+  }
+
   over = if @has_peer(seat) { none } else { @calls[seat.pair].take() }
-  report = @board.leave(seat.place())
+  report = @board.leave(seat.place(), @now)
   expect report == over.map(call => call.model.report(0))
   if report is some(logged) { @reports.push(logged) }
 }
@@ -123,8 +127,7 @@ fn World.act(edit self, seat: Seat, act: Act) {
       model.finish(seat.side)
     }
     :send_too_much => {
-      @board.accept(place, [], @now)
-      @board.refuse_large_message(place)
+      @board.refuse_large_message(place, @now)
       model.send_too_much(seat.side)
     }
     :stop => {
@@ -143,7 +146,7 @@ fn World.act(edit self, seat: Seat, act: Act) {
       expect next
         == if model.ending is not none and payloads.is_empty() {
           Next.report(model.report(seat.side))
-        } else if model.is_listening_to(seat.side) {
+        } else if model.is_listening_to(seat.side) and not model.is_held_back(seat.side) {
           :listen_until(due)
         } else {
           :sleep_until(due)
@@ -172,7 +175,8 @@ fn draw_act(edit rng: random.Rng) -> Act {
     6 | 7 => :join
     8..=13 => :finish
     14..=23 => :send(size: [0, 1, 1013, 1017, 1018][rng.below(5)], times: rng.below(4))
-    24..=39 => :send(size: rng.below(50_000), times: 1)
+    24..=26 => :send(size: (1 << 20) - rng.below(10), times: 1)
+    27..=39 => :send(size: rng.below(50_000), times: 1)
     else => :collect
   }
 }
@@ -205,11 +209,13 @@ test "whatever its callers do, the switchboard agrees with a plain model" (seed:
   _ = play(seed)
 }
 
-test "those steps reach every ending, with messages carried and lost, and the allowance spent" {
+test "those steps reach every ending, with messages carried, lost and held, and the allowance spent" {
   reports = List.filled_by(100, seed => play(u64(seed))).flat_map(each => each)
   for ending in Ending.all {
     ended = reports.filter(report => report.ending == ending and report.sent.messages > 0)
     expect ended.any(report => report.pace_choices == report.allowance and report.allowance > 1)
     expect ended.any(report => report.sent.undelivered > 0) == (ending is not :finished)
   }
+
+  expect reports.count(report => report.sent.held_back_ms > 0) >= 10
 }

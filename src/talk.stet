@@ -46,7 +46,9 @@ pub fn keep_time() {
 unique type Seat { place: Place } cleanup leave(place)
 
 fn leave(place: Place) {
-  report = Board.leave(place) else return
+  claim before Board.leave(_, now) { last Clock.monotonic() returned time and now == time }
+
+  report = Board.leave(place, Clock.monotonic()) else return
   Log.line("report for {place.pair.first}, with {place.pair.second}: {report}")
 }
 
@@ -64,7 +66,7 @@ pub fn handle_connection(edit connection: listener.Connection, tokens: config.To
   claim before Board.accept(place, _, _) { Board.join(place, _) returned true }
   claim before Board.collect(place, _) { Board.join(place, _) returned true }
   claim before Board.mark_written(place) { Board.join(place, _) returned true }
-  claim before Board.refuse_large_message(place) { Board.join(place, _) returned true }
+  claim before Board.refuse_large_message(place, _) { Board.join(place, _) returned true }
   claim before Board.stop(place) { Board.join(place, _) returned true }
 
   // Nothing that a caller does can pass for a shutdown, which would end a session between
@@ -211,8 +213,9 @@ fn accept_frames(input: [u8], place: Place) -> Size {
     frames.push(found)
   }
 
-  Board.accept(place, frames, Clock.monotonic())
-  if is_too_large { Board.refuse_large_message(place) }
+  arrived = Clock.monotonic()
+  Board.accept(place, frames, arrived)
+  if is_too_large { Board.refuse_large_message(place, arrived) }
   size
 }
 
