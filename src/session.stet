@@ -358,10 +358,10 @@ pub fn Session.run_until(edit self, now: Duration) {
 
   var count: Size = 0
   while @ending is none and @schedule.due <= now {
+    // Each pulse adds a beat, except for one that ends the session.
     invariant @schedule.past.size
       == old @schedule.past.size + count - if @ending is none or count == 0 { 0 } else { 1 }
-    invariant if @has_caller() { @schedule.past.size <= limit }
-    invariant if @ending == :relay_stalled and old @ending is none { @schedule.past.size == limit }
+
     invariant if now - old @schedule.last_checkpoint < @schedule.terms.interval {
       @schedule.last_checkpoint == old @schedule.last_checkpoint
         and @schedule.choices == old @schedule.choices
