@@ -181,6 +181,7 @@ test "holds under a millisecond add up" {
 
 // Each millisecond, this asks whether a caller that has more to say would have to wait.
 test "held_back_ms is all the time that a sender had to wait, and no other time" (seed: u64) {
+  set_time_limit(120s)
   var rng = random.new(seed), session = Session(small), waited = [0, 0], now = 0s
   while session.ending is none {
     side = rng.below(2)

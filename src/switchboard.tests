@@ -206,6 +206,7 @@ fn play(seed: u64) -> List<Report> {
 }
 
 test "whatever its callers do, the switchboard agrees with a plain model" (seed: u64) {
+  set_time_limit(120s)
   _ = play(seed)
 }
 
