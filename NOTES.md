@@ -1,12 +1,7 @@
 # Notes
 
 ## Open questions about the spec
-- **Should a pause of the relay count toward a caller's 60 seconds of silence?** Here it does, if the
-  session outlasts the pause. At a 20 ms pace or slower, a caller that was partway through a message,
-  and none of whose bytes arrive during a pause of a minute, counts as having left.
-- **Should the relay watch for a held sender's leaving?** Here it doesn't read from one, so it finds
-  out when a write fails, a cell or two later. If the sender closes only its sending side, the hold
-  runs its course, since its end mark could be among the bytes that are still to be read.
+None.
 
 ## Rules that must always hold
 1. Every cell that I get is the same size, whatever is in it.

@@ -58,6 +58,11 @@ Numbers are big-endian.
 - **A long pause of the relay ends its sessions.** If it finds more than 4,096 of a session's cells
   overdue, which is about 20 seconds at a 5 ms pace, it sends the first 4,096. The next cell is the
   report, which says `relay_stalled`. `call` waits only three minutes for the relay to come back.
+- **A pause counts toward a caller's 60 seconds of silence,** if the session outlasts it. So at a pace
+  of 20 ms or slower, a caller that's partway through a message, and none of whose bytes arrive during
+  a pause of a minute, counts as having left.
+- **A held sender's leaving is found only when a write to it fails,** a cell or two later, since the
+  relay isn't reading from it. If it closes only its sending side, the hold runs its course.
 - **Keeping the same pace spends a choice.** With the defaults, a session that's quiet for its first
   80 seconds stays at the slowest pace, 5 KB/s, until it ends.
 - **Each session has its own allowance.** A pair that reconnects gets a new one, so add up
