@@ -18,6 +18,10 @@ None.
 9. `held_back_ms` counts all the time that I was held back, and no other time.
 10. Nothing that a caller sends, or declines to read, can end a session between checkpoints while its
     peer is still there.
+11. Over any stretch of time, my pair's `pair_revealed_bits` grows by no more than the budget plus the
+    bits that came back in that time, however often we call or hang up.
+12. Every bit of `revealed_bits` is paid once, by its own pair, and nothing else is paid for.
+13. However late the relay runs, no more than 16,384 cells wait for me, besides the report.
 
 ## Other rules
 - A session starts at the slowest pace. Both directions share one pace, chosen by the larger backlog
@@ -29,8 +33,8 @@ None.
 - Once both callers have left, the session is over at once, and only the log has its report. Its
   duration runs to the first cell that wasn't cut.
 - A shutdown makes each session's next cell its report, and whatever was waiting is undelivered.
-- After a shutdown or a stall, a report doesn't wait for the peer's cells to be written. So a caller
-  that's behind may still get messages that its peer's report called undelivered.
+- After a shutdown, a stall or `budget_spent`, a report doesn't wait for the peer's cells to be written.
+  So a caller that's behind may still get messages that its peer's report called undelivered.
 - A caller waits 60 seconds for its peer, and can't name itself. It may send frames meanwhile.
 - A caller is `busy` if it's already waiting for that peer, or the two have a session.
 - The relay stops reading from a caller while 1 MiB or more of its frames are waiting, and a choice
@@ -51,9 +55,18 @@ None.
   They count toward the 4,096 that a caller may be behind, but can't get one dropped that had kept up.
 - A caller has kept up unless two checks in a row find the same cell waiting for it. They're 100 ms
   apart, and one that's 100 ms late itself doesn't count.
+- Whatever the checks found, a caller with 16,384 cells waiting has failed to keep up. It's dropped at
+  the next beat, unless that's the report. Every cell that's been cut and not yet written counts.
 - A stall gives way to any other ending at or before its cell. Whatever a caller sent during the pause
   isn't taken, so it's neither carried nor counted as undelivered.
 - Whatever a caller sends after it has finished is ignored.
+- A session's first bit is paid when the second caller greets, and every other when its checkpoint's
+  cell is due. The bit for going on is paid before the choice is considered.
+- With one pace on the menu, a choice costs nothing, but still isn't made or counted at a balance of 0.
+- `budget_spent` is the ending even if a caller has left or begun too large a message, so long as the
+  other is still owed something.
+- If both callers have left, `budget_left` is what the balance would be at the first cell that wasn't
+  cut. The pair's next session gets no bit early for that.
 - `call` gives up on a relay that has been silent for three minutes.
 - `call` ends a line only at a line feed, and sends every other byte as it is. It prints a message
   that holds a line feed as two lines.
