@@ -8,6 +8,10 @@ import ./terms { max_backlog }
 // A caller that's lagging is disconnected once it's further behind than this many cells.
 pub const max_outbox_size = 4096
 
+// Any caller is disconnected once this many cells are waiting for it, whether or not its connection
+// has collected them. A relay that keeps running late may never find it to be lagging.
+const max_unwritten_cells = 16_384
+
 pub type Caller {
   pub readonly lane: Lane = Lane(),
   pub readonly meter: Meter = Meter(),
@@ -18,6 +22,7 @@ pub type Caller {
 }
   // Without their filler, a connected caller's cells are exactly what has left its lane.
   claim if @is_connected { @lane.carried == @collected + without_filler(@outbox) }
+  claim @outbox.size <= 16_384 and @outbox.size <= @meter.unwritten.size
 
   // One that was dropped got the start of that. Either way, the meter counts just what it got.
   claim (@collected + without_filler(@outbox)).is_prefix_of(@lane.carried)
@@ -54,7 +59,11 @@ pub fn Caller.enqueue(edit self, frame: Frame, now: Duration) {
 // Cuts the cell that's due, which is filler if nothing is waiting.
 pub fn Caller.cut_cell(edit self, due: Duration) {
   proved require @meter.all_arrived_before(due)
-  claim @is_connected == (old @is_connected and (old @outbox.size < 4096 or @missed_checks < 2))
+  claim @is_connected
+    == (old @is_connected
+      and (old @outbox.size < 4096 or @missed_checks < 2)
+      and old @meter.unwritten.size < 16_384)
+  claim @meter.unwritten.size == old @meter.unwritten.size + if @is_connected { 1 } else { 0 }
   claim @missed_checks == old @missed_checks
   claim if @is_connected { @outbox.size == old @outbox.size + 1 }
   claim @lane.accepted == old @lane.accepted
@@ -63,6 +72,7 @@ pub fn Caller.cut_cell(edit self, due: Duration) {
   claim if not @is_connected { @meter.pending.is_empty() }
 
   if @is_lagging() and @outbox.size >= max_outbox_size { @is_connected = false }
+  if @meter.unwritten.size >= max_unwritten_cells { @is_connected = false }
 
   // The lane drains even with nobody there. If it backed up, the peer's link would show that early.
   payload = @lane.cut()
@@ -86,6 +96,9 @@ pub fn Caller.collect(edit self) -> List<Payload> {
   replace(edit @outbox, [])
 }
 
-pub fn Caller.mark_written(edit self) { @meter.mark_written() }
+pub fn Caller.mark_written(edit self) {
+  if @meter.unwritten.size == @outbox.size { panic("a cell is collected before it's written") }
+  @meter.mark_written()
+}
 
 pub fn Caller.disconnect(edit self) { @is_connected = false }

@@ -888,6 +888,27 @@ test "however the relay pauses, a caller that keeps reading gets every cell and 
   })
 }
 
+test "a caller that never reads is dropped, even if the relay is late for every check" {
+  set_time_limit(120s)
+  with_one_pace(1ms, () => {
+    sockets = connect_pair()
+    sockets[1].add(end)
+    (ann, _) = tasks.all(
+      () => read_cells(sockets[0]),
+      () => for _ in 0..65 {
+        wait(40ms)
+        main_host().pause(250ms)
+        wait(250ms)
+      },
+    )
+
+    // Bob's link holds 64 cells.
+    report = report_in(ann)
+    expect report.ending is :caller_left and report.duration_ms == 17_000 and ann.size == 17_000
+    expect report.sent.cells == 64 + 16_384
+  })
+}
+
 // Time held back
 
 test "the report says how long a large transfer was held back" {

@@ -68,6 +68,11 @@ pub type Session {
     }
   }
 
+  // However late the relay runs, no more than 16,384 cells wait for a caller, besides the report.
+  claim every side in 0..2 {
+    @callers[side].meter.unwritten.size <= 16_384 + if @ending is none { 0 } else { 1 }
+  }
+
   // A hold is running exactly while its sender has 1 MiB waiting, and could otherwise send more.
   claim every side in 0..2 {
     (@holds[side].since is not none)
@@ -317,14 +322,14 @@ pub fn Session.run_until(edit self, now: Duration) {
   claim if @ending == :relay_stalled and old @ending is none { @schedule.past.size == limit }
   claim if @callers[0].is_connected or @callers[1].is_connected { @schedule.past.size <= limit }
 
-  // Those cells wait to be collected. A caller is dropped only for leaving 4,096 of them, and only
-  // if it was lagging already, so lateness of the relay alone drops nobody.
+  // Those cells wait to be collected. A caller is dropped only for leaving 4,096 of them when it
+  // was lagging already, or for having 16,384 unwritten, so one pause alone drops nobody.
   claim every side in 0..2 { @callers[side].collected == old @callers[side].collected }
   claim every side in 0..2 {
     @callers[side].is_connected == old @callers[side].is_connected
       or (not @callers[side].is_connected
-        and @callers[side].outbox.size >= 4096
-        and old @callers[side].missed_checks >= 2)
+        and ((@callers[side].outbox.size >= 4096 and old @callers[side].missed_checks >= 2)
+          or @callers[side].meter.unwritten.size == 16_384))
   }
 
   // The pace changes only by a counted choice at a checkpoint, while the allowance lasts.

@@ -66,6 +66,23 @@ test "a caller that takes no cells is dropped, and its peer misses none" {
   expect count == 4099  // The report is the 4,100th cell, at the next checkpoint.
 }
 
+test "with no checks, a caller is dropped at the beat after 16,384 cells are waiting for it" {
+  // Its connection has collected this many of them, and can't write any.
+  collected = each(0, 1, 16_000, 16_384)
+  var session = Session(small)
+  for beat in 1..=16_384 {
+    session.run_until(session.schedule.due)
+    _ = session.deliver(1)
+    if beat == collected { _ = session.collect(0) }
+  }
+
+  expect session.callers[0].is_connected
+  catches_up = each(false, true) and collected > 0
+  if catches_up { session.mark_written(0) }
+  session.run_until(session.schedule.due)
+  expect session.callers[0].is_connected == catches_up and session.callers[1].is_connected
+}
+
 test "the pace is chosen by the larger backlog, and not by the two together" {
   // Ten slow cells leave before the checkpoint, and the next ten have room for 10,210 bytes.
   (sizes, pace) = each(([20_416, 20_416], 100ms), ([20_417, 0], 10ms), ([0, 20_417], 10ms))
