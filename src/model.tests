@@ -1,4 +1,5 @@
 // A slow, plain session, written from README.md and NOTES.md. It calls none of the relay's code.
+import ./account { Budget }
 import ./meter { Tally }
 import ./report { Ending, Report }
 import ./terms { Terms }
@@ -49,6 +50,24 @@ fn Party.tally(self) -> Tally {
     held_back_ms: @held_back.ms(),
     undelivered: @messages.size - carried.size,
   }
+}
+
+// A pair's balance. `next_bit` is when one comes back, unless it's full.
+pub data Purse { budget: Budget, left: Int, next_bit: MonotonicTime? = none, paid: Int = 0 }
+
+pub fn Purse.new(budget: Budget) -> Purse { Purse { budget, left: budget.bits } }
+
+pub fn Purse.refill_until(edit self, now: MonotonicTime) {
+  while @next_bit is some(time) and time <= now {
+    @left += 1
+    @next_bit = if @left == @budget.bits { none } else { time + @budget.refill }
+  }
+}
+
+pub fn Purse.pay_bit(edit self, now: MonotonicTime) {
+  if @left == @budget.bits { @next_bit = now + @budget.refill }
+  @left -= 1
+  @paid += 1
 }
 
 pub type Model {
