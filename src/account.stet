@@ -40,6 +40,11 @@ pub spec fn Account.follows(self, earlier: Account) -> Bool {
   @budget == earlier.budget and earlier.paid_at.is_prefix_of(@paid_at)
 }
 
+// Whether every bit that has been paid since was paid at this time.
+pub spec fn Account.has_paid_only_at(self, time: MonotonicTime, before: Account) -> Bool {
+  @follows(before) and every i in before.paid..@paid { @paid_at[i] == micros(time) }
+}
+
 pub fn Account.new(budget: Budget) -> Account {
   claim result.budget == budget and result.paid == 0
   claim every time: MonotonicTime { result.balance(time) == budget.bits }
@@ -68,8 +73,7 @@ pub fn Account.pay(edit self, bits: Size, time: MonotonicTime) {
     whole_refills(max(old @full_at - micros(time), 0), bits, @budget.refill.micros())
   }
 
-  claim @follows(old self) and @paid == old @paid + bits
-  claim every i in old @paid..@paid { @paid_at[i] == micros(time) }
+  claim @paid == old @paid + bits and @has_paid_only_at(time, old self)
 
   // Refills are counted from a drop from full, and no other payment moves them.
   claim every later: MonotonicTime {

@@ -79,9 +79,27 @@ pub type Model {
   pub readonly due: Duration,
   pub readonly ending: Ending? = none,
   pub is_stopping: Bool = false,
+  started: MonotonicTime,
+  pub readonly purse: Purse?,  // as it was at the last payment or checkpoint
 }
 
-pub fn Model.new(terms: Terms) -> Model { Model { terms, due: terms.menu[terms.menu.size - 1] } }
+pub fn Model.new(terms: Terms, started: MonotonicTime, purse: Purse?) -> Model {
+  var model = Model { terms, due: terms.menu[terms.menu.size - 1], started, purse }
+  model.pay(1, 0s)
+  model
+}
+
+fn Model.pay(edit self, bits: Int, time: Duration) {
+  edit purse = @purse else return
+  purse.refill_until(@started + time)
+  for _ in 0..bits { purse.pay_bit(@started + time) }
+}
+
+fn Model.balance(self) -> Int? {
+  var purse = copy try @purse
+  purse.refill_until(@started + @due)
+  purse.left
+}
 
 pub fn Model.is_listening_to(self, side: Int) -> Bool {
   @ending is none and not @parties[side].has_finished and not @parties[side].is_too_large
@@ -132,6 +150,8 @@ pub fn Model.run_until(edit self, now: Duration) {
     overdue += 1
     is_checkpoint = @due >= (@checkpoints.last() else 0s) + @terms.interval
     @ending = if @is_stopping { :shutdown } else if is_checkpoint { @reason_to_end() } else { none }
+    costs_a_bit = is_checkpoint and any n in 1..40 { @checkpoints.size + 1 == (1 << n) - 1 }
+    if @ending is none and costs_a_bit and @balance() == 0 { @ending = :budget_spent }
     if @ending is none and overdue > 4096 { @ending = :relay_stalled }
     if @ending is not none {
       for edit party in @parties {
@@ -145,7 +165,10 @@ pub fn Model.run_until(edit self, now: Duration) {
     for edit party in @parties { party.get_cell(@due) }
     if is_checkpoint {
       @checkpoints.push(@due)
-      if @picks.size < @terms.allowance {
+      if costs_a_bit { @pay(1, @due) }
+      price = bits_for(@terms.menu.size)
+      if @picks.size < @terms.allowance and (@balance() is not some(left) or left - price >= 1) {
+        @pay(price, @due)
         @picks.push(if was_full { @terms.menu[0] } else { @best_pace() })
       }
     }
@@ -194,6 +217,8 @@ pub fn Model.report(self, side: Int) -> Report {
     pace_choices: @picks.size,
     allowance: @terms.allowance,
     revealed_bits: @picks.size * bits_for(@terms.menu.size) + bits_for(last_checkpoint + 1),
+    pair_revealed_bits: @purse?.paid,
+    budget_left: @balance(),
     sent: @parties[1 - side].tally(),
     received: @parties[side].tally(),
   }

@@ -6,6 +6,7 @@ pub table Refusal | reason: Str {
   bad_token       | "bad token"
   unknown_peer    | "unknown peer"
   busy            | "busy"
+  budget_spent    | "budget spent"
   peer_absent     | "peer absent"
   try_later       | "try later"
 }

@@ -8,6 +8,7 @@ pub type Ending =
   | message_too_large  // A caller began a message that's over the limit.
   | shutdown           // The relay is stopping.
   | relay_stalled      // The relay itself fell too far behind the schedule.
+  | budget_spent       // Going on would have cost a bit, and the pair had none.
 
 // One caller's account of a session.
 pub data Report {
@@ -16,6 +17,8 @@ pub data Report {
   pace_choices: Size,
   allowance: Int,
   revealed_bits: Int,
+  pair_revealed_bits: Int? = none,  // over all the pair's sessions, if there's a budget
+  budget_left: Int? = none,
   sent: Tally,      // from this caller to its peer
   received: Tally,  // from the peer to this caller
 }
@@ -32,6 +35,8 @@ pub Report is Shown {
   fn text(self) -> LogLine {
     var line: LogLine = "ending={@ending.name} duration_ms={@duration_ms}"
     line.add(" pace_choices={@pace_choices} allowance={@allowance} revealed_bits={@revealed_bits}")
+    if @pair_revealed_bits is some(bits) { line.add(" pair_revealed_bits={bits}") }
+    if @budget_left is some(bits) { line.add(" budget_left={bits}") }
     line.add(" sent({describe(@sent)}) received({describe(@received)})")
     line
   }

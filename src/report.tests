@@ -17,6 +17,8 @@ test "a report of the longest numbers fits in a cell, and reads back" {
     pace_choices: count,
     allowance: Int.min_value(),
     revealed_bits: Int.min_value(),
+    pair_revealed_bits: Int.min_value(),
+    budget_left: Int.min_value(),
     sent: tally,
     received: tally,
   }
@@ -51,4 +53,11 @@ test "the log has the same figures as the cell" {
   expect "{report}"
     == "ending=shutdown duration_ms=1 pace_choices=2 allowance=3 revealed_bits=4"
       + " sent(cells=5 {rest}) received(cells=12 {rest})"
+
+  // With a budget, there are two more.
+  expect json.encode(report).contains(`"revealed_bits":4,"sent"`)
+  budgeted = Report { ..report, pair_revealed_bits: 14, budget_left: 0 }
+  expect "{budgeted}".contains(" revealed_bits=4 pair_revealed_bits=14 budget_left=0 sent(")
+  expect json.encode(budgeted)
+    .contains(`"revealed_bits":4,"pair_revealed_bits":14,"budget_left":0,"sent"`)
 }

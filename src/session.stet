@@ -6,7 +6,7 @@ import ./caller { Caller }
 import ./holds { Holds }
 import ./meter { Arrival }
 import ./report { Ending, Report }
-import ./schedule { Schedule }
+import ./schedule { Schedule, Tab }
 import ./terms { Terms, max_backlog }
 
 // A relay that finds more of a session's cells overdue than this has stalled.
@@ -43,18 +43,21 @@ pub type Session {
     }
   }
 
-  // Only a shutdown or a stall of the relay can end a session between checkpoints, or cut short
-  // what a caller is owed.
+  // Only a shutdown or a stall of the relay can end a session between checkpoints. Only those and a
+  // spent budget can cut short what a caller is owed.
   claim if @ending == :shutdown { @is_stopping }
   claim if @ending is not none and @ending != :shutdown and @ending != :relay_stalled {
     @schedule.due - @schedule.last_checkpoint >= @schedule.terms.interval and every side in 0..2 {
-      if @callers[side].is_connected and @speech[side] is not :too_large {
+      if @callers[side].is_connected
+          and @speech[side] is not :too_large
+          and @ending != :budget_spent {
         @callers[side].lane.backlog() == 0
           and @callers[side].meter.written.stream_bytes == @callers[side].lane.accepted.size
       }
     }
   }
 
+  claim if @ending == :budget_spent { @schedule.is_at_toll() and @schedule.balance() == 0 }
   claim if @ending == :caller_left { not @callers[0].is_connected or not @callers[1].is_connected }
   claim if @ending == :message_too_large { @speech[0] is :too_large or @speech[1] is :too_large }
 
@@ -113,11 +116,13 @@ pub spec fn Session.holds_changed_only_at(self, now: Duration, before: Session) 
   every side in 0..2 { @holds[side].changed_only_at(now, before.holds[side]) }
 }
 
-pub fn Session.new(terms: Terms) -> Session {
+pub fn Session.new(terms: Terms, tab: Tab? = none) -> Session {
+  proved require if tab is some(given) { given.balance(0s) >= 1 }
+  claim identical(result.schedule, Schedule(terms, tab))
   claim result.schedule.terms == terms and result.schedule.past.is_empty()
   claim every holds in result.holds { holds.total == 0s }
 
-  Session { schedule: Schedule(terms) }
+  Session { schedule: Schedule(terms, tab) }
 }
 
 fn Session.has_room(self, sender: Side) -> Bool { not @callers[peer_of(sender)].is_full() }
@@ -393,6 +398,13 @@ fn Session.pulse(edit self, has_stalled: Bool) {
   claim (@ending == :relay_stalled) == (has_stalled and (old self).ending_now() is none)
   claim if has_stalled { @ending is not none }
 
+  // So does going on with no bit to pay for it, unless the session would end here anyway.
+  claim (@ending == :budget_spent)
+    == ((old @schedule).is_at_toll()
+      and (old @schedule).balance() == 0
+      and not old @is_stopping
+      and ((old self).is_owed_more(0) or (old self).is_owed_more(1)))
+
   claim if @ending is not none { identical(@schedule, old @schedule) }
 
   claim if @ending is none { @schedule.due == old @schedule.due + @schedule.pace }
@@ -427,7 +439,7 @@ fn Session.pulse(edit self, has_stalled: Bool) {
 
   // A session does end at the first checkpoint by which all has been said and carried.
   claim if (old @schedule).is_at_checkpoint() and (old self).has_nothing_left() {
-    @ending is not none
+    @ending is not none and @ending != :budget_spent
   }
 
   // The relay adds nothing of its own to what the callers sent.
@@ -469,8 +481,12 @@ spec fn Session.has_nothing_left(self) -> Bool {
 
 fn Session.ending_now(self) -> Ending? {
   if @is_stopping { return :shutdown }
-  if not @schedule.is_at_checkpoint() or @is_owed_more(0) or @is_owed_more(1) { return none }
-  @fault(0) else @fault(1) else :finished
+  if not @schedule.is_at_checkpoint() { return none }
+  if not @is_owed_more(0) and not @is_owed_more(1) {
+    return @fault(0) else @fault(1) else :finished
+  }
+
+  if @schedule.can_go_on() { none } else { :budget_spent }
 }
 
 fn Session.fault(self, side: Side) -> Ending? {
@@ -490,6 +506,16 @@ pub fn Session.report(self, side: Side) -> Report {
   claim result.pace_choices == @schedule.choices and result.pace_choices <= result.allowance
   claim result.allowance == @schedule.terms.allowance and result.duration_ms == @schedule.due.ms()
   claim result.revealed_bits == @schedule.revealed_bits()
+  claim if @schedule.tab is some(tab) {
+    result.pair_revealed_bits == tab.account.paid
+      and tab.account.paid == @schedule.paid_before + result.revealed_bits
+      and result.budget_left is some(left)
+      and left == tab.account.balance(tab.started + @schedule.due)
+      and 0 <= left <= tab.account.budget.bits
+  } else {
+    result.pair_revealed_bits is none and result.budget_left is none
+  }
+
   claim result.ending == @ending or (@ending is none and result.ending is :caller_left)
   claim @callers[side].meter.is_told_by(result.received)
   claim @callers[1 - side].meter.is_told_by(result.sent)
@@ -507,6 +533,8 @@ pub fn Session.report(self, side: Side) -> Report {
     pace_choices: @schedule.choices,
     allowance: @schedule.terms.allowance,
     revealed_bits: @schedule.revealed_bits(),
+    pair_revealed_bits: @schedule.tab.map(tab => Int(tab.account.paid)),
+    budget_left: @schedule.balance(),
     sent: @callers[peer_of(side)].meter.tally(@holds[side].total),
     received: @callers[side].meter.tally(@holds[peer_of(side)].total),
   }

@@ -1,5 +1,6 @@
 import random
 import /share/frame
+import ./account { Account, Budget }
 import ./caller { max_outbox_size }
 
 const small: Terms = Terms { menu: [10ms, 100ms], interval: 1s, allowance: 2 }
@@ -104,6 +105,57 @@ test "a sender that is held back until a checkpoint gets the fastest pace" {
   expect not session.has_room(sender)
   session.run_until(2m)
   expect session.schedule.pace == 10ms
+}
+
+fn session_with(bits: Int, refill: Duration, terms: Terms = small) -> Session {
+  Session(terms, Tab { account: Account(Budget { bits, refill }), started: Clock.monotonic() })
+}
+
+test "with no bit to go on, a session ends, unless it would have ended there anyway" {
+  ending = each(Ending.budget_spent, :finished, :caller_left, :message_too_large, :shutdown)
+  var session = session_with(1, refill: 1h)
+  session.accept(1, :end, 0s)
+  if ending is :finished { session.accept(0, :end, 0s) }
+  session.deliver_until(999ms)
+  match ending {
+    :caller_left => session.disconnect(0, 999ms)
+    :message_too_large => session.refuse_large_message(0, 999ms)
+    :shutdown => session.stop()
+    else => {}
+  }
+
+  session.deliver_until(1h)
+  report = session.report(1)
+  expect report.ending == ending and report.duration_ms == 1000
+  expect report.revealed_bits == 1 and report.pair_revealed_bits == 1 and report.budget_left == 0
+}
+
+test "a checkpoint can spend a bit that comes back at its own time, and none that comes later" {
+  (refill, duration) = each((1s, 7000), (1s + 1us, 1000))
+  var session = session_with(1, refill)
+  session.run_until(6999ms)  // The relay is late, and a bit has come back either way.
+  session.stop()
+  session.run_until(1h)
+  expect session.report(0).duration_ms == duration
+}
+
+test "a stall gives way to a spent budget, and otherwise pays nothing at its checkpoint" {
+  (bits, ending) = each((1, Ending.budget_spent), (9, Ending.relay_stalled))
+  var session = session_with(bits, 1h, Terms { ..small, interval: 100ms * 4097 })
+  session.run_until(1h)
+  report = session.report(0)
+  expect report.ending == ending
+    and report.duration_ms == 409_700
+    and report.budget_left == bits - 1
+}
+
+test "a sender that is held back keeps its pace if the pair can't afford a choice" {
+  var session = session_with(3, refill: 1h)
+  session.accept_all(0, List.filled(2, Frame.message(List.filled(1 << 20, 7))), 0s)
+  session.deliver_until(1h)
+  report = session.report(0)
+  expect report.ending is :budget_spent and report.pace_choices == 0 and report.sent.cells == 70
+  expect report.sent.held_back_ms == 7000 and report.sent.undelivered == 2
 }
 
 type Step = send(side: Side, size: u16, byte: u8) | pass(ms: u8)

@@ -1,4 +1,4 @@
-// Pairs callers, and holds their sessions. All connections share it.
+// Pairs callers, and holds their sessions and accounts. All connections share it.
 //
 // It's edited in place. A shared_state would copy a session's backlog for every cell, and so make a
 // cell later the more there was to hide. The price is that a panic here would end the process.
@@ -7,8 +7,11 @@ must only panic explicitly
 import tasks
 import /share/cell { Payload }
 import /share/frame { Frame }
+import ./account { Account, Budget }
 import ./caller { without_filler }
+import ./refusal { Refusal }
 import ./report { Report }
+import ./schedule { Tab }
 import ./session { Session, Side, peer_of }
 import ./terms { Terms }
 
@@ -68,12 +71,31 @@ fn Call.session_without(self, side: Side, now: MonotonicTime) -> Session {
 
 pub type Switchboard {
   terms: Terms,
+  budget: Budget?,
   waiting: Map<Pair, Side> = Map(),
   calls: Map<Pair, Call> = Map(),
+  accounts: Map<Pair, Account> = Map(),  // as each pair's last session left it
 }
   claim every pair, call in @calls {
     not @waiting.has(pair) and call.session.schedule.terms == @terms
   }
+
+  // With a budget, every session pays, by its own clock, from what its pair's last session left.
+  claim every _, account in @accounts { account.budget == @budget }
+  claim every pair, call in @calls {
+    if call.session.schedule.tab is some(tab) {
+      tab.started == call.started
+        and @account_of(pair) is some(earlier)
+        and tab.account.follows(earlier)
+        and call.session.schedule.paid_before == earlier.paid
+    } else {
+      @budget is none
+    }
+  }
+
+  // Only the end of a session changes what it left.
+  claim every method except [call_at] { @budget == old @budget }
+  claim every method except [call_at, leave] { identical(@accounts, old @accounts) }
 
   // Nothing restarts a session's clock, or takes back its past.
   claim every method except [call_at] {
@@ -84,44 +106,66 @@ pub type Switchboard {
     }
   }
 
-// Whether every other pair's session, and its place in waiting, is just as it was.
+// Whether every other pair's session, account and place in waiting is just as it was.
 spec fn Switchboard.differs_only_at(self, pair: Pair, before: Switchboard) -> Bool {
   @terms == before.terms and every other: Pair {
     other == pair
       or (identical(@calls.get(other), before.calls.get(other))
+        and identical(@accounts.get(other), before.accounts.get(other))
         and @waiting.get(other) == before.waiting.get(other))
   }
 }
 
-pub fn Switchboard.new(terms: Terms) -> Switchboard { Switchboard { terms } }
+pub fn Switchboard.new(terms: Terms, budget: Budget? = none) -> Switchboard {
+  Switchboard { terms, budget }
+}
 
-// Returns false if the place is taken, or the pair's last session is still going.
-pub fn Switchboard.join(edit self, place: Place, now: MonotonicTime) -> Bool {
+// What the pair's next session will start from, or none if there's no budget.
+fn Switchboard.account_of(self, pair: Pair) -> Account? {
+  budget = try @budget
+  if @accounts.get(pair) is some(account) { account } else { Account(budget) }
+}
+
+// Gives the caller its place, or returns why not.
+pub fn Switchboard.join(edit self, place: Place, now: MonotonicTime) -> Refusal? {
+  spec account = (old self).account_of(place.pair)
+  spec is_spent = account is some(it) and it.balance(now) <= 0
+
   // A session starts only when both places are filled, and never replaces another.
-  claim if not (old @calls).has(place.pair) {
+  claim if not (old @calls).has(place.pair) and not is_spent {
     @calls.has(place.pair) == ((old @waiting).get(place.pair) == peer_of(place.side))
   }
 
-  claim if (old @calls).has(place.pair) { not result and identical(self, old self) }
+  claim if result is not none { identical(self, old self) }
   claim @differs_only_at(place.pair, old self)
 
-  // A free place is always given, and a new session has nothing left over from another.
-  claim result
-    == (not (old @calls).has(place.pair) and (old @waiting).get(place.pair) != place.side)
-  claim if result and not @calls.has(place.pair) { @waiting.get(place.pair) == place.side }
-  claim if result and @calls.get(place.pair) is some(call) {
-    identical(call, Call { session: Session(@terms), started: now, has_left: none })
+  // A free place is given unless the pair has no bits, and a new session has nothing left over from
+  // another but the account.
+  claim if (old @calls).has(place.pair) or (old @waiting).get(place.pair) == place.side {
+    result == :busy
+  } else if is_spent {
+    result == :budget_spent
+  } else {
+    result is none
   }
 
-  if @calls.has(place.pair) or @waiting.get(place.pair) == place.side { return false }
+  claim if result is none and not @calls.has(place.pair) { @waiting.get(place.pair) == place.side }
+  claim if result is none and @calls.get(place.pair) is some(call) {
+    session = Session(@terms, account.map(it => Tab { account: it, started: now }))
+    identical(call, Call { session, started: now, has_left: none })
+  }
+
+  if @calls.has(place.pair) or @waiting.get(place.pair) == place.side { return :busy }
+  tab = @account_of(place.pair).map(it => Tab { account: it, started: now })
+  if tab is some(it) and it.balance(0s) <= 0 { return :budget_spent }
   if @waiting.swap_remove(place.pair) is none {
     @waiting[place.pair] = place.side
   } else {
-    @calls[place.pair] = Call { session: Session(@terms), started: now }
+    @calls[place.pair] = Call { session: Session(@terms, tab), started: now }
     paired.wake_all()
   }
 
-  true
+  none
 }
 
 pub fn Switchboard.is_paired(self, place: Place) -> Bool { @calls.has(place.pair) }
@@ -279,6 +323,17 @@ pub fn Switchboard.leave(edit self, place: Place, now: MonotonicTime) -> Report?
     }
   }
 
+  // The pair then keeps its account, with just the bits that were reported added to its sum.
+  claim if result is none { identical(@accounts, old @accounts) }
+  claim if result is some(report) and (old self).account_of(place.pair) is some(earlier) {
+    @accounts.get(place.pair) is some(account)
+      and (old @calls)[place.pair].session_at(now).schedule.tab is some(tab)
+      and identical(account, tab.account)
+      and account.follows(earlier)
+      and account.paid == earlier.paid + report.revealed_bits
+      and report.pair_revealed_bits == account.paid
+  }
+
   if @waiting.swap_remove(place.pair) is not none { return none }
   edit call = try @calls.get(place.pair)
   elapsed = now - call.started
@@ -290,6 +345,7 @@ pub fn Switchboard.leave(edit self, place: Place, now: MonotonicTime) -> Report?
   }
 
   report = call.session.report(0)
+  if call.session.schedule.tab is some(tab) { @accounts[place.pair] = tab.account }
   @calls.swap_remove(place.pair)
   report
 }

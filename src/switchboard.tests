@@ -1,5 +1,5 @@
 import random
-import ./model { Model }
+import ./model { Model, Purse }
 import ./report { Ending }
 import ./terms { Pace }
 
@@ -10,7 +10,7 @@ test "a frame can't ride in a cell that was due before it came, even if that's s
   bob = place_of("bob", "ann")
   start = Clock.monotonic()
   var board = Switchboard(small)
-  expect board.join(ann, start) and board.join(bob, start)
+  expect board.join(ann, start) is none and board.join(bob, start) is none
 
   board.accept(ann, [:message("hi")], start + 300ms)
   expect board.collect(bob, start + 400ms).0 == ["", "", "", "\0\0\0\x02hi"]
@@ -24,7 +24,7 @@ test "a pause drops no caller that had kept up, whichever connection or check co
   places = [place_of("ann", "bob"), place_of("bob", "ann")]
   start = Clock.monotonic()
   var board = Switchboard(Terms { ..small, allowance: 0 })
-  for place in places { expect board.join(place, start) }
+  for place in places { expect board.join(place, start) is none }
 
   // The pause begins when ann has had the first cell, and a check has just found bob's waiting.
   _ = board.collect(places[0], start + 100ms)
@@ -76,6 +76,7 @@ type World {
   now: MonotonicTime,
   seated: Set<Seat> = Set(),
   calls: [ModelCall?; 2] = [none, none],
+  purses: [Purse?; 2],
   reports: List<Report> = [],
 }
 
@@ -85,11 +86,17 @@ fn World.has_peer(self, seat: Seat) -> Bool {
 
 fn World.join(edit self, seat: Seat) {
   is_free = not @seated.has(seat) and @calls[seat.pair] is none
-  expect @board.join(seat.place(), @now) == is_free
-  if not is_free { return }
+  if edit @purses[seat.pair] is some(purse) { purse.refill_until(@now) }
+  is_spent = @purses[seat.pair]?.left == 0
+  refusal: Refusal? = if not is_free { :busy } else if is_spent { :budget_spent } else { none }
+  expect @board.join(seat.place(), @now) == refusal
+  if refusal is not none { return }
   @seated.add(seat)
   if @has_peer(seat) {
-    @calls[seat.pair] = ModelCall { model: Model(@board.terms), started: @now }
+    @calls[seat.pair] = ModelCall {
+      model: Model(@board.terms, @now, @purses[seat.pair]),
+      started: @now,
+    }
   }
 }
 
@@ -103,6 +110,7 @@ fn World.leave(edit self, seat: Seat) {
   over = if @has_peer(seat) { none } else { @calls[seat.pair].take() }
   report = @board.leave(seat.place(), @now)
   expect report == over.map(call => call.model.report(0))
+  if over is some(call) { @purses[seat.pair] = call.model.purse }
   if report is some(logged) { @reports.push(logged) }
 }
 
@@ -182,11 +190,17 @@ fn draw_act(edit rng: random.Rng) -> Act {
 }
 
 // Takes random steps in both, and returns the reports of the sessions that there were.
-fn play(seed: u64) -> List<Report> {
+fn play(seed: u64, budget: Budget? = none) -> List<Report> {
   var rng = random.new(seed)
   menu: List<Pace> = [10ms, 20ms, 30ms, 45ms, 70ms, 100ms]
   terms = Terms { menu: menu[rng.below(6)..], interval: 1s, allowance: rng.below(4) }
-  var world = World { board: Switchboard(terms), now: Clock.monotonic() }
+  purse = budget.map(it => Purse(it))
+  var world = World {
+    board: Switchboard(terms, budget),
+    now: Clock.monotonic(),
+    purses: [purse, purse],
+  }
+
   for _ in 0..80 {
     world.act(Seat.all[rng.below(4)], draw_act(edit rng))
     world.now += [0s, 333us, 10ms, 100ms, 600ms][rng.below(5)]
@@ -210,13 +224,34 @@ test "whatever its callers do, the switchboard agrees with a plain model" (seed:
   _ = play(seed)
 }
 
+fn budget_for(seed: u64) -> Budget {
+  Budget { bits: 1 + Int(seed % 11), refill: [1ms, 500ms, 1s, 2500ms, 1h][Int(seed % 5)] }
+}
+
+test "so it does with a budget" (seed: u64) {
+  set_time_limit(120s)
+  _ = play(seed, budget_for(seed))
+}
+
 test "those steps reach every ending, with messages carried, lost and held, and the allowance spent" {
   reports = List.filled_by(100, seed => play(u64(seed))).flat_map(each => each)
-  for ending in Ending.all {
+  for ending in Ending.all.filter(ending => ending is not :budget_spent) {
     ended = reports.filter(report => report.ending == ending and report.sent.messages > 0)
     expect ended.any(report => report.pace_choices == report.allowance and report.allowance > 1)
     expect ended.any(report => report.sent.undelivered > 0) == (ending is not :finished)
   }
 
   expect reports.count(report => report.sent.held_back_ms > 0) >= 10
+}
+
+test "with a budget, they reach every ending in a pair's later sessions" {
+  set_time_limit(120s)
+  reports =
+    List.filled_by(150, seed => play(u64(seed), budget_for(u64(seed)))).flat_map(each => each)
+  later = reports.filter(report => report.pair_revealed_bits != report.revealed_bits)
+  for ending in Ending.all { expect later.any(report => report.ending == ending) }
+
+  spent = reports.filter(report => report.ending is :budget_spent)
+  expect spent.any(report => report.sent.messages > 0 and report.sent.undelivered > 0)
+  expect spent.any(report => 0 < report.pace_choices < report.allowance)
 }

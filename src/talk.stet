@@ -45,6 +45,13 @@ pub fn keep_time() {
 // However the connection ends, its Seat is dropped, and that gives up its place.
 unique type Seat { place: Place } cleanup leave(place)
 
+fn join(place: Place) {
+  // A pair's balance goes by the real time.
+  claim before Board.join(_, now) { last Clock.monotonic() returned time and now == time }
+
+  if Board.join(place, Clock.monotonic()) is some(refusal) { fail refusal }
+}
+
 fn leave(place: Place) {
   claim before Board.leave(_, now) { last Clock.monotonic() returned time and now == time }
 
@@ -63,11 +70,11 @@ pub fn handle_connection(edit connection: listener.Connection, tokens: config.To
     last sign_in returned names and place == place_of(names.0, names.1)
   }
 
-  claim before Board.accept(place, _, _) { Board.join(place, _) returned true }
-  claim before Board.collect(place, _) { Board.join(place, _) returned true }
-  claim before Board.mark_written(place) { Board.join(place, _) returned true }
-  claim before Board.refuse_large_message(place, _) { Board.join(place, _) returned true }
-  claim before Board.stop(place) { Board.join(place, _) returned true }
+  claim before Board.accept(place, _, _) { Board.join(place, _) returned none }
+  claim before Board.collect(place, _) { Board.join(place, _) returned none }
+  claim before Board.mark_written(place) { Board.join(place, _) returned none }
+  claim before Board.refuse_large_message(place, _) { Board.join(place, _) returned none }
+  claim before Board.stop(place) { Board.join(place, _) returned none }
 
   // Nothing that a caller does can pass for a shutdown, which would end a session between
   // checkpoints.
@@ -91,7 +98,7 @@ fn meet_peer(edit connection: listener.Connection, tokens: config.Tokens) -> Sea
   (name, peer) = sign_in(edit connection, tokens)
   connection.evict_when_full = :never
   place = place_of(name, peer)
-  if not Board.join(place, Clock.monotonic()) { fail Refusal.busy }
+  join(place)
   seat = Seat { place }
 
   deadline = Clock.monotonic() + peer_timeout
