@@ -26,6 +26,45 @@ the report on standard error. It exits with 0 only if both callers finished.
 | `--pace TIME` | 5ms, 20ms, 50ms, 200ms | The time between cells, from 1ms to 1m. Repeat it for a menu of up to 8. |
 | `--interval TIME` | 10s | The least time between checkpoints: at least ten times the slowest pace. |
 | `--allowance N` | 8 | How many choices a session may make. With 0, it keeps the slowest pace. |
+| `--budget BITS` | none | Each pair's limit over all its sessions, from 1 to 1,000,000. |
+| `--refill TIME` | 1m | How long a bit of the budget takes to come back, from 1ms to 24h. It needs `--budget`. |
+
+## A budget for each pair
+With `--budget`, each pair has one balance, whichever of the two calls first. It starts at the budget
+and never exceeds it. While it's lower, a bit comes back every refill, in a session or not, counted
+from when it last dropped from full. **Restarting the relay fills every balance, and clears every
+`pair_revealed_bits`.**
+
+A session pays as its `revealed_bits` grows. That's one bit to start, one to go on past each of its
+checkpoints 1, 3, 7, 15 and so on, and the bits of each choice: one for a menu of two paces, two for up
+to four, and three for up to eight. A checkpoint goes by the balance when its cell was due:
+
+1. A session that would end there anyway does, and pays nothing.
+2. If going on costs a bit and there is none, it ends with `budget_spent`. Whatever was waiting is
+   undelivered.
+3. It makes a choice only if the allowance lasts, and paying would leave a bit. Otherwise the pace
+   stays, even for a sender that's held back, and a later checkpoint may choose.
+
+While a pair's balance is 0, its callers are refused with `budget spent`. Waiting and being refused
+cost nothing.
+
+### Choosing the numbers for a long session
+- **The refill sets the leak in the long run.** In a time T, a pair's schedules reveal at most the
+  budget plus T / refill bits. A refill of 1m allows 1,440 bits a day.
+- **It also sets how often the pace can change.** Keeping the same pace is a choice too, so even a
+  quiet session spends its balance down. From then on it has one choice for each refill times the
+  bits of a choice. To choose at every checkpoint, make that time a little under the interval.
+- **The budget is what a pair may reveal in a burst,** so keep it well below the size of a secret.
+  Below a choice's bits plus one, the pace never changes.
+- **Leave enough to go on.** Choices leave one bit, which pays for the next of checkpoints 1, 3, 7 and so
+  on, but another has to come back before the one after that. So the budget should last until those are
+  a refill apart, or the session ends with `budget_spent`.
+- **Make the allowance large,** up to 1,000,000, and let the budget do the limiting. A session that has
+  spent its allowance keeps its pace, whatever the balance.
+
+With the default menu and interval, `--budget 32 --refill 1m --allowance 1000000` lets a session that
+starts with a full balance run for days. It chooses at each checkpoint for the first 140 seconds, and
+then about once in two minutes.
 
 ## The protocol
 Numbers are big-endian.
@@ -39,14 +78,16 @@ Numbers are big-endian.
 |-|-|
 | `S` | The next bytes of the peer's frames, if any. Join these payloads to get just what the peer sent. |
 | `R` | The report, in JSON. It's the last cell, and the relay logs the same figures. |
-| `X` | Why there's no session: `bad greeting`, `bad token`, `unknown peer`, `busy`, `peer absent` or `try later`. |
+| `X` | Why there's no session: `bad greeting`, `bad token`, `unknown peer`, `busy`, `budget spent`, `peer absent` or `try later`. |
 
 | In the report | |
 |-|-|
-| `ending` | `finished`, `caller_left`, `message_too_large`, `shutdown` or `relay_stalled` |
+| `ending` | `finished`, `caller_left`, `message_too_large`, `shutdown`, `relay_stalled` or `budget_spent` |
 | `duration_ms` | When the last cell was due |
 | `pace_choices`, `allowance` | The choices made, and allowed |
 | `revealed_bits` | The most that the schedule gave away: the bits needed to write down each choice, and the checkpoint at which the session ended |
+| `pair_revealed_bits` | With a budget, the sum of `revealed_bits` over the pair's sessions since the relay started, including this one |
+| `budget_left` | With a budget, the pair's balance when the last cell was due |
 | `sent`, `received` | For each direction, the figures below |
 | `cells`, `messages`, `message_bytes` | What was carried |
 | `wasted_bytes` | Every byte of those cells that wasn't in a message |
@@ -67,8 +108,8 @@ Numbers are big-endian.
   relay isn't reading from it. If it closes only its sending side, the hold runs its course.
 - **Keeping the same pace spends a choice.** With the defaults, a session that's quiet for its first
   80 seconds stays at the slowest pace, 5 KB/s, until it ends.
-- **Each session has its own allowance.** A pair that reconnects gets a new one, so add up
-  `revealed_bits` over its sessions.
+- **Each session has its own allowance.** A pair that reconnects gets a new one, so only `--budget`
+  limits what it reveals in all. A caller has a separate budget with each of its peers.
 - **`finished` means written to the peer's socket,** and not read by the peer. One that stalls or
   vanishes can still lose what the system holds for it, about 260 cells on loopback.
 - **Delay leaves out** the wait for a peer, the time before the relay reads a message, and any
@@ -82,7 +123,8 @@ Numbers are big-endian.
 `revealed_bits` covers the schedule, and none of these:
 - **The bytes.** Nothing is encrypted, so use a tunnel wherever a link can be read.
 - **The link into the relay,** which isn't paced, and so shows when its caller sends, and how much.
-- **When sessions start,** and how many there are.
+- **When sessions start,** and how many there are. A budget limits their number, but a start costs
+  just one bit, however much its time could tell.
 - **A cell's lateness.** On a quiet machine, it varied by about 0.1 ms. It does depend on load, by
   tens of microseconds for the session's own, and by milliseconds if another pair floods the
   relay's one core.

@@ -6,11 +6,13 @@ import net
 import tasks
 import server/config
 import server/listener
+import ./account { Bits, Budget, Refill }
 import ./switchboard { Board, Switchboard }
 import ./talk
 import ./terms { Allowance, Interval, Menu, Pace, Terms }
 
 const default_menu: List<Pace> = [5ms, 20ms, 50ms, 200ms]
+const default_refill: Refill = 1m
 
 // Relays messages between paired callers. TOKENS lists them, as in "ann:TOKEN,bob:TOKEN".
 data Options is cli.Cli {
@@ -18,6 +20,8 @@ data Options is cli.Cli {
   pace: List<Pace>,  // a time between cells, once for each on the menu (5ms, 20ms, 50ms and 200ms)
   interval: Interval = 10s,  // the least time between checkpoints
   allowance: Allowance = 8,  // how many choices of pace a session may make
+  budget: Bits?,  // how many bits each pair may have in hand, to pay for what its sessions reveal
+  refill: Refill?,  // how long one of those bits takes to come back (1m)
 }
 
 fn Options.terms(self) -> Terms {
@@ -31,12 +35,21 @@ fn Options.terms(self) -> Terms {
   Terms { menu, interval: @interval, allowance: @allowance }
 }
 
+fn Options.pair_budget(self) -> Budget? {
+  if @budget is none and @refill is not none {
+    fail cli.invalid("relay", "--refill needs --budget")
+  }
+
+  Budget { bits: try @budget, refill: @refill else default_refill }
+}
+
 // The exit code is 2 for a bad option, and 1 for any other failure.
 fn main() {
   options = cli.read<Options>("relay")
   terms = options.terms()
+  budget = options.pair_budget()
   tokens = config.tokens_from_env("TOKENS")
-  with Board = Switchboard(terms) {
+  with Board = Switchboard(terms, budget) {
     has_listened = listener.serve(
       options.listen.host,
       options.listen.port,

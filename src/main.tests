@@ -84,6 +84,10 @@ test "paired callers get each other's messages, and then a report" {
     expect report.ending is :finished and report.duration_ms == 10_000 and report.pace_choices == 0
     expect report.received.messages == 3 and report.received.wasted_bytes == 50 * 1024 - 3005
     expect report.sent == report_in(ann).received
+    for name in ["pair_revealed_bits", "budget_left"] {
+      expect not bob[49].payload.contains(name) and not since.was_logged(name)
+    }
+
     wait(5s)
     expect since.was_logged("report for ann, with bob: ending=finished duration_ms=10000")
     expect since.was_logged("sent(cells=50 messages=3 message_bytes=3005 wasted_bytes=48195")
@@ -180,6 +184,12 @@ test "terms that make no sense are refused at the start" {
     "--pace 2m --interval 1h",
     "--interval 1999ms",
     "--allowance -1",
+    "--budget 0",
+    "--budget 1000001",
+    "--budget 5 --refill 0s",
+    "--budget 5 --refill 999us",
+    "--budget 5 --refill 25h",
+    "--refill 1m",
     List.filled_by(9, i => "--pace {i + 1}ms").join(" "),
   )
   scenarios.run(main, autostart: false, () => {
@@ -958,5 +968,178 @@ test "a hold stops when its sender leaves, or the session ends" {
     // The cells that follow a pause bring the backlog under its limit when they were due to.
     (least, most) = if hold_end is :stall { (900, 932) } else { (298, 301) }
     expect least <= report_in(bob).received.held_back_ms <= most
+  })
+}
+
+// Budgets
+
+fn with_budget(options: Str, scenario: fn()) {
+  sim.set_max_delay(0ms)
+  flags = "--listen 127.0.0.1:8090 --pace 5ms --pace 20ms --interval 200ms {options}"
+  scenarios.run(main, settings: flags.words().list() + [tokens], scenario)
+}
+
+fn connect(name: Str, peer: Str) -> net.Conn {
+  socket = net.connect("127.0.0.1", 8090)
+  socket.add(greeting(name, peer))
+  socket
+}
+
+// Has a session in which the peer finishes at once, and ann sends the bytes after a delay. It
+// returns ann's cells and then the peer's, once both have hung up.
+fn converse(
+  delay: Duration,
+  bytes: [u8],
+  peer: Str = "bob",
+  peer_is_first: Bool = false,
+) -> [List<Cell>; 2] {
+  first = if peer_is_first { connect(peer, "ann") } else { connect("ann", peer) }
+  wait(10ms)
+  second = if peer_is_first { connect("ann", peer) } else { connect(peer, "ann") }
+  sockets = if peer_is_first { [second, first] } else { [first, second] }
+  sockets[1].add(end)
+  heard = read_both(sockets, () => {
+    wait(delay)
+    sockets[0].add(bytes)
+  })
+
+  for socket in sockets { Net.close(socket) }
+  wait(10ms)
+  heard
+}
+
+// The ending, duration_ms, pace_choices, revealed_bits, pair_revealed_bits and budget_left, which
+// have to be the same for both callers.
+fn figures_in(heard: [List<Cell>; 2]) -> (Ending, List<Int>) {
+  report = report_in(heard[0])
+  expect report_in(heard[1]) == Report { ..report, sent: report.received, received: report.sent }
+  figures: List<Int?> = [
+    report.duration_ms,
+    Int(report.pace_choices),
+    report.revealed_bits,
+    report.pair_revealed_bits,
+    report.budget_left,
+  ]
+  (report.ending, figures.map(figure => figure else panic("a figure is missing")))
+}
+
+test "a pair's sessions share one balance until it's spent, and another pair has its own" {
+  with_budget("--budget 20 --refill 1h", () => {
+    since = checkpoint()
+    for i, figures in [[1000, 4, 7, 7, 13], [1000, 4, 7, 14, 6], [1000, 2, 5, 19, 1]] {
+      heard = converse(900ms, end, peer_is_first: i == 1)
+      expect figures_in(heard) == (:finished, figures) and since.was_logged("{report_in(heard[0])}")
+    }
+
+    (last, refusal) = tasks.all(
+      () => converse(0s, message("x".repeat(20_000)) + end),
+      () => {
+        wait(50ms)
+        refusal_of(greeting("ann", "bob"))
+      },
+    )
+    expect refusal == "busy" and figures_in(last) == (:budget_spent, [200, 0, 1, 20, 0])
+    for cells in last {
+      expect cells.size == 10 and cells.count(each => each.kind is :stream) == 9
+    }
+
+    expect report_in(last[0]).sent.undelivered == 1 and since.was_logged("{report_in(last[0])}")
+
+    for (name, peer) in [("ann", "bob"), ("bob", "ann")] {
+      asked = Clock.now()
+      expect read_cells(connect(name, peer)) == [Cell { kind: :refusal, payload: "budget spent" }]
+      expect Clock.now() - asked < 10ms
+    }
+
+    expect refusal_of("call bob ann-wrong\n") == "bad token"
+    expect figures_in(converse(900ms, end, peer: "cy")) == (:finished, [1000, 4, 7, 7, 13])
+  })
+}
+
+test "waiting costs nothing, and one bit is enough for a short session" {
+  with_budget("--budget 1 --refill 1h", () => {
+    say("ann", greeting("ann", "bob"))
+    wait(1s)
+    close("ann")
+    wait(10ms)
+    heard = converse(0s, message("hi") + end)
+    expect without_filler(heard[1]) == message("hi") + end
+    expect figures_in(heard) == (:finished, [200, 0, 1, 1, 0])
+  })
+}
+
+test "bits come back during a session, and a checkpoint goes by when its cell was due" {
+  with_budget("--budget 4 --refill 1s", () => {
+    stream = message("x".repeat(30_000)) + end
+    heard = converse(3910ms, stream)
+    expect figures_in(heard) == (:finished, [4200, 2, 7, 7, 1])
+    expect heard[1].size == 240 and report_in(heard[1]).received.cells == 240
+
+    wait(10s)
+    (again, _) = tasks.all(
+      () => converse(3910ms, stream),
+      () => {
+        wait(510ms)
+        main_host().pause(1s)
+      },
+    )
+    expect figures_in(again) == (:finished, [4200, 2, 7, 14, 1])
+    expect again[1].size == 240 and report_in(again[1]).received.cells == 240
+  })
+}
+
+test "with four paces, a choice costs two bits" {
+  (bytes, ending, duration) =
+    each((end, Ending.finished, 2000), (List<u8>(), Ending.budget_spent, 3000))
+  with_budget("--pace 10ms --pace 15ms --budget 6 --refill 1h", () => {
+    expect figures_in(converse(1900ms, bytes)) == (ending, [duration, 1, 6, 6, 0])
+  })
+}
+
+test "a large budget doesn't stretch the allowance" {
+  with_budget("--allowance 2 --budget 100 --refill 1h", () => {
+    heard = converse(910ms, message("x".repeat(30_000)) + end)
+    expect figures_in(heard) == (:finished, [1600, 2, 6, 6, 94]) and heard[1].size == 1600 / 20
+  })
+}
+
+test "a session that both callers abandon is paid for" {
+  with_budget("--budget 20 --refill 1h", () => {
+    since = checkpoint()
+    sockets = connect_pair()
+    wait(500ms)
+    for socket in sockets { Net.close(socket) }
+    wait(100ms)
+    expect since.log_lines().any(line => {
+      line.contains("ending=caller_left")
+        and line.contains(" revealed_bits=4 pair_revealed_bits=4 budget_left=16 ")
+    })
+
+    expect figures_in(converse(900ms, end)) == (:finished, [1000, 4, 7, 11, 9])
+  })
+}
+
+test "by default a bit comes back each minute, and being refused doesn't put it off" {
+  with_budget("--budget 1", () => {
+    expect figures_in(converse(0s, end)) == (:finished, [200, 0, 1, 1, 0])
+    wait(59s)
+    expect read_cells(connect("ann", "bob")) == [Refusal.budget_spent.cell()]
+    wait(1s)
+    expect figures_in(converse(0s, end)) == (:finished, [200, 0, 1, 2, 0])
+  })
+}
+
+test "of the callers that race for a pair's last bit, only two get a session" {
+  with_budget("--budget 1 --refill 24h", () => {
+    heard = simulate(only: [], () => tasks.map_index(6, i => {
+      (name, peer) = if i % 2 == 0 { ("ann", "bob") } else { ("bob", "ann") }
+      wait(200ms * (i / 4))
+      finish("caller-{i}", concat([greeting(name, peer), end]))
+    }))
+
+    served = heard.filter(
+      cells => cells != [Refusal.busy.cell()] and cells != [Refusal.budget_spent.cell()]
+    )
+    expect served.size == 2 and served.all(cells => report_in(cells).pair_revealed_bits == 1)
   })
 }

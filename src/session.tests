@@ -158,6 +158,17 @@ test "a sender that is held back keeps its pace if the pair can't afford a choic
   expect report.sent.held_back_ms == 7000 and report.sent.undelivered == 2
 }
 
+test "the long session in README.md never runs out, and chooses as often as it says" {
+  terms = Terms { menu: [5ms, 20ms, 50ms, 200ms], interval: 10s, allowance: 1_000_000 }
+  var session = session_with(32, refill: 1m, terms)
+  session.deliver_until(140s)
+  expect session.schedule.choices == 14
+  session.deliver_until(160s)
+  expect session.schedule.choices == 14
+  session.deliver_until(160s + 2h)
+  expect session.ending is none and 55 <= session.schedule.choices - 14 <= 60
+}
+
 type Step = send(side: Side, size: u16, byte: u8) | pass(ms: u8)
 
 // A message, with the time that it was sent or that its last cell was due.

@@ -92,6 +92,22 @@ test "a caller prints the report of a relay that stalled, and fails" {
   })
 }
 
+test "a caller fails if the budget runs out, and is then refused" {
+  settings: [Str] = ["--listen", "127.0.0.1:8090", "--budget", "1", tokens]
+  scenarios.run(relay.main, settings: settings, other_programs: _ => main(), () => {
+    lines = "one\n{"x".repeat(100_000)}\n"
+    (ann, bob) = tasks.all(() => call("ann", "bob", lines), () => call("bob", "ann", ""))
+    expect bob.stdout == "one\n"
+    for caller in [ann, bob] {
+      expect caller.exit_code == 1 and caller.stderr.contains(`"ending":"budget_spent"`)
+    }
+
+    wait(1s)
+    refused = call("bob", "ann", "")
+    expect refused.exit_code == 1 and refused.stderr.contains("budget spent")
+  })
+}
+
 const three_lines = "one\n{"x".repeat(3000)}\nthree\n"
 
 fn send_three_lines() -> (CommandResult, CommandResult) {
