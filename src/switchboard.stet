@@ -85,9 +85,12 @@ pub type Switchboard {
   claim every pair, call in @calls {
     if call.session.schedule.tab is some(tab) {
       tab.started == call.started
-        and @account_of(pair) is some(earlier)
-        and tab.account.follows(earlier)
-        and call.session.schedule.paid_before == earlier.paid
+        and tab.account.budget == @budget
+        and if @accounts.get(pair) is some(earlier) {
+          tab.account.follows(earlier) and call.session.schedule.paid_before == earlier.paid
+        } else {
+          call.session.schedule.paid_before == 0
+        }
     } else {
       @budget is none
     }
