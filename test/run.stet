@@ -1,6 +1,6 @@
 // Runs the built relay on real sockets, at its fastest pace, with the largest messages, many pairs,
-// callers that hang up and a pause. It speaks the protocol as README.md describes it, and shares no
-// code with the relay.
+// callers that hang up, a pause and a budget. It speaks the protocol as README.md describes it, and
+// shares no code with the relay.
 import exec
 import json
 import net
@@ -112,6 +112,29 @@ fn sit_out_pause(port: net.Port, caller: Int) {
   if report.at("received").at("cells").int() != bytes.size / 1024 { panic("cells were miscounted") }
 }
 
+// Nobody finishes, so a budget of 4 pays for the start, one choice and checkpoints 1 and 3. One
+// caller is still being held back when it runs out.
+fn spend_budget(port: net.Port, caller: Int) {
+  socket = greet(port, caller)
+  stream = if caller == 0 { message(1 << 20, 0).repeat(4) } else { [] }
+  (bytes, _) = tasks.all(() => read_all(socket), () => socket.add(stream))
+  report = json.parse(without_filler(bytes).1)
+  if report.at("ending").text() != "budget_spent" { panic("the budget didn't run out") }
+  figures = ["duration_ms", "pace_choices", "revealed_bits", "pair_revealed_bits", "budget_left"]
+  if figures.map(name => report.at(name).int()) != [1400, 1, 4, 4, 0] {
+    panic("the budget was miscounted")
+  }
+}
+
+fn call_with_no_budget(port: net.Port, caller: Int) {
+  loop {
+    refusal = without_filler(read_all(greet(port, caller))).1
+    if refusal == "budget spent" { return }
+    if refusal != "busy" { panic("a pair with no bits wasn't refused") }
+    _ = tasks.sleep(50ms)  // The relay has yet to see both callers hang up.
+  }
+}
+
 fn pause(relay: exec.Child) {
   for (delay, signal) in [(1s, unix.SignalKind.stop), (5s, unix.SignalKind.cont)] {
     _ = tasks.sleep(delay)
@@ -152,5 +175,10 @@ fn main() {
       () => tasks.each_index(4, caller => sit_out_pause(port, caller)),
       () => pause(relay),
     )
+  })
+
+  with_relay("--pace 5ms --pace 20ms --interval 200ms --budget 4 --refill 24h", (port, _) => {
+    tasks.each_index(2 * pairs, caller => spend_budget(port, caller))
+    for caller in 0..2 * pairs { call_with_no_budget(port, caller) }
   })
 }
