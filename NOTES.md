@@ -1,7 +1,9 @@
 # Notes
 
 ## Open questions about the spec
-None.
+- **Should a late relay excuse a checkpoint at which the session would have finished on time?** Here it
+  doesn't. A session can't finish until its messages are written, so one whose last cells were held up
+  by a pause has to go on. It pays for that, or ends with `budget_spent` if it can't.
 
 ## Rules that must always hold
 1. Every cell that I get is the same size, whatever is in it.

@@ -6,7 +6,8 @@ way out. Both callers get a 1,024-byte cell at every beat, with filler when ther
 The pace can change only at a *checkpoint*, every ten seconds. There the relay picks the slowest pace
 on its menu that can clear the backlog by the next one, or else the fastest. After eight such
 choices, the pace is fixed. A session also ends only at a checkpoint, unless the relay is shut down
-or stalls. Its last cell is a report.
+or stalls. Its last cell is a report. A *budget* can also limit what a pair reveals over all its
+sessions.
 
 ## Running it
 
@@ -143,11 +144,27 @@ Times here are when cells are *due*. That they leave then is only tested.
   an interval apart, and once the allowance is spent, the pace never changes.
 - A choice is the slowest pace that can clear the larger backlog. It's the fastest if none can, or if
   a sender was being held back.
-- Apart from a shutdown or a stall, a session ends only at a checkpoint, with all that was sent
-  written to a caller that's connected and has kept to the size limit. It does end at one if all has
-  been said and carried.
+- Apart from a shutdown or a stall, a session ends only at a checkpoint. Unless the budget is spent,
+  all that was sent has then been written to a caller that's connected and has kept to the size limit.
+  It does end at one if all has been said and carried.
 - A stall ends a session only at the 4,097th cell that's found overdue at one time, and only if
   nothing else ends it there. While it has a caller, no more than 4,096 are cut at one time.
+
+**The budget**
+- A balance starts at the budget, never exceeds it, and is never overdrawn. One bit comes back every
+  refill, counted from when it last dropped from full.
+- From any bit that a pair pays to any later one, in however many sessions, it pays no more than the
+  budget and one bit for each whole refill between the two.
+- A session has always paid exactly its `revealed_bits`: one when it started, and the rest when the
+  cells of its checkpoints were due. It pays from what its own pair's last session left, however that
+  ended, and nothing else changes that account.
+- `pair_revealed_bits` is what the earlier sessions paid, plus this one's `revealed_bits`. `budget_left`
+  is the balance when the last cell is due. With no budget, a report has neither.
+- A checkpoint chooses exactly when the allowance lasts, and going on and choosing would leave a bit.
+- `budget_spent` comes only at checkpoint 1, 3, 7 and so on, with a balance of 0, and never in place of
+  a shutdown, or when all has been said and carried. No session goes on past one of those with a balance
+  of 0, and a stall doesn't take that ending's place.
+- A caller is turned away for its budget exactly when it isn't busy and the balance is 0.
 
 **Messages**
 - A connection joins as the owner of its token, and sends and collects only at the place that it got.
@@ -158,7 +175,10 @@ Times here are when cells are *due*. That they leave then is only tested.
 - The payloads cut for a connected caller, followed by its backlog, are exactly those frames. A caller
   that left or was dropped had the start of them cut.
 - A connection collects its own payloads, each once, and writes a batch of them in order.
-- A session is kept until both callers have left, and the next one starts with nothing from it.
+- No more than 16,384 cells that have been cut are ever unwritten for a caller, besides the report.
+  One that has that many is dropped instead of getting another.
+- A session is kept until both callers have left, and the next one starts with nothing from it but
+  the pair's account.
 
 **The report**
 - Each message that was accepted is counted once: as carried if its last cell was marked as written,
@@ -172,10 +192,11 @@ Times here are when cells are *due*. That they leave then is only tested.
   sum of the holds, rounded down.
 - It says `finished` only if both callers finished and no message is undelivered.
 - A session ends with `caller_left` only if a connection gave up its place, or a caller was dropped.
-  One is dropped only with 4,096 cells waiting, and after two checks that each found some, since it
-  last collected any.
-- Two sessions on one schedule stay on one unless a counted choice picks different paces, or one ends.
-  `revealed_bits` is enough to number every run of picks, with every checkpoint so far to end at.
+  One is dropped only with 16,384 cells waiting, or with 4,096 and after two checks that each found
+  some, since it last collected any.
+- Two sessions with one schedule and account keep to one unless a counted choice picks different paces,
+  or one ends. `revealed_bits` is enough to number every run of picks, with every checkpoint so far to
+  end at.
 
 ## What's only tested
 - That a connection keeps reading, wakes when a cell is due, and writes every batch that it collects.
@@ -190,19 +211,23 @@ Times here are when cells are *due*. That they leave then is only tested.
   system keeping them after a reset, as Linux does.
 - That neither caller's input is handled between the two cells of a beat.
 - Reading the greeting, checking the token, the time limits, and that a connection gives up its own place.
-- That a session with a caller at fault ends as soon as it should. The switchboard is compared with a
-  plain model, in sessions with every ending.
+- That a session with a caller at fault ends as soon as it should, and then keeps that ending at a
+  balance of 0. The switchboard is compared with a plain model, in sessions with every ending, with and
+  without a budget.
 - That sessions which report at most n bits have at most 2^n timelines among them. That's tried for
-  every timeline of a short session, with menus of one to eight paces.
-- The options, and the report's form in JSON and in the log.
-- `call`, with injected faults, and the built relay, with the largest messages, 50 pairs and a pause.
+  every timeline of a short session, with menus of one to eight paces, and with small budgets for two
+  to four.
+- The options, the refusals' cells, and the report's form in JSON and in the log.
+- `call`, with injected faults, and the built relay, with the largest messages, 50 pairs, a pause and
+  a budget.
 
 That a report fits in a cell, that a connection's session still exists, that no more cells are
-written than were cut, and that no count overflows are checked at run time. The proofs say nothing
+written than were collected, and that no count overflows are checked at run time. The proofs say nothing
 about a run that fails one of those checks.
 
 ## The code
 share/ has the formats of cells and frames, and src/call/ has the caller. In src/, `terms` and
 `schedule` decide when cells are due, `lane`, `meter` and `caller` fill and count them, `holds` times
-a sender's waits, and `session` puts those together, with no clock or socket. `switchboard` holds all
-the sessions, and `talk` serves one connection and runs the checks. src/model.tests is the plain model.
+a sender's waits, and `session` puts those together, with no clock or socket. `account` is a pair's
+balance, which its schedule pays from. `switchboard` holds all the sessions and accounts, and `talk`
+serves one connection and runs the checks. src/model.tests is the plain model.
