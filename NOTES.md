@@ -1,9 +1,12 @@
 # Notes
 
 ## Open questions about the spec
-- **Should a late relay excuse a checkpoint at which the session would have finished on time?** Here it
-  doesn't. A session can't finish until its messages are written, so one whose last cells were held up
-  by a pause has to go on. It pays for that, or ends with `budget_spent` if it can't.
+- **Should `--idle` end a session between checkpoints?** Here it doesn't. The ticket ends a session once
+  it has been quiet for that long, but then the last cell would show just when the last real one was
+  due, which breaks rules 7 and 10. So it ends at the first checkpoint by which it has been that quiet.
+- **Should quiet time start again when a cell that was held up is written at last?** Here it doesn't,
+  since the ticket counts from when the cell was due. So a caller that was behind for longer than
+  `--idle` gets its messages, but may have only until the next checkpoint to answer.
 
 ## Rules that must always hold
 1. Every cell that I get is the same size, whatever is in it.
@@ -24,6 +27,9 @@
     bits that came back in that time, however often we call or hang up.
 12. Every bit of `revealed_bits` is paid once, by its own pair, and nothing else is paid for.
 13. However late the relay runs, no more than 16,384 cells wait for me, besides the report.
+14. A session never ends as `idle` before it has been quiet for the whole of `--idle`, or with a message
+    undelivered.
+15. With `--idle`, a session that stays quiet does end.
 
 ## Other rules
 - A session starts at the slowest pace. Both directions share one pace, chosen by the larger backlog
@@ -32,6 +38,8 @@
 - A session ends at the first checkpoint by which both callers have finished and all has been
   carried. If one has left or begun too large a message, the other still gets its earlier messages.
   That leaves out any that were being held back, or that a reset discarded on their way to the relay.
+- On the same cell, `finished`, `caller_left`, `message_too_large` and `shutdown` come before `idle`, and
+  `budget_spent` and `relay_stalled` give way to it. So a session with a caller at fault is never `idle`.
 - Once both callers have left, the session is over at once, and only the log has its report. Its
   duration runs to the first cell that wasn't cut.
 - A shutdown makes each session's next cell its report, and whatever was waiting is undelivered.
@@ -46,8 +54,9 @@
   them under it is due. It stops sooner at the report's cell, or when the relay finds that the sender
   has finished, left or begun too large a message.
 - A sender is held back, and that's counted, even if its peer has left.
-- A caller may be silent between messages for as long as it likes. It counts as having left if it's
-  silent for 60 seconds inside one, or closes its sending side before it has finished.
+- Silence between messages never counts against a caller, though `--idle` may end its session. It counts
+  as having left if it's silent for 60 seconds inside one, or closes its sending side before it has
+  finished.
 - So does a caller that accepts no bytes for 60 seconds, or falls more than 4,096 cells behind.
   A caller that counts as having left gets no report.
 - A caller has to read while it sends, since the relay doesn't read from one whose link is full.
