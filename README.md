@@ -100,6 +100,9 @@ Numbers are big-endian.
 - **A long pause of the relay ends its sessions.** If it finds more than 4,096 of a session's cells
   overdue, which is about 20 seconds at a 5 ms pace, it sends the first 4,096. The next cell is the
   report, which says `relay_stalled`. `call` waits only three minutes for the relay to come back.
+- **A late relay doesn't excuse a checkpoint at which the session would have finished on time.** A session
+  can't finish until its messages are written, so one whose last cells were held up by a pause has to go
+  on. It pays for that, or ends with `budget_spent` if it can't.
 - **At most 16,384 cells wait for a caller.** One that isn't reading is usually dropped at 4,096. If
   the relay keeps running too late to tell, it drops any caller that reaches the higher limit.
 - **A pause counts toward a caller's 60 seconds of silence,** if the session outlasts it. So at a pace
