@@ -75,6 +75,7 @@ pub type Model {
   parties: [Party; 2] = [Party {}, Party {}],
   checkpoints: List<Duration> = [],
   picks: List<Duration> = [],
+  busy_cells: List<Duration> = [],  // when each cell that carried more than filler was due
   now: Duration = 0s,
   pub readonly due: Duration,
   pub readonly ending: Ending? = none,
@@ -150,6 +151,7 @@ pub fn Model.run_until(edit self, now: Duration) {
     overdue += 1
     is_checkpoint = @due >= (@checkpoints.last() else 0s) + @terms.interval
     @ending = if @is_stopping { :shutdown } else if is_checkpoint { @reason_to_end() } else { none }
+    if @ending is none and is_checkpoint and @has_been_quiet_too_long() { @ending = :idle }
     costs_a_bit = is_checkpoint and any n in 1..40 { @checkpoints.size + 1 == (1 << n) - 1 }
     if @ending is none and costs_a_bit and @balance() == 0 { @ending = :budget_spent }
     if @ending is none and overdue > 4096 { @ending = :relay_stalled }
@@ -162,7 +164,13 @@ pub fn Model.run_until(edit self, now: Duration) {
     }
 
     was_full = @parties.any(party => party.backlog() >= 1 << 20)
-    for edit party in @parties { party.get_cell(@due) }
+    for edit party in @parties {
+      party.get_cell(@due)
+      if party.is_connected and party.payloads.last() is some(payload) and not payload.is_empty() {
+        @busy_cells.push(@due)
+      }
+    }
+
     if is_checkpoint {
       @checkpoints.push(@due)
       if costs_a_bit { @pay(1, @due) }
@@ -192,6 +200,14 @@ fn Model.reason_to_end(self) -> Ending? {
   }
 
   :finished
+}
+
+fn Model.has_been_quiet_too_long(self) -> Bool {
+  if @parties.any(party => party.is_connected and party.written < party.stream.size) {
+    return false
+  }
+
+  @terms.idle is some(idle) and @due >= (@busy_cells.max() else 0s) + idle
 }
 
 fn Model.best_pace(self) -> Duration {

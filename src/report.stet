@@ -9,6 +9,7 @@ pub type Ending =
   | shutdown           // The relay is stopping.
   | relay_stalled      // The relay itself fell too far behind the schedule.
   | budget_spent       // Going on would have cost a bit, and the pair had none.
+  | idle               // Nothing but filler was carried for as long as the terms allow.
 
 // One caller's account of a session.
 pub data Report {

@@ -24,6 +24,7 @@ pub type Session {
   pub readonly callers: [Caller; 2] = [Caller(), Caller()],
   pub readonly speech: [Speech; 2] = [:open, :open],
   pub readonly holds: [Holds; 2] = [Holds(), Holds()],  // by sender
+  pub readonly quiet_since: Duration = 0s,  // when the last cell with more than filler was due
   pub readonly is_stopping: Bool = false,
   pub readonly ending: Ending? = none,
 }
@@ -461,6 +462,8 @@ fn Session.pulse(edit self, has_stalled: Bool) {
     return
   }
 
+  if @callers[0].lane.backlog() > 0 or @callers[1].lane.backlog() > 0 { @quiet_since = due }
+
   // This cell may take a backlog just under its limit, though the sender is holding much more.
   is_holding_back = not @has_room(0) or not @has_room(1)
   @callers[0].cut_cell(due)
@@ -486,7 +489,17 @@ fn Session.ending_now(self) -> Ending? {
     return @fault(0) else @fault(1) else :finished
   }
 
+  if @is_idle() { return :idle }
   if @schedule.can_go_on() { none } else { :budget_spent }
+}
+
+// Whether all has been written, and the session has been quiet for too long when its next cell is
+// due.
+fn Session.is_idle(self) -> Bool {
+  limit = @schedule.terms.idle else return false
+  @callers[0].meter.has_written_all()
+    and @callers[1].meter.has_written_all()
+    and @schedule.due - @quiet_since >= limit
 }
 
 fn Session.fault(self, side: Side) -> Ending? {

@@ -169,6 +169,88 @@ test "the long session in README.md never runs out, and chooses as often as it s
   expect session.ending is none and 55 <= session.schedule.choices - 14 <= 60
 }
 
+test "a quiet session ends at the first checkpoint by which it has been quiet for long enough" {
+  (idle, duration) = each((1ms, 1000), (1s, 1000), (1s + 1us, 2000), (2500ms, 3000))
+  var session = Session(Terms { ..small, idle })
+  session.deliver_until(1h)
+  expect session.ending == :idle and session.report(0).duration_ms == duration
+}
+
+test "quiet time counts from when the last cell with any part of a frame was due" {
+  // One cell is due at 300 ms, and a second at 400.
+  (last, due) = each(
+    (Frame.end, 300ms),
+    (Frame.message(""), 300ms),
+    (Frame.message(List.filled(1018, 7)), 400ms),
+  )
+  (extra, duration) = each((0s, 1000), (1us, 2000))
+  var session = Session(Terms { ..small, idle: 1s - due + extra })
+  session.deliver_until(250ms)
+  session.accept(each(0, 1), last, 250ms)
+  session.deliver_until(1h)
+  expect session.ending == :idle and session.report(0).duration_ms == duration
+}
+
+test "a message that arrives just before the checkpoint keeps the session open" {
+  var session = Session(Terms { ..small, idle: 1ms })
+  session.deliver_until(999ms)
+  session.accept(each(0, 1), :message(""), 999ms)
+  session.deliver_until(1h)
+  expect session.ending == :idle and session.report(0).duration_ms == 2000
+}
+
+test "a session isn't idle while a message waits to be written, though filler may wait" {
+  reader = each(0, 1)
+  var session = Session(Terms { ..small, idle: 2s })
+  session.accept(peer_of(reader), :message("hi"), 0s)
+  session.run_until(4500ms)
+  _ = session.collect(reader)
+  session.run_until(9500ms)
+  expect session.ending is none
+
+  // The quiet time still counts from when that cell was due.
+  session.mark_written(reader)
+  session.run_until(1h)
+  report = session.report(reader)
+  expect report.ending is :idle and report.duration_ms == 10_000 and report.received.messages == 1
+}
+
+test "idle comes before a spent budget, and after any other ending on its cell" {
+  ending = each(Ending.idle, :finished, :caller_left, :message_too_large, :shutdown)
+  side = each(0, 1)
+  var session = session_with(each(1, 9), 1h, Terms { ..small, idle: 500ms })
+  if ending is :finished {
+    for sender in 0..2 { session.accept(sender, :end, 0s) }
+  }
+
+  session.deliver_until(999ms)
+  match ending {
+    :caller_left => session.disconnect(side, 999ms)
+    :message_too_large => session.refuse_large_message(side, 999ms)
+    :shutdown => session.stop()
+    else => {}
+  }
+
+  session.deliver_until(1h)
+  report = session.report(peer_of(side))
+  expect report.ending == ending and report.duration_ms == 1000 and report.pair_revealed_bits == 1
+}
+
+test "a stall gives way to idle on its own cell, and doesn't wait for a later checkpoint" {
+  (cells, ending) = each((4097, Ending.idle), (4098, Ending.relay_stalled))
+  var session = Session(Terms { ..small, interval: 100ms * cells, idle: 1s })
+  session.run_until(1h)
+  expect session.ending == ending and session.report(0).duration_ms == 409_700
+}
+
+test "the longest quiet time runs out too, and with no limit a session goes on" {
+  terms = Terms { menu: [1m], interval: 1h, allowance: 0 }
+  var limited = Session(Terms { ..terms, idle: 24h }), unlimited = Session(terms)
+  limited.deliver_until(100h)
+  unlimited.deliver_until(100h)
+  expect limited.ending == :idle and limited.schedule.due == 24h and unlimited.ending is none
+}
+
 type Step = send(side: Side, size: u16, byte: u8) | pass(ms: u8)
 
 // A message, with the time that it was sent or that its last cell was due.

@@ -1,7 +1,7 @@
 import random
 import ./model { Model, Purse }
 import ./report { Ending }
-import ./terms { Pace }
+import ./terms { IdleTime, Pace }
 
 const small: Terms = Terms { menu: [10ms, 100ms], interval: 1s, allowance: 2 }
 
@@ -190,10 +190,10 @@ fn draw_act(edit rng: random.Rng) -> Act {
 }
 
 // Takes random steps in both, and returns the reports of the sessions that there were.
-fn play(seed: u64, budget: Budget? = none) -> List<Report> {
+fn play(seed: u64, budget: Budget? = none, idle: IdleTime? = none) -> List<Report> {
   var rng = random.new(seed)
   menu: List<Pace> = [10ms, 20ms, 30ms, 45ms, 70ms, 100ms]
-  terms = Terms { menu: menu[rng.below(6)..], interval: 1s, allowance: rng.below(4) }
+  terms = Terms { menu: menu[rng.below(6)..], interval: 1s, allowance: rng.below(4), idle }
   purse = budget.map(it => Purse(it))
   var world = World {
     board: Switchboard(terms, budget),
@@ -235,7 +235,7 @@ test "so it does with a budget" (seed: u64) {
 
 test "those steps reach every ending, with messages carried, lost and held, and the allowance spent" {
   reports = List.filled_by(100, seed => play(u64(seed))).flat_map(each => each)
-  for ending in Ending.all.filter(ending => ending is not :budget_spent) {
+  for ending in Ending.all.filter(ending => ending is not (:budget_spent | :idle)) {
     ended = reports.filter(report => report.ending == ending and report.sent.messages > 0)
     expect ended.any(report => report.pace_choices == report.allowance and report.allowance > 1)
     expect ended.any(report => report.sent.undelivered > 0) == (ending is not :finished)
@@ -249,9 +249,33 @@ test "with a budget, they reach every ending in a pair's later sessions" {
   reports =
     List.filled_by(150, seed => play(u64(seed), budget_for(u64(seed)))).flat_map(each => each)
   later = reports.filter(report => report.pair_revealed_bits != report.revealed_bits)
-  for ending in Ending.all { expect later.any(report => report.ending == ending) }
+  for ending in Ending.all {
+    expect later.any(report => report.ending == ending) == (ending is not :idle)
+  }
 
   spent = reports.filter(report => report.ending is :budget_spent)
   expect spent.any(report => report.sent.messages > 0 and report.sent.undelivered > 0)
   expect spent.any(report => 0 < report.pace_choices < report.allowance)
+}
+
+// Every other seed has a budget too.
+fn play_with_idle(seed: u64) -> List<Report> {
+  times: List<IdleTime> = [1ms, 300ms, 900ms, 1s, 1s + 1us, 2s, 3500ms]
+  play(seed, if seed % 2 == 0 { none } else { budget_for(seed) }, times[Int(seed % 7)])
+}
+
+test "the switchboard agrees with the model when quiet time is limited" (seed: u64) {
+  set_time_limit(120s)
+  _ = play_with_idle(seed)
+}
+
+test "with that limit, the steps reach every ending, and an idle one loses no message" {
+  set_time_limit(120s)
+  reports = List.filled_by(150, seed => play_with_idle(u64(seed))).flat_map(each => each)
+  for ending in Ending.all { expect reports.any(report => report.ending == ending) }
+
+  idle = reports.filter(report => report.ending is :idle)
+  expect idle.any(report => report.sent.messages > 0)
+    and idle.any(report => report.budget_left == 0)
+  expect idle.all(report => report.sent.undelivered == 0 and report.received.undelivered == 0)
 }

@@ -9,14 +9,16 @@ pub const max_backlog = 1 << 20
 pub type Pace = Duration where 1ms <= it <= 1m, "must be from 1ms to 1m"
 pub type Interval = Duration where 0s < it <= 24h, "must be above 0s and at most 24h"
 pub type Allowance = Int where 0 <= it <= 1_000_000
+pub type IdleTime = Duration where 1ms <= it <= 24h, "must be from 1ms to 24h"
 
 // The paces that a session may choose from, fastest first.
 pub type Menu = List<Pace> where 1 <= it.size <= 8 and it.is_sorted()
 
 pub data Terms {
   menu: Menu,
-  interval: Interval,    // the least time between two checkpoints
-  allowance: Allowance,  // how many choices of pace a session may make
+  interval: Interval,      // the least time between two checkpoints
+  allowance: Allowance,    // how many choices of pace a session may make
+  idle: IdleTime? = none,  // how long a session may be quiet, if there's a limit
 } where interval >= menu[menu.size - 1] * 10
 
 pub fn Terms.slowest(self) -> Pace { @menu[@menu.size - 1] }
