@@ -29,6 +29,23 @@ the report on standard error. It exits with 0 only if both callers finished.
 | `--allowance N` | 8 | How many choices a session may make. With 0, it keeps the slowest pace. |
 | `--budget BITS` | none | Each pair's limit over all its sessions, from 1 to 1,000,000. |
 | `--refill TIME` | 1m | How long a bit of the budget takes to come back, from 1ms to 24h. It needs `--budget`. |
+| `--idle TIME` | none | How long a session may be quiet before a checkpoint ends it, from 1ms to 24h. |
+
+## Ending quiet sessions
+With `--idle`, a session ends with `idle` at the first checkpoint by which it has been quiet for that
+long. That can be up to an interval and a pace later, since ending sooner would show when its last real
+cell was due.
+
+Quiet time counts from when the last cell that carried anything but filler was due, in either direction,
+or else from the start. A session isn't quiet while anything but filler is waiting to be written to a
+caller that's still there. On the same cell, `finished`, `caller_left`, `message_too_large` and `shutdown`
+come before `idle`, and `budget_spent` and `relay_stalled` give way to it.
+
+**To keep a quiet session open,** either caller sends an empty message, `00 00 00 00`, well within each
+idle time, such as every half of it. With `call`, that's an empty line. The peer gets it like any other
+message. Finishing restarts the time too, but only the peer can keep the session open after that. Part of
+a message counts for nothing, so one that takes longer than the idle time to reach the relay needs the
+peer's help, or has to be split.
 
 ## A budget for each pair
 With `--budget`, each pair has one balance, whichever of the two calls first. It starts at the budget
@@ -83,7 +100,7 @@ Numbers are big-endian.
 
 | In the report | |
 |-|-|
-| `ending` | `finished`, `caller_left`, `message_too_large`, `shutdown`, `relay_stalled` or `budget_spent` |
+| `ending` | `finished`, `caller_left`, `message_too_large`, `shutdown`, `relay_stalled`, `budget_spent` or `idle` |
 | `duration_ms` | When the last cell was due |
 | `pace_choices`, `allowance` | The choices made, and allowed |
 | `revealed_bits` | The most that the schedule gave away: the bits needed to write down each choice, and the checkpoint at which the session ended |
@@ -108,6 +125,10 @@ Numbers are big-endian.
 - **A pause counts toward a caller's 60 seconds of silence,** if the session outlasts it. So at a pace
   of 20 ms or slower, a caller that's partway through a message, and none of whose bytes arrive during
   a pause of a minute, counts as having left.
+- **`idle` goes by the messages that the relay has taken.** One that's on its way at the last checkpoint,
+  or arrives in the 3 ms before it, is neither carried nor counted as undelivered. Nor is one that's sent
+  during a pause of the relay, if the idle time runs out in that pause. To be sure, compare
+  `sent.messages` with what you sent.
 - **A held sender's leaving is found only when a write to it fails,** a cell or two later, since the
   relay isn't reading from it. If it closes only its sending side, the hold runs its course.
 - **Keeping the same pace spends a choice.** With the defaults, a session that's quiet for its first

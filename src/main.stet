@@ -9,7 +9,7 @@ import server/listener
 import ./account { Bits, Budget, Refill }
 import ./switchboard { Board, Switchboard }
 import ./talk
-import ./terms { Allowance, Interval, Menu, Pace, Terms }
+import ./terms { Allowance, IdleTime, Interval, Menu, Pace, Terms }
 
 const default_menu: List<Pace> = [5ms, 20ms, 50ms, 200ms]
 const default_refill: Refill = 1m
@@ -22,6 +22,7 @@ data Options is cli.Cli {
   allowance: Allowance = 8,  // how many choices of pace a session may make
   budget: Bits?,  // how many bits each pair may have in hand, to pay for what its sessions reveal
   refill: Refill?,  // how long one of those bits takes to come back (1m)
+  idle: IdleTime?,  // how long a session may be quiet before a checkpoint ends it
 }
 
 fn Options.terms(self) -> Terms {
@@ -32,7 +33,7 @@ fn Options.terms(self) -> Terms {
     fail cli.invalid("relay", "--interval has to be at least ten times the slowest pace")
   }
 
-  Terms { menu, interval: @interval, allowance: @allowance }
+  Terms { menu, interval: @interval, allowance: @allowance, idle: @idle }
 }
 
 fn Options.pair_budget(self) -> Budget? {

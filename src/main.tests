@@ -190,6 +190,9 @@ test "terms that make no sense are refused at the start" {
     "--budget 5 --refill 999us",
     "--budget 5 --refill 25h",
     "--refill 1m",
+    "--idle 0s",
+    "--idle 999us",
+    "--idle 25h",
     List.filled_by(9, i => "--pace {i + 1}ms").join(" "),
   )
   scenarios.run(main, autostart: false, () => {
@@ -973,7 +976,7 @@ test "a hold stops when its sender leaves, or the session ends" {
 
 // Budgets
 
-fn with_budget(options: Str, scenario: fn()) {
+fn with_options(options: Str, scenario: fn()) {
   sim.set_max_delay(0ms)
   flags = "--listen 127.0.0.1:8090 --pace 5ms --pace 20ms --interval 200ms {options}"
   scenarios.run(main, settings: flags.words().list() + [tokens], scenario)
@@ -1024,7 +1027,7 @@ fn figures_in(heard: [List<Cell>; 2]) -> (Ending, List<Int>) {
 }
 
 test "a pair's sessions share one balance until it's spent, and another pair has its own" {
-  with_budget("--budget 20 --refill 1h", () => {
+  with_options("--budget 20 --refill 1h", () => {
     since = checkpoint()
     for i, figures in [[1000, 4, 7, 7, 13], [1000, 4, 7, 14, 6], [1000, 2, 5, 19, 1]] {
       heard = converse(900ms, end, peer_is_first: i == 1)
@@ -1057,7 +1060,7 @@ test "a pair's sessions share one balance until it's spent, and another pair has
 }
 
 test "waiting costs nothing, and one bit is enough for a short session" {
-  with_budget("--budget 1 --refill 1h", () => {
+  with_options("--budget 1 --refill 1h", () => {
     say("ann", greeting("ann", "bob"))
     wait(1s)
     close("ann")
@@ -1069,7 +1072,7 @@ test "waiting costs nothing, and one bit is enough for a short session" {
 }
 
 test "bits come back during a session, and a checkpoint goes by when its cell was due" {
-  with_budget("--budget 4 --refill 1s", () => {
+  with_options("--budget 4 --refill 1s", () => {
     stream = message("x".repeat(30_000)) + end
     heard = converse(3910ms, stream)
     expect figures_in(heard) == (:finished, [4200, 2, 7, 7, 1])
@@ -1091,20 +1094,20 @@ test "bits come back during a session, and a checkpoint goes by when its cell wa
 test "with four paces, a choice costs two bits" {
   (bytes, ending, duration) =
     each((end, Ending.finished, 2000), (List<u8>(), Ending.budget_spent, 3000))
-  with_budget("--pace 10ms --pace 15ms --budget 6 --refill 1h", () => {
+  with_options("--pace 10ms --pace 15ms --budget 6 --refill 1h", () => {
     expect figures_in(converse(1900ms, bytes)) == (ending, [duration, 1, 6, 6, 0])
   })
 }
 
 test "a large budget doesn't stretch the allowance" {
-  with_budget("--allowance 2 --budget 100 --refill 1h", () => {
+  with_options("--allowance 2 --budget 100 --refill 1h", () => {
     heard = converse(910ms, message("x".repeat(30_000)) + end)
     expect figures_in(heard) == (:finished, [1600, 2, 6, 6, 94]) and heard[1].size == 1600 / 20
   })
 }
 
 test "a session that both callers abandon is paid for" {
-  with_budget("--budget 20 --refill 1h", () => {
+  with_options("--budget 20 --refill 1h", () => {
     since = checkpoint()
     sockets = connect_pair()
     wait(500ms)
@@ -1120,7 +1123,7 @@ test "a session that both callers abandon is paid for" {
 }
 
 test "by default a bit comes back each minute, and being refused doesn't put it off" {
-  with_budget("--budget 1", () => {
+  with_options("--budget 1", () => {
     expect figures_in(converse(0s, end)) == (:finished, [200, 0, 1, 1, 0])
     wait(59s)
     expect read_cells(connect("ann", "bob")) == [Refusal.budget_spent.cell()]
@@ -1130,7 +1133,7 @@ test "by default a bit comes back each minute, and being refused doesn't put it 
 }
 
 test "of the callers that race for a pair's last bit, only two get a session" {
-  with_budget("--budget 1 --refill 24h", () => {
+  with_options("--budget 1 --refill 24h", () => {
     heard = simulate(only: [], () => tasks.map_index(6, i => {
       (name, peer) = if i % 2 == 0 { ("ann", "bob") } else { ("bob", "ann") }
       wait(200ms * (i / 4))
@@ -1141,5 +1144,165 @@ test "of the callers that race for a pair's last bit, only two get a session" {
       cells => cells != [Refusal.busy.cell()] and cells != [Refusal.budget_spent.cell()]
     )
     expect served.size == 2 and served.all(cells => report_in(cells).pair_revealed_bits == 1)
+  })
+}
+
+// Quiet sessions
+
+// What ann (0) or bob (1) sends, and when, from the start of the session.
+data Cue { at: Duration, side: Int, bytes: List<u8> }
+
+// Reads both callers' cells while they follow the cues, and then has both hang up.
+fn follow(sockets: [net.Conn], cues: [Cue]) -> [List<Cell>; 2] {
+  started = Clock.now()
+  heard = read_both(
+    sockets,
+    () => for cue in cues {
+      wait(started + cue.at - Clock.now())
+      sockets[cue.side].add(cue.bytes)
+    },
+  )
+
+  for socket in sockets { Net.close(socket) }
+  wait(10ms)
+  heard
+}
+
+// The ending, duration_ms, pace_choices and revealed_bits, which have to be the same for both.
+fn outcome_of(heard: [List<Cell>; 2]) -> (Ending, Int, Int, Int) {
+  report = report_in(heard[0])
+  expect report_in(heard[1]) == Report { ..report, sent: report.received, received: report.sent }
+  (report.ending, report.duration_ms, report.pace_choices, report.revealed_bits)
+}
+
+test "a session in which nothing is said ends as idle, and the pair can have another" {
+  with_options("--idle 600ms", () => {
+    for _ in 0..2 {
+      since = checkpoint()
+      ann = connect("ann", "bob")
+      wait(1s)
+      heard = follow([ann, connect("bob", "ann")], [])
+      expect outcome_of(heard) == (:idle, 600, 2, 4)
+      for cells in heard {
+        expect cells[..cells.size - 1] == List.filled(29, Cell { kind: :stream, payload: [] })
+      }
+
+      expect since.was_logged("ending=idle") and since.was_logged("{report_in(heard[0])}")
+    }
+  })
+}
+
+test "a message from either caller restarts the quiet time, even an empty one" {
+  with_options("--idle 600ms", () => {
+    heard = follow(connect_pair(), [
+      Cue { at: 390ms, side: 0, bytes: message("hi") },
+      Cue { at: 790ms, side: 1, bytes: message("ok") },
+      Cue { at: 1190ms, side: 0, bytes: message("") },
+    ])
+    expect outcome_of(heard) == (:idle, 1800, 8, 12)
+    expect without_filler(heard[0]) == message("ok")
+    expect without_filler(heard[1]) == message("hi") + message("")
+  })
+}
+
+test "a session isn't quiet until a long message has all been carried" {
+  with_options("--allowance 0 --idle 200ms", () => {
+    bytes = message("x".repeat(30_000))
+    heard = follow(connect_pair(), [Cue { at: 0s, side: 0, bytes }])
+    expect outcome_of(heard) == (:idle, 800, 0, 3) and without_filler(heard[1]) == bytes
+    expect report_in(heard[0]).sent.messages == 1 and report_in(heard[0]).sent.undelivered == 0
+  })
+}
+
+test "finishing restarts the quiet time, and part of a message doesn't" {
+  with_options("--idle 600ms", () => {
+    heard = follow(connect_pair(), [
+      Cue { at: 190ms, side: 1, bytes: end },
+      Cue { at: 500ms, side: 0, bytes: message("x".repeat(100))[..14] },
+    ])
+    expect outcome_of(heard) == (:idle, 800, 3, 6)
+    expect report_in(heard[0]).sent.messages == 0 and report_in(heard[0]).sent.undelivered == 0
+  })
+}
+
+test "callers that both finish aren't idle, and with no --idle they may take their time" {
+  (options, at, duration) = each(("--idle 200ms", 190ms, 400), ("", 2900ms, 3000))
+  with_options(options, () => {
+    heard = follow(connect_pair(), List.filled_by(2, side => Cue { at, side, bytes: end }))
+    (ending, duration_ms, _, _) = outcome_of(heard)
+    expect ending is :finished and duration_ms == duration
+  })
+}
+
+test "a caller that hangs up on a quiet session has left" {
+  with_options("--idle 600ms", () => {
+    sockets = connect_pair()
+    [ann, _] = read_both(sockets, () => {
+      wait(500ms)
+      Net.close(sockets[1])
+    })
+
+    expect report_in(ann).ending is :caller_left and report_in(ann).duration_ms == 600
+  })
+}
+
+test "a session that is idle needs no bit to end, and one that isn't yet needs one to go on" {
+  (idle, ending) = each((600ms, Ending.idle), (800ms, Ending.budget_spent))
+  with_options("--budget 2 --refill 1h --idle {idle}", () => {
+    expect figures_in(follow(connect_pair(), [])) == (ending, [600, 0, 2, 2, 0])
+  })
+}
+
+test "between checkpoints, the time of the last message doesn't show in when a session ends" {
+  at = each(105ms, 150ms, 210ms, 290ms)
+  with_options("--idle 500ms", () => {
+    heard = follow(connect_pair(), [Cue { at, side: 0, bytes: message("hi") }])
+    expect outcome_of(heard) == (:idle, 800, 3, 6)
+  })
+}
+
+test "an empty message now and then keeps a quiet session open" {
+  with_options("--idle 600ms", () => {
+    cues = List.filled_by(20, i => Cue { at: 300ms * (i + 1), side: 0, bytes: message("") })
+    heard = follow(connect_pair(), [Cue { at: 0s, side: 1, bytes: end }] + cues)
+    expect outcome_of(heard) == (:idle, 6800, 8, 14)
+    expect without_filler(heard[1]) == message("").repeat(20)
+  })
+}
+
+test "a caller that's behind keeps a session open only while a message waits for it" {
+  // Bob's link is full after 64 cells, at 1.28 s, and he reads nothing until 5.1 s.
+  (bytes, duration) = each((message("vital"), 5200), (List<u8>(), 2000))
+  with_options("--idle 2s", () => {
+    sockets = connect_pair()
+    (ann, bob) = tasks.all(
+      () => read_cells(sockets[0]),
+      () => {
+        wait(1900ms)
+        sockets[0].add(bytes)
+        wait(3200ms)
+        read_cells(sockets[1])
+      },
+    )
+    expect outcome_of([ann, bob]).0 is :idle and report_in(ann).duration_ms == duration
+    expect without_filler(bob) == bytes and report_in(ann).sent.undelivered == 0
+  })
+}
+
+test "a pause of the relay counts as quiet time, unless it holds up a message" {
+  // Ann's message comes just before the pause, or is still unread when the overdue cells are cut.
+  (at, duration, carried) = each((105ms, 1200, 1), (300ms, 600, 0))
+  with_options("--idle 600ms", () => {
+    sockets = connect_pair()
+    (heard, _) = tasks.all(
+      () => follow(sockets, [Cue { at, side: 0, bytes: message("hi") }]),
+      () => {
+        wait(110ms)
+        main_host().pause(1s)
+      },
+    )
+    expect outcome_of(heard).0 is :idle and report_in(heard[0]).duration_ms == duration
+    expect without_filler(heard[1]) == message("hi").repeat(carried)
+    expect report_in(heard[0]).sent.messages == carried
   })
 }

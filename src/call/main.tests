@@ -108,6 +108,34 @@ test "a caller fails if the budget runs out, and is then refused" {
   })
 }
 
+test "a caller whose session goes quiet prints the report and fails, with its input still open" {
+  flags = "--listen 127.0.0.1:8090 --pace 5ms --pace 20ms --interval 200ms --idle 600ms {tokens}"
+  scenarios.run(relay.main, settings: flags.words().list(), other_programs: _ => main(), () => {
+    ann = start_command(arguments("ann", "bob"), program: "call")
+    wait(1s)
+    bob = start_command(arguments("bob", "ann"), program: "call")
+    for caller in [ann, bob] {
+      expect caller.wait_for_exit(1s) == 1
+      expect caller.stderr().contains(`"ending":"idle","duration_ms":600,"pace_choices":2,`)
+    }
+  })
+}
+
+test "empty lines keep a caller's session open, and its peer prints them" {
+  settings: [Str] = ["--listen", "127.0.0.1:8090", "--idle", "10s", tokens]
+  scenarios.run(relay.main, settings: settings, other_programs: _ => main(), () => {
+    ann = start_command(arguments("ann", "bob"), program: "call")
+    bob = start_command(arguments("bob", "ann"), program: "call")
+    for _ in 0..6 {
+      wait(5s)
+      ann.type_text("\n")
+    }
+
+    expect bob.wait_for_exit(30s) == 1 and bob.stdout_bytes() == "\n".repeat(6)
+    expect bob.stderr().contains(`"ending":"idle","duration_ms":50000,`)
+  })
+}
+
 const three_lines = "one\n{"x".repeat(3000)}\nthree\n"
 
 fn send_three_lines() -> (CommandResult, CommandResult) {
