@@ -1,6 +1,6 @@
 // Runs the built relay on real sockets, at its fastest pace, with the largest messages, many pairs,
-// callers that hang up, a pause and a budget. It speaks the protocol as README.md describes it, and
-// shares no code with the relay.
+// callers that hang up, a pause, a budget and quiet sessions. It speaks the protocol as README.md
+// describes it, and shares no code with the relay.
 import exec
 import json
 import net
@@ -135,6 +135,20 @@ fn call_with_no_budget(port: net.Port, caller: Int) {
   }
 }
 
+// Nobody finishes, and the largest messages take longer to carry than the idle time.
+fn fall_quiet(port: net.Port, caller: Int) {
+  whole = stream_of(caller)
+  sent = whole[..whole.size - end.size]
+  socket = greet(port, caller)
+  (bytes, _) = tasks.all(() => read_all(socket), () => socket.add(sent))
+  (stream, last) = without_filler(bytes)
+  if stream + end != stream_of(caller ^ 1) { panic("a quiet session lost a message") }
+  report = json.parse(last)
+  if report.at("ending").text() != "idle" { panic("the session didn't end as idle") }
+  if report.at("duration_ms").int() % 500 != 0 { panic("it ended between checkpoints") }
+  if report.at("sent").at("undelivered").int() != 0 { panic("a message was undelivered") }
+}
+
 fn pause(relay: exec.Child) {
   for (delay, signal) in [(1s, unix.SignalKind.stop), (5s, unix.SignalKind.cont)] {
     _ = tasks.sleep(delay)
@@ -180,5 +194,9 @@ fn main() {
   with_relay("--pace 5ms --pace 20ms --interval 200ms --budget 4 --refill 24h", (port, _) => {
     tasks.each_index(2 * pairs, caller => spend_budget(port, caller))
     for caller in 0..2 * pairs { call_with_no_budget(port, caller) }
+  })
+
+  with_relay("{flags} --idle 2s", (port, _) => {
+    tasks.each_index(2 * pairs, caller => fall_quiet(port, caller))
   })
 }
