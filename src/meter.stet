@@ -85,6 +85,11 @@ pub spec fn Meter.all_arrived_before(self, time: Duration) -> Bool {
   every message in @arrivals { message.arrived < time }
 }
 
+// Whether each message that has been cut had its last cell due by then.
+pub spec fn Meter.all_were_cut_by(self, time: Duration) -> Bool {
+  every i, delay in @delays { delay <= time - @arrivals[i].arrived }
+}
+
 pub fn Meter.count_frame(edit self, frame: Frame, now: Duration) {
   claim @accepted_bytes == old @accepted_bytes + frame.encoded_size()
   claim @arrivals

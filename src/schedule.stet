@@ -52,6 +52,7 @@ pub type Schedule {
   }
 
   claim 0s <= @last_checkpoint <= @due
+  claim @due - @last_checkpoint < @terms.interval + @pace
 
 spec fn pace_after(terms: Terms, past: [Beat]) -> Duration {
   if past.last() is some(last) { last.pace } else { terms.menu[terms.menu.size - 1] }

@@ -62,6 +62,20 @@ pub type Session {
   claim if @ending == :caller_left { not @callers[0].is_connected or not @callers[1].is_connected }
   claim if @ending == :message_too_large { @speech[0] is :too_large or @speech[1] is :too_large }
 
+  // A session is idle only once all has been written, and it has been quiet for its whole limit.
+  claim if @ending == :idle {
+    @has_been_quiet_too_long() and every side in 0..2 {
+      @callers[side].meter.written.stream_bytes == @callers[side].lane.accepted.size
+    }
+  }
+
+  // No message has had a cell since the quiet time began.
+  claim 0s <= @quiet_since <= @schedule.due
+  claim every side in 0..2 { @callers[side].meter.all_were_cut_by(@quiet_since) }
+
+  // Only a cell restarts the quiet time.
+  claim every method except [run_until, pulse] { @quiet_since == old @quiet_since }
+
   // A message only waits for a cell that was still to come when it arrived.
   claim every side in 0..2 { @callers[side].meter.all_arrived_before(@schedule.due) }
 
@@ -117,11 +131,25 @@ pub spec fn Session.holds_changed_only_at(self, now: Duration, before: Session) 
   every side in 0..2 { @holds[side].changed_only_at(now, before.holds[side]) }
 }
 
+// Whether nothing but filler is waiting to be written to a caller that's still there.
+spec fn Session.is_quiet(self) -> Bool {
+  every caller in @callers {
+    if caller.is_connected {
+      caller.meter.written.stream_bytes == caller.lane.accepted.size
+    }
+  }
+}
+
+spec fn Session.has_been_quiet_too_long(self) -> Bool {
+  @is_quiet() and @schedule.terms.idle is some(limit) and @schedule.due - @quiet_since >= limit
+}
+
 pub fn Session.new(terms: Terms, tab: Tab? = none) -> Session {
   proved require if tab is some(given) { given.balance(0s) >= 1 }
   claim identical(result.schedule, Schedule(terms, tab))
   claim result.schedule.terms == terms and result.schedule.past.is_empty()
   claim every holds in result.holds { holds.total == 0s }
+  claim result.quiet_since == 0s
 
   Session { schedule: Schedule(terms, tab) }
 }
@@ -351,6 +379,14 @@ pub fn Session.run_until(edit self, now: Duration) {
       and (@ending == old @ending or old @is_stopping or @ending == :relay_stalled)
   }
 
+  // A session that stays quiet does end, within an interval and a pace of when its limit runs out.
+  // If a write was late, that counts from the last checkpoint that it held up.
+  spec terms = old @schedule.terms
+  claim if (old self).is_quiet() and terms.idle is some(idle) and @ending is none {
+    now - max(old @quiet_since + idle, old @schedule.last_checkpoint)
+      < terms.interval + terms.slowest()
+  }
+
   // After a shutdown, the next cell is the last.
   claim @is_stopping == old @is_stopping
   claim if @is_stopping { identical(@schedule, old @schedule) }
@@ -379,6 +415,17 @@ pub fn Session.run_until(edit self, now: Duration) {
         and (@ending == old @ending or old @is_stopping or @ending == :relay_stalled)
     }
 
+    // A quiet session stays so, and passes no checkpoint beyond its limit. If a caller has left,
+    // its lane may still be draining, but then the next checkpoint ends the session anyway.
+    invariant if (old self).is_quiet() and terms.idle is some(idle) and @ending is none {
+      @is_quiet()
+        and (@quiet_since == old @quiet_since
+          or not @callers[0].is_connected
+          or not @callers[1].is_connected)
+        and (@schedule.last_checkpoint == old @schedule.last_checkpoint
+          or @schedule.last_checkpoint - old @quiet_since < idle)
+    }
+
     @pulse(has_stalled: count == max_overdue_cells and @has_caller())
     count += 1
   }
@@ -404,7 +451,32 @@ fn Session.pulse(edit self, has_stalled: Bool) {
     == ((old @schedule).is_at_toll()
       and (old @schedule).balance() == 0
       and not old @is_stopping
-      and ((old self).is_owed_more(0) or (old self).is_owed_more(1)))
+      and ((old self).is_owed_more(0) or (old self).is_owed_more(1))
+      and not (old self).has_been_quiet_too_long())
+
+  // A checkpoint ends a session that has been quiet for too long. That's as idle, unless the relay
+  // is stopping, a caller is at fault or both have finished.
+  spec is_timed_out = (old @schedule).is_at_checkpoint() and (old self).has_been_quiet_too_long()
+  claim if is_timed_out {
+    @ending is some(ending) and ending is not (:budget_spent | :relay_stalled)
+  }
+
+  claim (@ending == :idle)
+    == (is_timed_out
+      and not old @is_stopping
+      and (every side in 0..2 {
+        old @callers[side].is_connected and old @speech[side] is not :too_large
+      })
+      and any side in 0..2 { old @speech[side] is :open })
+
+  // Quiet time starts again exactly when a cell takes something from a backlog.
+  claim if every side in 0..2 {
+    @callers[side].lane.carried.size == old @callers[side].lane.carried.size
+  } {
+    @quiet_since == old @quiet_since
+  } else {
+    @quiet_since == old @schedule.due
+  }
 
   claim if @ending is not none { identical(@schedule, old @schedule) }
 
@@ -535,9 +607,17 @@ pub fn Session.report(self, side: Side) -> Report {
   claim result.sent.held_back_ms == @holds[side].total.ms()
   claim result.received.held_back_ms == @holds[1 - side].total.ms()
 
-  // The harm: a caller is never told that all went well when a message was lost.
-  claim if result.ending is :finished {
+  // The harm: a caller is never told that all went well, or all was quiet, when a message was lost.
+  claim if result.ending is :finished | :idle {
     result.sent.undelivered == 0 and result.received.undelivered == 0
+  }
+
+  // Nor are callers cut off as idle while they're talking: every message had its last cell the
+  // whole of the limit before the report's.
+  claim if result.ending is :idle {
+    @schedule.terms.idle is some(limit)
+      and @callers[side].meter.delays.size == @callers[side].meter.arrivals.size
+      and @callers[side].meter.all_were_cut_by(@schedule.due - limit)
   }
 
   Report {
