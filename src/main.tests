@@ -1226,7 +1226,12 @@ test "finishing restarts the quiet time, and part of a message doesn't" {
 }
 
 test "callers that both finish aren't idle, and with no --idle they may take their time" {
-  (options, at, duration) = each(("--idle 200ms", 190ms, 400), ("", 2900ms, 3000))
+  (options, at, duration) = each(
+    ("--idle 1ms", 190ms, 400),
+    ("--idle 200ms", 190ms, 400),
+    ("--idle 24h", 2900ms, 3000),
+    ("", 2900ms, 3000),
+  )
   with_options(options, () => {
     heard = follow(connect_pair(), List.filled_by(2, side => Cue { at, side, bytes: end }))
     (ending, duration_ms, _, _) = outcome_of(heard)
