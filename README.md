@@ -7,7 +7,7 @@ The pace can change only at a *checkpoint*, every ten seconds. There the relay p
 on its menu that can clear the backlog by the next one, or else the fastest. After eight such
 choices, the pace is fixed. A session also ends only at a checkpoint, unless the relay is shut down
 or stalls. Its last cell is a report. A *budget* can also limit what a pair reveals over all its
-sessions.
+sessions, and an *idle time* can end a session that has gone quiet.
 
 ## Running it
 
@@ -186,9 +186,20 @@ Times here are when cells are *due*. That they leave then is only tested.
   is the balance when the last cell is due. With no budget, a report has neither.
 - A checkpoint chooses exactly when the allowance lasts, and going on and choosing would leave a bit.
 - `budget_spent` comes only at checkpoint 1, 3, 7 and so on, with a balance of 0, and never in place of
-  a shutdown, or when all has been said and carried. No session goes on past one of those with a balance
-  of 0, and a stall doesn't take that ending's place.
+  a shutdown or `idle`, or when all has been said and carried. No session goes on past one of those with
+  a balance of 0, and a stall doesn't take that ending's place.
 - A caller is turned away for its budget exactly when it isn't busy and the balance is 0.
+
+**Quiet sessions**
+- Quiet time starts with the session, and starts again exactly when a cell takes something from either
+  backlog, at the time that the cell was due.
+- A session ends as `idle` only if it has an idle time, and its quiet time has reached that. Every message
+  that the relay took has then been written, and had its last cell at least that long before the report.
+- A checkpoint ends a session whose quiet time has reached the idle time, if nothing but filler is waiting
+  for a connected caller. The ending is `idle` unless the relay is stopping, a caller has left or begun too
+  large a message, or both have finished. It's never `budget_spent` or `relay_stalled`.
+- So one that stays quiet ends within an interval and the slowest pace of when its idle time runs out, or
+  of the last checkpoint at which something was still waiting.
 
 **Messages**
 - A connection joins as the owner of its token, and sends and collects only at the place that it got.
@@ -230,6 +241,8 @@ Times here are when cells are *due*. That they leave then is only tested.
 - That cells are found overdue only when the relay is late, even if neither caller reads, and that
   checks count against a caller only while the relay is running. Tests pause the relay for different
   times, once or several times in a row, while callers send or don't read.
+- That part of a message doesn't restart the quiet time, and that empty messages sent on a connection, or
+  by `call`, keep a session open.
 - That a hold stops soon after a real connection breaks.
 - That a caller's last frames are read, each once, when its connection breaks. That relies on the
   system keeping them after a reset, as Linux does.
@@ -237,13 +250,13 @@ Times here are when cells are *due*. That they leave then is only tested.
 - Reading the greeting, checking the token, the time limits, and that a connection gives up its own place.
 - That a session with a caller at fault ends as soon as it should, and then keeps that ending at a
   balance of 0. The switchboard is compared with a plain model, in sessions with every ending, with and
-  without a budget.
+  without a budget and an idle time.
 - That sessions which report at most n bits have at most 2^n timelines among them. That's tried for
   every timeline of a short session, with menus of one to eight paces, and with small budgets for two
   to four.
 - The options, the refusals' cells, and the report's form in JSON and in the log.
-- `call`, with injected faults, and the built relay, with the largest messages, 50 pairs, a pause and
-  a budget.
+- `call`, with injected faults, and the built relay, with the largest messages, 50 pairs, a pause, a
+  budget and an idle time.
 
 That a report fits in a cell, that a connection's session still exists, that no more cells are
 written than were collected, and that no count overflows are checked at run time. The proofs say nothing
