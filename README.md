@@ -155,7 +155,14 @@ Numbers are big-endian.
   relay's one core.
 
 ## What's proved
-Times here are when cells are *due*. That they leave then is only tested.
+The relay *takes* a message once it has read all of it, and the message then waits in a *backlog*. A cell
+is *cut* when it's filled from that backlog, and *written* when it's handed to the caller's socket.
+
+All of these rules share three gaps:
+- Times are when cells are *due*. That they leave then is only tested.
+- They cover only messages that the relay took. One that was sent and never taken is in no report, even
+  as undelivered.
+- A message that was written may still never be read.
 
 **Cells and frames**
 - Every write to a caller is 1,024 bytes. A cell decodes to its payload, and is padded with zeros.
@@ -163,22 +170,23 @@ Times here are when cells are *due*. That they leave then is only tested.
 
 **The schedule,** over the whole of a session
 - Each cell is due one pace after the last. None is cut early, and a connected caller has one cut at
-  every beat. Taking in a message, or losing a caller, leaves the schedule alone.
+  every beat. Until the next checkpoint, neither a message nor a caller's leaving moves a cell.
 - The pace is always on the menu, and changes only by a choice that's counted. Choices are at least
   an interval apart, and once the allowance is spent, the pace never changes.
 - A choice is the slowest pace that can clear the larger backlog. It's the fastest if none can, or if
   a sender was being held back.
-- Apart from a shutdown or a stall, a session ends only at a checkpoint. Unless the budget is spent,
-  all that was sent has then been written to a caller that's connected and has kept to the size limit.
-  It does end at one if all has been said and carried.
+- While a caller is still there, only a shutdown or a stall ends a session between checkpoints.
+- Unless it's ended by one of those or by the budget, every message that was taken has been written to
+  each caller that's still there and has kept to the size limit.
+- A checkpoint does end a session in which both callers have finished and everything has been written.
 - A stall ends a session only at the 4,097th cell that's found overdue at one time, and only if
-  nothing else ends it there. While it has a caller, no more than 4,096 are cut at one time.
+  nothing else ends it there. While a caller is there, no more than 4,096 are cut at one time.
 
-**The budget**
+**The budget,** until the relay is restarted
 - A balance starts at the budget, never exceeds it, and is never overdrawn. One bit comes back every
   refill, counted from when it last dropped from full.
-- From any bit that a pair pays to any later one, in however many sessions, it pays no more than the
-  budget and one bit for each whole refill between the two.
+- In any stretch of time, over however many sessions, a pair pays no more than the budget plus one bit
+  for each whole refill in that time.
 - A session has always paid exactly its `revealed_bits`: one when it started, and the rest when the
   cells of its checkpoints were due. It pays from what its own pair's last session left, however that
   ended, and nothing else changes that account.
@@ -202,36 +210,36 @@ Times here are when cells are *due*. That they leave then is only tested.
   of the last checkpoint at which something was still waiting.
 
 **Messages**
-- A connection joins as the owner of its token, and sends and collects only at the place that it got.
-  Two callers get opposite places in one pair exactly when each has named the other.
-- The frames that it takes from its input, up to the one that finishes, join its own peer's backlog
-  in order, while the session is listening to it.
-- Joining, sending, collecting or leaving at one place changes nothing for any other pair.
-- The payloads cut for a connected caller, followed by its backlog, are exactly those frames. A caller
-  that left or was dropped had the start of them cut.
-- A connection collects its own payloads, each once, and writes a batch of them in order.
+- A connection sends and receives only as the owner of its token. Two callers can share a session only
+  if each has named the other.
+- While the session is listening to a caller, the frames that the relay takes from it join its own peer's
+  backlog, in order. That it listens until the caller finishes or begins too large a message is only tested.
+- Nothing that a caller does changes another pair's session or account.
+- A connected caller's cells without their filler, followed by its backlog, are exactly those frames. The
+  cells of one that left or was dropped hold the start of them.
+- A connection collects only its own cells, each once, and writes each batch of them in order.
 - No more than 16,384 cells that have been cut are ever unwritten for a caller, besides the report.
   One that has that many is dropped instead of getting another.
 - A session is kept until both callers have left, and the next one starts with nothing from it but
   the pair's account.
 
 **The report**
-- Each message that was accepted is counted once: as carried if its last cell was marked as written,
-  and otherwise as undelivered. `message_bytes` and `wasted_bytes` follow from those.
-- Cells are marked in the order that they were cut, one after each write that succeeds.
-- A carried message's delay runs from when it was accepted to when its last cell was due, and is above
+- Each message that was taken is counted once: as carried if its last cell had been written when the
+  report was made, and otherwise as undelivered. `message_bytes` and `wasted_bytes` follow from those.
+  It isn't proved that an undelivered message never arrives, and a peer that's behind may still get it.
+- Cells count as written in the order that they were cut, one after each write that succeeds.
+- A carried message's delay runs from when it was taken to when its last cell was due, and is above
   zero. The report has their sum and the largest, rounded down to milliseconds.
-- A hold is running exactly while its sender has 1 MiB or more waiting, and hasn't finished, given up
-  its place, been dropped or begun too large a message, and the session hasn't ended. It starts and
-  stops at the time of the frames, the leaving or the cell that changes that. `held_back_ms` is the
-  sum of the holds, rounded down.
-- It says `finished` only if both callers finished and no message is undelivered.
-- A session ends with `caller_left` only if a connection gave up its place, or a caller was dropped.
-  One is dropped only with 16,384 cells waiting, or with 4,096 and after two checks that each found
-  some, since it last collected any.
-- Two sessions with one schedule and account keep to one unless a counted choice picks different paces,
-  or one ends. `revealed_bits` is enough to number every run of picks, with every checkpoint so far to
-  end at.
+- `held_back_ms` is all the time for which a sender had 1 MiB or more waiting, rounded down. It stops
+  growing when the session ends, or the relay finds that the sender has finished, left or begun too
+  large a message.
+- A report says `finished` only if both callers finished and no message is undelivered.
+- A session ends with `caller_left` only if the relay gave up a caller's connection, or dropped a caller
+  for being behind. That takes 16,384 waiting cells, or 4,096 once two checks in a row have found the same
+  cell waiting. When it gives up a connection, after a hang-up or a time limit, is only tested.
+- What's waiting can change the schedule only through a counted choice, or by when the session ends.
+  `revealed_bits` is enough to write down every pace that was chosen, and the checkpoint at which it
+  ended. It doesn't count the time of a shutdown or a stall.
 
 ## What's only tested
 - That a connection keeps reading, wakes when a cell is due, and writes every batch that it collects.
@@ -247,7 +255,7 @@ Times here are when cells are *due*. That they leave then is only tested.
 - That a caller's last frames are read, each once, when its connection breaks. That relies on the
   system keeping them after a reset, as Linux does.
 - That neither caller's input is handled between the two cells of a beat.
-- Reading the greeting, checking the token, the time limits, and that a connection gives up its own place.
+- Reading the greeting, checking the token, the time limits, and that a caller that hangs up frees its place.
 - That a session with a caller at fault ends as soon as it should, and then keeps that ending at a
   balance of 0. The switchboard is compared with a plain model, in sessions with every ending, with and
   without a budget and an idle time.
