@@ -176,8 +176,8 @@ All of these rules share three gaps:
 - A choice is the slowest pace that can clear the larger backlog. It's the fastest if none can, or if
   a sender was being held back.
 - While a caller is still there, only a shutdown or a stall ends a session between checkpoints.
-- Unless it's ended by one of those or by the budget, every message that was taken has been written to
-  each caller that's still there and has kept to the size limit.
+- With any ending but those two or `budget_spent`, each caller that's still there, and has kept to the
+  size limit, has been written every message that was taken for it.
 - A checkpoint does end a session in which both callers have finished and everything has been written.
 - A stall ends a session only at the 4,097th cell that's found overdue at one time, and only if
   nothing else ends it there. While a caller is there, no more than 4,096 are cut at one time.
@@ -214,7 +214,8 @@ All of these rules share three gaps:
   if each has named the other.
 - While the session is listening to a caller, the frames that the relay takes from it join its own peer's
   backlog, in order. That it listens until the caller finishes or begins too large a message is only tested.
-- Nothing that a caller does changes another pair's session or account.
+- A caller's joining, sending or leaving doesn't touch another pair's session or account. It can still
+  make that pair's cells late.
 - A connected caller's cells without their filler, followed by its backlog, are exactly those frames. The
   cells of one that left or was dropped hold the start of them.
 - A connection collects only its own cells, each once, and writes each batch of them in order.
@@ -235,8 +236,8 @@ All of these rules share three gaps:
   large a message.
 - A report says `finished` only if both callers finished and no message is undelivered.
 - A session ends with `caller_left` only if the relay gave up a caller's connection, or dropped a caller
-  for being behind. That takes 16,384 waiting cells, or 4,096 once two checks in a row have found the same
-  cell waiting. When it gives up a connection, after a hang-up or a time limit, is only tested.
+  for being behind. A drop takes 16,384 waiting cells, or 4,096 once two checks have found the same cell
+  waiting. When the relay gives up a connection, after a hang-up or a time limit, is only tested.
 - What's waiting can change the schedule only through a counted choice, or by when the session ends.
   `revealed_bits` is enough to write down every pace that was chosen, and the checkpoint at which it
   ended. It doesn't count the time of a shutdown or a stall.
