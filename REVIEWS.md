@@ -58,3 +58,61 @@ These all went as README.md says:
 - **A pause of the relay can be blamed on a caller.** After a pause of 62 s at a pace of 20 ms, one that was
   partway through a message was reset, and its peer was told `caller_left`.
 - **A restart fills every budget.** A pair that had spent `--budget 1 --refill 24h` got a session at once.
+
+## 2027-01-08, second review, of 884d549
+The code is the same as above, so that review's bugs are still open. I tried what it hadn't, on Linux loopback.
+
+These all went as README.md says:
+- 45 pairs at once among ten callers, for 1,114 sessions with split frames, hang-ups, half-closes, oversized
+  messages, a budget and an idle time. The bytes, the reports' counts and the log all agreed.
+- 200 MiB one way, 4 million lines through `call`, and a `call` that was held back for over 8 minutes.
+- 280 seconds of silence, readers slower than the pace, and a shutdown at a pace of 1m.
+- `call` with signals, a full disk, closed streams, and a refusal while it had 20 MB to send.
+- Odd names and option values, and README.md's budget for a long session, at a hundredth of its times.
+- A peer's timing while a caller caught up on some 2,700 cells, or a stranger flooded the port. No cell was
+  much over 1 ms late, which quiet runs reached too.
+
+### Bugs, worst first
+**1. With the default options, what a caller sends can make its peer's cell 2 ms late, at a time that it picks.**
+This widens bug 2 above, which was seen only at paces of 1 and 2 ms, so a cure for those paces isn't enough.
+- *Input:* no options but `--listen`, with one pair. At the start, Ann sends 131,000 empty messages, and all
+  but the last byte of a message of 1 MiB. 3 ms before the fourth cell is due, she sends that byte and 15,000
+  more empty messages. Bob takes the kernel's receive time of each cell.
+- *Right:* Bob's fourth cell is on time. README.md puts the lateness from a session's own load at tens of
+  microseconds, and the report counts nothing for it.
+- *Seen:* it was 2.2 to 4.0 ms late, in 12 runs of 12. With her last write 4 ms before the cell, it was 0.5 to
+  2.7 ms. Without the first 131,000, and at 2.8 ms, it was 0.3 ms or more in 11 runs of 12. With that write
+  100 ms before the cell, or with nothing sent, it was within 0.1 ms in all 24 runs. So a sender can mark a
+  cell for whoever watches its peer's link.
+
+**2. A shutdown doesn't end a session while neither caller is reading, and the ending is then wrong.**
+- *Input:* `--pace 5ms`. Ann and Bob call, stay connected, and don't read. After 3 s, the relay gets SIGTERM.
+- *Right:* the log says `shutdown`, with `duration_ms` about 3005, as it does if just one of them is reading.
+  NOTES.md says that a shutdown makes each session's next cell its report. Neither caller has left, or is
+  near 4,096 cells or 60 seconds behind.
+- *Seen:* the log said `caller_left`, with `duration_ms` 6410, in 4 runs of 4. If both read on 2 s after the
+  signal, the session had run until then, and made choices meanwhile. With `--interval 200ms --idle 4s` as
+  well, both the report and the log said `idle` at 4000, a second after the signal.
+
+**3. If TOKEN ends in a line feed, `call` starts a session, and then loses all its messages.**
+- *Input:* the relay has `--pace 5ms --interval 200ms --budget 1 --refill 1h`. Ann's TOKEN is her token and a
+  line feed, as when a secret is loaded from a file that `echo` wrote. She sends `meet at noon` with `call`,
+  and Bob sends `agreed`.
+- *Right:* either the message arrives, as it does if a space or a carriage return follows the token, or the
+  token is refused before there's a session. Twelve bytes aren't too large a message.
+- *Seen:* Ann signs in and gets `agreed`, but Bob gets nothing. Both reports say `message_too_large`, nothing
+  points to the token, and the pair's budget is spent. That was so in 3 runs of 3.
+
+### Known gaps that could hurt, for the owner to decide
+- **A sender's `call` can exit with 0 though its messages are lost.** README.md says that `finished` means only
+  written. Should the peer have to confirm?
+  - With `--pace 20ms`, Ann sent 250,000 bytes, and nothing read the output of Bob's `call` for two minutes. It
+    then printed 177,400 bytes and failed, while Ann had `finished`. After a wait of 30 s, it printed them all.
+  - With the defaults, Bob's `call` had finished sending, and was killed at 9.65 s. Ann sent a line after that
+    and finished. She was told `finished`, with that message carried.
+- **A frozen caller keeps its pair `busy` after the report.** With `--pace 5ms --interval 200ms --idle 3s`, Bob
+  never read. Ann got `idle` and hung up, and was then refused for 60 s. After `caller_left`, it was 41 s.
+- **The relay takes one caller for each 40 MB of its memory limit, and README.md doesn't say so.** With
+  `STET_MEMORY=512M`, the seventh pair got `try later`. With 64M it starts, but can never pair anyone.
+- **TOKENS accepts callers that can never sign in.** A name or a token with a space in it gets `bad greeting`.
+  So does a greeting of over 1,024 bytes, a limit that README.md doesn't give.
