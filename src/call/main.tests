@@ -1,4 +1,5 @@
 // These tests run the real caller against the real relay, on a simulated network and clock.
+import shlex
 import tasks
 import server/scenarios { CommandResult, host, main_host, run_command, start_command, wait }
 import /src/main as relay
@@ -156,4 +157,39 @@ test "a caller gives up on a relay that has gone silent" {
     (ann, bob) = simulate(replay: "stalled(port_8090_reply, 1)", send_three_lines)
     expect [ann.exit_code, bob.exit_code].sorted() == [0, 1]
   })
+}
+
+// Tokens
+
+// The pair has just one bit, so a session that's started by mistake leaves none for another.
+fn with_one_bit(scenario: fn()) {
+  flags = "--listen 127.0.0.1:8090 --pace 5ms --interval 200ms --budget 1 --refill 1h {tokens}"
+  scenarios.run(relay.main, settings: flags.words().list(), other_programs: _ => main(), scenario)
+}
+
+const anns_token = "ann-0123456789abcdef"
+
+fn call_as_ann(token: Str, peer: Str) -> CommandResult {
+  line = "TOKEN={shlex.quote(token)} --relay 127.0.0.1:8090 {shlex.quote(peer)}"
+  run_command(line, "meet at noon\n", program: "call")
+}
+
+// Bob waits while ann acts, and has to end up with the pair's first session.
+fn expect_one_exchange(act: concurrent fn() -> CommandResult) {
+  (bob, ann) = tasks.all(() => call("bob", "ann", "agreed\n"), act)
+  expect ann.stdout == "agreed\n" and bob.stdout == "meet at noon\n"
+  expect ann.exit_code == 0 and bob.exit_code == 0
+  expect ann.stderr.contains(`"pair_revealed_bits":1,`)
+}
+
+test "a token may end in a line ending" {
+  ending = each("\n", "\r\n")
+  with_one_bit(() => expect_one_exchange(() => call_as_ann(anns_token + ending, "bob")))
+}
+
+test "a token with a second line starts no session" {
+  with_one_bit(() => expect_one_exchange(() => {
+    expect call_as_ann(anns_token + "\nmore", "bob").exit_code == 1
+    call_as_ann(anns_token, "bob")
+  }))
 }
