@@ -193,3 +193,32 @@ test "a token with a second line starts no session" {
     call_as_ann(anns_token, "bob")
   }))
 }
+
+table Gap | text: Str {
+  nothing | ""
+  space   | " "
+  tab     | "\t"
+  line    | "\n"
+  crlf    | "\r\n"
+  page    | "\x0c"
+}
+
+// A word with white space around it, and perhaps another after that.
+data Padded { before: Gap, after: Gap, has_more: Bool }
+
+fn Padded.around(self, word: Str, more: Str) -> Text {
+  "{@before.text}{word}{@after.text}{if @has_more { more } else { "" }}"
+}
+
+test "whatever PEER and TOKEN hold, a call delivers or costs nothing" (
+  peer: Padded,
+  token: Padded,
+) {
+  set_time_limit(120s)
+  with_one_bit(() => expect_one_exchange(() => {
+    first = call_as_ann(token.around(anns_token, "more"), peer.around("bob", anns_token + "\n"))
+    if not peer.has_more and not token.has_more { return first }
+    expect first.exit_code == 1
+    call_as_ann(anns_token, "bob")
+  }))
+}
