@@ -20,7 +20,8 @@ sessions, and an *idle time* can end a session that has gone quiet.
     echo 'agreed' | TOKEN=$bob tmp/call --relay 127.0.0.1:9000 ann
 
 `call` sends each line of its input as a message, and prints its peer's. Ten seconds later, it prints
-the report on standard error. It exits with 0 only if both callers finished.
+the report on standard error. It exits with 0 only if both callers finished. It ignores white space
+around TOKEN or the peer's name. With white space inside either, it exits with 1 and doesn't call.
 
 | The relay's option | Default | |
 |-|-|-|

@@ -7,6 +7,7 @@ import net
 import settings
 import streams
 import tasks
+import unicode
 import server/listener
 import /share/cell
 import /share/frame { Frame, Message }
@@ -20,12 +21,19 @@ data Options { peer: Text, relay: settings.Peer }
 
 Options is cli.Cli { peer as "PEER" }
 
-type CallError = no_token | line_too_long | refused(Text) | not_a_cell | cut_short
+type CallError =
+  | no_token
+  | not_one_word(Text)
+  | line_too_long
+  | refused(Text)
+  | not_a_cell
+  | cut_short
 
 CallError is Shown {
   fn text(self) -> LogLine {
     match self {
       :no_token => "TOKEN isn't set"
+      :not_one_word(name) => "{name} has to be one word, with no white space inside it"
       :line_too_long => "a line is too long for a message"
       :refused(reason) => "the relay refused the call: {reason}"
       :not_a_cell => "the relay sent something that isn't a cell"
@@ -40,8 +48,9 @@ data Outcome is Json { ending: Text }
 fn main() {
   Options { peer, relay } = cli.read<Options>("call")
   token = settings.secret("TOKEN") else fail CallError.no_token
+  line = greeting(peer, token)
   socket = net.connect(relay.host, relay.port)
-  socket.add("call {peer} {token.expose()}\n")
+  socket.add(line)
   (report, _) = tasks.all(
     () => {
       last = print_messages(socket)
@@ -53,6 +62,13 @@ fn main() {
 
   io.print_error(report.utf8_lossy())
   if json.decode<Outcome>(report).ending != "finished" { fail CallError.cut_short }
+}
+
+// The relay takes whatever follows the first line feed for frames, so neither part may have one.
+fn greeting(peer: Str, token: settings.Secret) -> Text {
+  [name] = peer.words().list() else fail CallError.not_one_word("PEER")
+  [secret] = unicode.words(token.expose()) else fail CallError.not_one_word("TOKEN")
+  "call {name} {secret}\n"
 }
 
 fn send_lines(socket: net.Conn) {
