@@ -1,5 +1,6 @@
 // These tests run the real caller against the real relay, on a simulated network and clock.
 import shlex
+import sim
 import tasks
 import server/scenarios { CommandResult, host, main_host, run_command, start_command, wait }
 import /src/main as relay
@@ -221,4 +222,26 @@ test "whatever PEER and TOKEN hold, a call delivers or costs nothing" (
     expect first.exit_code == 1
     call_as_ann(anns_token, "bob")
   }))
+}
+
+// Waiting for a peer
+
+fn numbered_lines(count: Int) -> Text { List.filled_by(count, i => "{i.zero_pad(99)}\n").join("") }
+
+test "a caller that waits with more than a backlog loses nothing, and the wait isn't delay" {
+  set_time_limit(120s)
+  sim.set_max_delay(0ms)  // Otherwise bob takes 2 ms to print each line.
+  flags = "--listen 127.0.0.1:8090 --pace 1ms --interval 200ms {tokens}"
+  scenarios.run(relay.main, settings: flags.words().list(), other_programs: _ => main(), () => {
+    lines = numbered_lines(30_000)
+    (ann, bob) = tasks.all(
+      () => call("ann", "bob", lines),
+      () => {
+        wait(3s)
+        call("bob", "ann", "")
+      },
+    )
+    expect bob.stdout == lines and ann.exit_code == 0
+    expect json.parse(ann.stderr).at("sent").at("max_delay_ms").int() < 2000
+  })
 }
