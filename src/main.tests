@@ -145,6 +145,45 @@ test "a caller that gives up waiting frees its place, and its messages are forgo
   })
 }
 
+data LastWords { size: u16, short_by: u16, halvings: u8, pause: u8, is_half_close: Bool }
+
+test "with anything under 1 MiB sent, a caller that gives up waiting has left" (words: LastWords) {
+  set_time_limit(120s)
+  each_frame = message("x".repeat(words.size))
+  total = ((1 << 20) - 1 - Int(words.short_by)) >> (words.halvings % 6)
+  stream = copy each_frame.repeat(total / each_frame.size + 1)[..total]
+  with_options("--budget 8 --refill 1h", () => {
+    ann = connect("ann", "bob")
+    wait(10ms * words.pause)
+    expect tasks.limit_waits(1s, () => Net.write(ann, stream)) is :sent
+    if words.is_half_close { Net.shutdown(ann) } else { Net.close(ann) }
+    wait(1s)
+
+    bob = connect("bob", "ann")
+    bob.add(end)
+    wait(1s)
+    expect cells_written().is_empty()
+    heard = follow([connect("ann", "bob"), bob], [Cue { at: 0s, side: 0, bytes: end }])
+    expect without_filler(heard[1]) == end and figures_in(heard) == (:finished, [200, 0, 1, 1, 7])
+  })
+}
+
+test "a caller's wait for its peer doesn't count as silence in the middle of a message" {
+  with_options("", () => {
+    ann = connect("ann", "bob")
+    ann.add(message("hello")[..6])
+    wait(59s)
+    heard = follow(
+      [ann, connect("bob", "ann")],
+      [
+        Cue { at: 0s, side: 1, bytes: end },
+        Cue { at: 59s, side: 0, bytes: message("hello")[6..] + end },
+      ],
+    )
+    expect without_filler(heard[1]) == message("hello") + end
+  })
+}
+
 test "callers that all arrive at once each hear from their own peer" {
   calls = [
     ("ann", "bob"),

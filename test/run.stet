@@ -101,6 +101,21 @@ fn hang_up(port: net.Port, caller: Int) {
   }
 }
 
+// A caller hangs up while it waits, with up to a byte short of 1 MiB sent. The system holds its
+// close back behind whatever the relay hasn't read.
+fn give_up_waiting(port: net.Port, pair: Int) {
+  first = greet(port, 2 * pair)
+  first.add(message(1 << 20, 0)[..(1 << 20) - 1 - pair * 20_000])
+  Net.close(first)
+  _ = tasks.sleep(1s)
+
+  sockets = [greet(port, 2 * pair), greet(port, 2 * pair + 1)]
+  for socket in sockets { socket.add(end) }
+  for socket in sockets {
+    if without_filler(read_all(socket)).0 != end { panic("a caller kept its place after it left") }
+  }
+}
+
 // One caller is still sending when the relay goes on, and input that's unread mustn't cost it its
 // report.
 fn sit_out_pause(port: net.Port, caller: Int) {
@@ -183,6 +198,10 @@ fn main() {
       for pair in 0..pairs { hang_up(port, 2 * pair) }
     })
   }
+
+  with_relay("--pace 5ms --interval 200ms", (port, _) => {
+    tasks.each_index(pairs, pair => give_up_waiting(port, pair))
+  })
 
   with_relay("--pace 1ms --interval 1s --allowance 0", (port, relay) => {
     _ = tasks.all(
