@@ -144,6 +144,10 @@ Numbers are big-endian.
   cells late.
 - **A caller that closes its sending side before it's paired has left,** even if it has finished. It
   gets no cell.
+- **A waiting caller's hang-up is sure to be found only if it has sent less than 1 MiB of frames.** It
+  then loses its place at once, with nothing carried or paid. The relay reads no more than that before a
+  session, and TCP holds a close back behind the rest. So one that has sent more may stay `busy` for the
+  rest of its minute, and its peer may be paired with it, get its messages and pay for that session.
 
 ## What it doesn't hide
 `revealed_bits` covers the schedule, and none of these:

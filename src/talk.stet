@@ -6,6 +6,7 @@ import server/config
 import server/listener
 import /share/cell { Cell, Payload }
 import /share/frame { Frame, stream_of }
+import ./inlet { Inlet }
 import ./refusal { Refusal }
 import ./session { Session }
 import ./switchboard { Board, Place, paired, place_of }
@@ -13,7 +14,6 @@ import ./terms { Terms }
 
 const max_greeting_size = 1024
 const peer_timeout = 60s
-const never_woken = tasks.Notify.new()
 
 // Input is left alone for this long before each cell, so that handling it doesn't delay the cell.
 const quiet_time = 3ms
@@ -83,33 +83,39 @@ pub fn handle_connection(edit connection: listener.Connection, tokens: config.To
   // Nor can it cause a check, which could count against its peer.
   claim never uses Session.check_progress
 
-  seat = meet_peer(edit connection, tokens) catch Refusal(refusal) {
+  (seat, greeted) = meet_peer(edit connection, tokens) catch Refusal(refusal) {
     return send_cell(edit connection, refusal.cell())
   }
 
   // Once the cells have begun, send_goodbye mustn't add one that's off the schedule.
-  relay(edit connection, seat.place) catch _ {
-    accept_last_frames(connection, seat.place)
+  var inlet = greeted
+  relay(edit connection, edit inlet, seat.place) catch _ {
+    accept_last_frames(edit inlet, seat.place)
     fail listener.EndReason.aborted
   }
 }
 
-fn meet_peer(edit connection: listener.Connection, tokens: config.Tokens) -> Seat {
+fn meet_peer(edit connection: listener.Connection, tokens: config.Tokens) -> (Seat, Inlet) {
   (name, peer) = sign_in(edit connection, tokens)
   connection.evict_when_full = :never
   place = place_of(name, peer)
   join(place)
   seat = Seat { place }
+  var inlet = Inlet(connection.socket, connection.buffered())
+  connection.skip(inlet.bytes.size)
 
   deadline = Clock.monotonic() + peer_timeout
-  loop {
+  while not Board.is_paired(place) {
     // A shutdown doesn't end this wait, so it's kept short.
-    woke = connection.wait_for(paired, 500ms, () => Board.is_paired(place))
-    if Board.is_paired(place) { return seat }
-    if woke is :peer_closed { fail listener.EndReason.closed }
+    is_there =
+      tasks.cancel_on_wake(paired, () => tasks.limit_waits(500ms, () => inlet.read_ahead()))
+    if Board.is_paired(place) { break }
+    if not is_there { fail listener.EndReason.closed }
     if listener.is_draining() { fail Refusal.try_later }
     if Clock.monotonic() >= deadline { fail Refusal.peer_absent }
   }
+
+  (seat, inlet)
 }
 
 // Reads the line "call PEER TOKEN", and returns the names of the caller and its peer.
@@ -136,7 +142,7 @@ fn sign_in(edit connection: listener.Connection, tokens: config.Tokens) -> (Text
 }
 
 // Sends each cell as it comes due, and reads the caller's frames in between.
-fn relay(edit connection: listener.Connection, place: Place) {
+fn relay(edit connection: listener.Connection, edit inlet: Inlet, place: Place) {
   // Cells are asked for by the real time, and only those that were given are sent.
   claim before Board.collect(_, now) { last Clock.monotonic() returned time and now == time }
   claim before send_payloads(_, _, sent) { last Board.collect returned due and sent == due.0 }
@@ -154,9 +160,12 @@ fn relay(edit connection: listener.Connection, place: Place) {
 
     match next {
       :listen_until(due) => {
-        timeout = max(due - quiet_time - Clock.monotonic(), 0s)
-        woke = connection.wait_for_more_input_or(never_woken, timeout, () => false)
-        if woke is :input { accept_buffered(edit connection, place) }
+        if not inlet.has_frame() {
+          inlet.wait(due - quiet_time)
+          if inlet.read() is :closed { fail listener.EndReason.closed }
+        }
+
+        if inlet.has_frame() { accept_buffered(edit inlet, place) }
         if Clock.monotonic() >= due - quiet_time { sleep_until(due) }
       }
       :sleep_until(due) => sleep_until(due)
@@ -174,24 +183,22 @@ fn sleep_until(due: MonotonicTime) {
 // Lets other connections send the cells that are due, before this one spends time on its input.
 fn give_way() { _ = tasks.sleep(0s) }
 
-// Passes on each whole frame that has arrived, and leaves the rest of the input buffered.
-fn accept_buffered(edit connection: listener.Connection, place: Place) {
+// Passes on each whole frame that has been read, and leaves the rest in the inlet.
+fn accept_buffered(edit inlet: Inlet, place: Place) {
   // What's passed on is exactly what was taken from the input.
   claim Board.accept.calls.size == 1
-  claim connection.consumed
-    == old connection.consumed + stream_of(Board.accept.calls[0].args.frames)
+  claim old inlet.bytes == stream_of(Board.accept.calls[0].args.frames) + inlet.bytes
 
-  connection.skip(accept_frames(connection.buffered(), place))
+  inlet.skip(accept_frames(inlet.bytes, place))
 }
 
-// Passes on what arrived before the connection broke. It reads the socket itself, since a
-// Connection refuses to once a write has failed.
-fn accept_last_frames(connection: listener.Connection, place: Place) {
-  var input = copy connection.buffered(), has_more = true
+// Passes on what arrived before the connection broke.
+fn accept_last_frames(edit inlet: Inlet, place: Place) {
+  var has_more = true
   while has_more and Board.may_send(place) {
     give_way()
-    has_more = Net.read_some(connection.socket, edit input, 64 << 10) is :ok(count) and count > 0
-    input.remove_range(0, accept_frames(input, place))
+    has_more = inlet.read() is :more
+    accept_buffered(edit inlet, place)
   }
 }
 
