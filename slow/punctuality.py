@@ -1,7 +1,7 @@
 #!/usr/bin/env python3
 # Measures how late the built relay's cells are, by their receive times in the kernel. It needs
 # Linux and a quiet machine, and takes minutes: stet build && slow/punctuality.py tmp/main
-import socket, statistics, struct, subprocess, sys, threading, time
+import random, socket, statistics, struct, subprocess, sys, threading, time
 
 SO_TIMESTAMPNS = 35
 LIMIT_MS = 0.3
@@ -42,6 +42,9 @@ class Caller:
                 pass  # It was still being held back at the end.
 
         threading.Thread(target=write, daemon=True).start()
+
+    def hang_up(self):
+        self.socket.shutdown(socket.SHUT_RDWR)  # The relay's next write gets a reset.
 
     def wait_for_cells(self, count):
         deadline = time.monotonic() + 30
@@ -111,10 +114,40 @@ def largest_message_at_the_fastest_pace():
     return is_punctual("1 MiB at a pace of 1 ms", [ms - silent for ms in latest_cells(1, LARGEST)])
 
 
+# Each caller has sent all but the end of a large stream. They complete it around the time that the
+# relay stops reading for a cell, and ann may then hang up. Buffers grow at powers of two.
+def drawn_burst(seed, pace_ms):
+    rng = random.Random(seed)
+    streams = []
+    for _ in range(2):
+        size = rng.choice([0, 0, 1, 100, 1 << 19])
+        count = max(1, (1 << rng.choice([16, 19, 20, 20])) // (4 + size) - rng.choice([2, 500]))
+        first = message(size) * count + rng.choice([b"", LARGEST, LARGEST])
+        last = rng.choice([EMPTY * 15_000, EMPTY * 250_000, LARGEST * 2, b"\xff" * 4])
+        streams.append((first[:-1], first[-1:] + last))
+    before_ms, hangs_up = rng.uniform(2.9, 4.5), rng.random() < 0.3
+    cell = 150 // pace_ms + 3
+
+    def act(ann, bob):
+        for caller, (first, _) in zip((ann, bob), streams):
+            caller.send(first)
+        ann.sleep_until(cell, before_ms)
+        for caller, (_, last) in zip((ann, bob), streams):
+            caller.send(last)
+        if hangs_up:
+            time.sleep(0.001)
+            ann.hang_up()
+
+    runs = [run(f"--pace {pace_ms}ms --interval 100s", pace_ms, cell + 5, act) for _ in range(RUNS)]
+    figures = [bob.lateness_ms(cell, cell + 2) for _, bob in runs]
+    return is_punctual(f"burst {seed} at a pace of {pace_ms} ms", figures)
+
+
 results = [
     burst_just_before_a_cell(empties, before_ms)
     for empties in (131_000, 0)
     for before_ms in (1, 3, 4, 6, 10)
 ]
 results.append(largest_message_at_the_fastest_pace())
+results += [drawn_burst(seed, [5, 50][seed % 2]) for seed in range(24)]
 sys.exit(0 if all(results) else 1)

@@ -387,6 +387,21 @@ test "whenever callers send, both of a beat's cells go before any input" (sends:
   })
 }
 
+test "a steady sender fills every cell, at any pace and with messages of any size" {
+  set_time_limit(120s)
+  (pace, size) = (each(1ms, 3ms, 5ms), each(0, 100, 5000))
+  with_one_pace(pace, () => {
+    sockets = connect_pair()
+    sockets[1].add(end)
+    stream = message("x".repeat(size)).repeat(150_000 / (4 + size)) + end
+    [_, bob] = read_both(sockets, () => { _ = Net.write(sockets[0], stream) })
+    sizes = bob.filter(each => each.kind is :stream).map(each => each.payload.size)
+    first = sizes.find_where(used => used > 0) else panic("nothing was carried")
+    expect first <= 2 and sizes[first..][..stream.size / 1021].all(used => used == 1021)
+    expect without_filler(bob) == stream
+  })
+}
+
 test "a backlog changes the pace at a checkpoint, but not once the allowance is spent" {
   with_quick_server(() => {
     burst = message("x".repeat(30_000))
