@@ -35,6 +35,13 @@ pub fn Frame.encode(self) -> List<u8> {
   claim result.size == @encoded_size() and result == bytes_of(self)
 
   var bytes = List<u8>()
+  @append_to(edit bytes)
+  bytes
+}
+
+pub fn Frame.append_to(self, edit bytes: List<u8>) {
+  claim bytes.size == old bytes.size + @encoded_size() and bytes == old bytes + bytes_of(self)
+
   match self {
     :message(body) => {
       bytes.put_be32(u32(body.size))
@@ -42,8 +49,18 @@ pub fn Frame.encode(self) -> List<u8> {
     }
     :end => bytes.put_be32(end_mark)
   }
+}
 
-  bytes
+// Returns the encoded size of the frame that the bytes begin with, or none if it hasn't all
+// arrived.
+pub fn first_size(bytes: [u8]) -> Size? {
+  claim fails == (bytes.be32(0) is some(size) and 1 << 20 < size < 0xffff_ffff)
+
+  header = try bytes.be32(0)
+  if header == end_mark { return header_size }
+  if header > max_message_size { fail TooLarge {} }
+  size = header_size + Int(header)
+  if size <= bytes.size { size } else { none }
 }
 
 // Returns the frame that the bytes begin with, or none if it hasn't all arrived.
@@ -51,10 +68,25 @@ pub fn first(bytes: [u8]) -> Frame? {
   claim if succeeds and result is some(found) { bytes.starts_with(found.encode()) }
   claim fails == (bytes.be32(0) is some(size) and 1 << 20 < size < 0xffff_ffff)
 
-  header = try bytes.be32(0)
-  if header == end_mark { return :end }
-  if header > max_message_size { fail TooLarge {} }
-  :message(try bytes.slice(header_size, header_size + Int(header)))
+  size = try first_size(bytes)
+  if bytes.be32(0) == end_mark { :end } else { :message(bytes[header_size..size]) }
+}
+
+// Removes that frame from the bytes. A message takes their list with it, and only what follows it
+// is copied, which is far quicker for a large one.
+pub fn take_first(edit bytes: List<u8>) -> Frame? {
+  claim if succeeds and result is some(found) {
+    old bytes == bytes_of(found) + bytes
+  } else {
+    bytes == old bytes
+  }
+
+  size = try first_size(bytes)
+  rest = bytes.split_off(size)
+  var taken = replace(edit bytes, rest)
+  if taken.be32(0) == end_mark { return :end }
+  taken.remove_range(0, header_size)
+  :message(taken)
 }
 
 // A frame reads back as itself, whatever follows it.

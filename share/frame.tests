@@ -9,3 +9,11 @@ test "a size over the limit is refused before the message arrives" {
   expect first([0, 16, 0, 0]) is none
   expect first([0, 16, 0, 1]) fails TooLarge {}
 }
+
+test "taking a frame from a list finds the same one, and leaves what follows it" (
+  sent: Frame,
+  rest: List<u8>,
+) {
+  var bytes = sent.encode() + rest
+  expect take_first(edit bytes) == sent and bytes == rest
+}

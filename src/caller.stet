@@ -52,7 +52,7 @@ pub fn Caller.enqueue(edit self, frame: Frame, now: Duration) {
   claim @lane.accepted == old @lane.accepted + frame.encode()
   claim @outbox == old @outbox and @is_connected == old @is_connected
 
-  @lane.push(frame.encode())
+  @lane.push(frame)
   @meter.count_frame(frame, now)
 }
 

@@ -3,7 +3,7 @@
 import net
 import tasks
 import server/listener { EndReason }
-import /share/frame
+import /share/frame { Frame, stream_of }
 import ./terms { max_backlog }
 
 const max_read_size = 64 << 10
@@ -25,7 +25,7 @@ pub fn Inlet.new(socket: net.ConnId, bytes: [u8]) -> Inlet {
 
 // Whether the bytes begin with a whole frame, or with a size that's over the limit.
 pub fn Inlet.has_frame(self) -> Bool {
-  (frame.first(@bytes) is not none) catch frame.TooLarge(_) { true }
+  (frame.first_size(@bytes) is not none) catch frame.TooLarge(_) { true }
 }
 
 // Waits for more from a caller that has no peer yet, and returns false if it has hung up. TCP holds
@@ -60,9 +60,35 @@ pub fn Inlet.read(edit self) -> Reading {
   :more
 }
 
-pub fn Inlet.skip(edit self, size: Size) {
-  require size <= @bytes.size
-  claim @bytes == (old @bytes)[size..]
+// Whether the bytes begin with a size that's over the limit.
+pub fn Inlet.is_too_large(self) -> Bool {
+  claim result == (@bytes.be32(0) is some(header) and 1 << 20 < header < 0xffff_ffff)
+
+  _ = frame.first_size(@bytes) catch frame.TooLarge(_) { return true }
+  false
+}
+
+// Removes the whole frames that the bytes begin with.
+pub fn Inlet.take_frames(edit self) -> List<Frame> {
+  claim old @bytes == stream_of(result) + @bytes
+
+  var frames = List<Frame>(), size: Size = 0
+
+  // One that was gathered over many reads is too large to copy between two cells.
+  if @bytes.be32(0) is some(header) and header > max_read_size {
+    if (frame.take_first(edit @bytes) catch frame.TooLarge(_) { none }) is some(first) {
+      frames.push(first)
+    }
+  }
+
+  loop {
+    invariant size <= @bytes.size and old @bytes == stream_of(frames) + @bytes[size..]
+
+    found = (frame.first(@bytes[size..]) catch frame.TooLarge(_) { none }) else break
+    size += found.encoded_size()
+    frames.push(found)
+  }
 
   @bytes.remove_range(0, size)
+  frames
 }

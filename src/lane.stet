@@ -1,5 +1,6 @@
 // The bytes that are on their way from one caller to the other.
 import /share/cell { Payload }
+import /share/frame { Frame, bytes_of }
 
 pub type Lane {
   bytes: List<u8> = [],
@@ -22,8 +23,8 @@ pub fn Lane.backlog(self) -> Size {
   @bytes.size - @start
 }
 
-pub fn Lane.push(edit self, more: [u8]) {
-  claim @accepted == old @accepted + more and @carried == old @carried
+pub fn Lane.push(edit self, frame: Frame) {
+  claim @accepted == old @accepted + bytes_of(frame) and @carried == old @carried
 
   // Space is reclaimed here and not in `cut`, which would make some cells slower than others.
   if @start >= @backlog() {
@@ -31,8 +32,8 @@ pub fn Lane.push(edit self, more: [u8]) {
     @start = 0
   }
 
-  @bytes.extend(more)
-  @accepted = proof_only(@accepted + more)
+  frame.append_to(edit @bytes)
+  @accepted = proof_only(@accepted + bytes_of(frame))
 }
 
 // Takes as much of the backlog as fits in a cell.

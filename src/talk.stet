@@ -5,7 +5,7 @@ import server/auth_throttle
 import server/config
 import server/listener
 import /share/cell { Cell, Payload }
-import /share/frame { Frame, stream_of }
+import /share/frame { stream_of }
 import ./inlet { Inlet }
 import ./refusal { Refusal }
 import ./session { Session }
@@ -165,7 +165,7 @@ fn relay(edit connection: listener.Connection, edit inlet: Inlet, place: Place) 
           if inlet.read() is :closed { fail listener.EndReason.closed }
         }
 
-        if inlet.has_frame() { accept_buffered(edit inlet, place) }
+        if inlet.has_frame() { accept_frames(edit inlet, place) }
         if Clock.monotonic() >= due - quiet_time { sleep_until(due) }
       }
       :sleep_until(due) => sleep_until(due)
@@ -184,12 +184,20 @@ fn sleep_until(due: MonotonicTime) {
 fn give_way() { _ = tasks.sleep(0s) }
 
 // Passes on each whole frame that has been read, and leaves the rest in the inlet.
-fn accept_buffered(edit inlet: Inlet, place: Place) {
-  // What's passed on is exactly what was taken from the input.
+fn accept_frames(edit inlet: Inlet, place: Place) {
+  // What's passed on is exactly what was taken from the input, stamped with the real time.
   claim Board.accept.calls.size == 1
   claim old inlet.bytes == stream_of(Board.accept.calls[0].args.frames) + inlet.bytes
+  claim before Board.accept(_, _, now) { last Clock.monotonic() returned time and now == time }
 
-  inlet.skip(accept_frames(inlet.bytes, place))
+  // A caller is refused exactly when the size that follows them is over the limit.
+  claim (Board.refuse_large_message called)
+    == (inlet.bytes.be32(0) is some(header) and 1 << 20 < header < 0xffff_ffff)
+
+  frames = inlet.take_frames()
+  arrived = Clock.monotonic()
+  Board.accept(place, frames, arrived)
+  if inlet.is_too_large() { Board.refuse_large_message(place, arrived) }
 }
 
 // Passes on what arrived before the connection broke.
@@ -198,39 +206,8 @@ fn accept_last_frames(edit inlet: Inlet, place: Place) {
   while has_more and Board.may_send(place) {
     give_way()
     has_more = inlet.read() is :more
-    accept_buffered(edit inlet, place)
+    accept_frames(edit inlet, place)
   }
-}
-
-// Passes on the whole frames that the input begins with, and returns their size.
-fn accept_frames(input: [u8], place: Place) -> Size {
-  // They're passed on as they came, stamped with the real time.
-  claim Board.accept.calls.size == 1
-  claim result <= input.size and input[..result] == stream_of(Board.accept.calls[0].args.frames)
-  claim before Board.accept(_, _, now) { last Clock.monotonic() returned time and now == time }
-
-  // A caller is refused exactly when the size that follows them is over the limit.
-  claim (Board.refuse_large_message called)
-    == (input[result..].be32(0) is some(header) and 1 << 20 < header < 0xffff_ffff)
-
-  var frames = List<Frame>(), size: Size = 0, is_too_large = false
-  loop {
-    invariant size <= input.size and input[..size] == stream_of(frames)
-
-    next = frame.first(input[size..]) catch frame.TooLarge(_) {
-      is_too_large = true
-      break
-    }
-
-    found = next else break
-    size += found.encoded_size()
-    frames.push(found)
-  }
-
-  arrived = Clock.monotonic()
-  Board.accept(place, frames, arrived)
-  if is_too_large { Board.refuse_large_message(place, arrived) }
-  size
 }
 
 fn send_payloads(edit connection: listener.Connection, place: Place, take payloads: List<Payload>) {
