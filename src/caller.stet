@@ -69,7 +69,7 @@ pub fn Caller.cut_cell(edit self, due: Duration) {
   claim @lane.accepted == old @lane.accepted
   claim @lane.backlog() == max(old @lane.backlog() - cell.capacity, 0)
   claim @meter.has_counted_cell(old @meter, due) or not @is_connected
-  claim if not @is_connected { @meter.pending.is_empty() }
+  claim if not @is_connected { @meter.pending.items.is_empty() }
 
   if @is_lagging() and @outbox.size >= max_outbox_size { @is_connected = false }
   if @meter.unwritten.size >= max_unwritten_cells { @is_connected = false }

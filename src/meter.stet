@@ -1,6 +1,7 @@
 // Measures what the disguise costs in one direction. Times count from the start of the session.
 import /share/cell
 import /share/frame { Frame }
+import ./block_queue { BlockQueue }
 
 pub data Tally {
   cells: Size,
@@ -40,8 +41,9 @@ spec fn Totals.add_up(self, arrivals: [Arrival], delays: [Duration]) -> Bool {
 }
 
 pub type Meter {
-  pub readonly pending: Deque<Arrival> = Deque(),  // the messages that haven't all been cut
-  pub readonly written_off: Size = 0,              // the messages that never will be
+  // the messages that haven't all been cut
+  pub readonly pending: BlockQueue<Arrival> = BlockQueue(),
+  pub readonly written_off: Size = 0,  // the messages that never will be
   pub readonly accepted_bytes: Size = 0,
   pub readonly cells: Size = 0,
   cell_bytes: Size = 0,
@@ -55,7 +57,7 @@ pub type Meter {
 
   // Each message is cut, written off or pending, and just one of those.
   claim @cut.messages == @delays.size and @cut.messages + @written_off <= @arrivals.size
-  claim @pending.items() == @arrivals[@cut.messages + @written_off..]
+  claim @pending.items == @arrivals[@cut.messages + @written_off..]
 
   claim every i, message in @arrivals {
     message.end <= @accepted_bytes and every earlier in @arrivals[..i] { earlier.end < message.end }
@@ -101,7 +103,7 @@ pub fn Meter.count_frame(edit self, frame: Frame, now: Duration) {
   @accepted_bytes += frame.encoded_size()
   if frame is :message(body) {
     message = Arrival { end: @accepted_bytes, size: body.size, arrived: now }
-    @pending.push_back(message)
+    @pending.push(message)
     @arrivals = proof_only(@arrivals + [message])
   }
 }
@@ -129,7 +131,7 @@ pub fn Meter.count_cell(edit self, stream_bytes: Size, due: Duration) {
   while @pending.first() is some(message) and message.end <= @cut.stream_bytes {
     invariant @cut.messages == @delays.size and @cut.add_up(@arrivals, @delays)
     invariant every message in @arrivals[..@cut.messages] { message.end <= @cut.stream_bytes }
-    invariant @pending.items() == @arrivals[@cut.messages..]
+    invariant @pending.items == @arrivals[@cut.messages..]
 
     delay = due - message.arrived
     @cut.messages += 1
@@ -137,7 +139,7 @@ pub fn Meter.count_cell(edit self, stream_bytes: Size, due: Duration) {
     @cut.total_delay_micros += delay.micros()
     @cut.max_delay = max(@cut.max_delay, delay)
     @delays = proof_only(@delays + [delay])
-    @pending.pop_front()
+    @pending.remove_first(1)
   }
 
   @unwritten.push_back(@cut)
@@ -154,10 +156,10 @@ pub fn Meter.has_written_all(self) -> Bool { @written.stream_bytes == @accepted_
 
 // Keeps only a count of the pending messages, once no cell will carry them.
 pub fn Meter.write_off(edit self) {
-  claim @pending.is_empty()
+  claim @pending.items.is_empty()
 
-  @written_off += @pending.size
-  @pending.clear()
+  @written_off += @pending.count()
+  @pending.remove_first(@pending.count())
 }
 
 // Whether the tally counts each message once: as carried if its last byte has been written, and
@@ -191,6 +193,6 @@ pub fn Meter.tally(self, held_back: Duration) -> Tally {
     total_delay_ms: Int(@written.total_delay_micros / 1000),
     max_delay_ms: @written.max_delay.ms(),
     held_back_ms: held_back.ms(),
-    undelivered: @cut.messages - @written.messages + @pending.size + @written_off,
+    undelivered: @cut.messages - @written.messages + @pending.count() + @written_off,
   }
 }

@@ -48,7 +48,7 @@ test "messages for a caller that has left are counted, and don't pile up" {
   for _ in 0..9 {
     for _ in 0..200 { session.accept(0, :message(""), session.schedule.due - 1ms) }
     session.run_until(session.schedule.due)
-    expect session.callers[1].meter.pending.is_empty() and session.callers[1].lane.backlog() == 0
+    expect session.callers[1].meter.pending.count() == 0 and session.callers[1].lane.backlog() == 0
   }
 
   expect session.report(0).sent.undelivered == 1800 and session.report(0).sent.messages == 0
