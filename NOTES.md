@@ -30,6 +30,7 @@
 14. A session never ends as `idle` before it has been quiet for the whole of `--idle`, or with a message
     undelivered.
 15. With `--idle`, a session that stays quiet does end.
+16. At paces of 5 ms and slower, what my peer or I send can't make our cells late.
 
 ## Other rules
 - A session starts at the slowest pace. Both directions share one pace, chosen by the larger backlog
@@ -48,8 +49,9 @@
 - A caller waits 60 seconds for its peer, and can't name itself. It may send frames meanwhile.
 - A caller is `busy` if it's already waiting for that peer, or the two have a session.
 - The relay stops reading from a caller while 1 MiB or more of its frames are waiting, and a choice
-  made then is the fastest pace. Input is also left alone for up to 3 ms before each cell, which isn't
-  reported as delay.
+  made then is the fastest pace.
+- Input is taken in steps of up to 64 KB read and 1,024 frames. None begins in the 3 ms before a cell,
+  except that a caller always has one just after the last cell. That wait isn't reported as delay.
 - A hold runs from when the relay took the frames that reached that limit, to when the cell that brings
   them under it is due. It stops sooner at the report's cell, or when the relay finds that the sender
   has finished, left or begun too large a message.

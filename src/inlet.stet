@@ -6,7 +6,10 @@ import server/listener { EndReason }
 import /share/frame { Frame, stream_of }
 import ./terms { max_backlog }
 
+// Input is handled in steps of one read and this many frames, so that a step is always short. Even
+// empty ones fill four cells.
 const max_read_size = 64 << 10
+const max_frames = 1024
 
 // How long a caller may be silent in the middle of a message.
 const max_silence = 60s
@@ -68,9 +71,9 @@ pub fn Inlet.is_too_large(self) -> Bool {
   false
 }
 
-// Removes the whole frames that the bytes begin with.
+// Removes the whole frames that the bytes begin with, or as many as one step may handle.
 pub fn Inlet.take_frames(edit self) -> List<Frame> {
-  claim old @bytes == stream_of(result) + @bytes
+  claim old @bytes == stream_of(result) + @bytes and result.size <= 1024
 
   var frames = List<Frame>(), size: Size = 0
 
@@ -81,7 +84,7 @@ pub fn Inlet.take_frames(edit self) -> List<Frame> {
     }
   }
 
-  loop {
+  while frames.size < max_frames {
     invariant size <= @bytes.size and old @bytes == stream_of(frames) + @bytes[size..]
 
     found = (frame.first(@bytes[size..]) catch frame.TooLarge(_) { none }) else break

@@ -21,6 +21,7 @@ pub shared port Board = Switchboard {
   join,
   is_paired,
   may_send,
+  next_due,
   accept,
   refuse_large_message,
   stop,
@@ -179,6 +180,11 @@ fn Switchboard.call_at(self, place: Place) -> edit Call {
 
 pub fn Switchboard.may_send(self, place: Place) -> Bool {
   @call_at(place).session.may_send(place.side)
+}
+
+pub fn Switchboard.next_due(self, place: Place) -> MonotonicTime {
+  call = @call_at(place)
+  call.started + call.session.schedule.due
 }
 
 pub fn Switchboard.accept(edit self, place: Place, frames: [Frame], now: MonotonicTime) {

@@ -15,7 +15,7 @@ import ./terms { Terms }
 const max_greeting_size = 1024
 const peer_timeout = 60s
 
-// Input is left alone for this long before each cell, so that handling it doesn't delay the cell.
+// No step of input begins this soon before a cell, so that even the longest can't delay it.
 const quiet_time = 3ms
 
 const check_interval = 100ms
@@ -159,20 +159,36 @@ fn relay(edit connection: listener.Connection, edit inlet: Inlet, place: Place) 
     if has_sent { give_way() }
 
     match next {
-      :listen_until(due) => {
-        if not inlet.has_frame() {
-          inlet.wait(due - quiet_time)
-          if inlet.read() is :closed { fail listener.EndReason.closed }
-        }
-
-        if inlet.has_frame() { accept_frames(edit inlet, place) }
-        if Clock.monotonic() >= due - quiet_time { sleep_until(due) }
-      }
+      :listen_until(due) => listen(edit inlet, place, due)
       :sleep_until(due) => sleep_until(due)
-      :report(report) => return send_cell(edit connection, report.cell())
+      :report(report) => {
+        send_cell(edit connection, report.cell())
+        return give_way()  // The listener is about to read and discard whatever input is left.
+      }
       :hang_up => fail listener.EndReason.aborted
     }
   }
+}
+
+// Takes a step of input, if there is any before the quiet time. A fast pace is all quiet time, so
+// it has just one step after each cell.
+fn listen(edit inlet: Inlet, place: Place, due: MonotonicTime) {
+  quiet_from = due - quiet_time
+  if not inlet.has_frame() {
+    is_fast = Clock.monotonic() >= quiet_from
+    inlet.wait(quiet_from)
+    if not is_fast and Clock.monotonic() >= quiet_from { return sleep_until(due) }
+    if inlet.read() is :closed { fail listener.EndReason.closed }
+  }
+
+  if inlet.has_frame() { accept_frames(edit inlet, place) }
+  sit_out_quiet_time(due)
+}
+
+// Lets the peer take a step too, and then waits for the cell if there's no time for another.
+fn sit_out_quiet_time(due: MonotonicTime) {
+  give_way()
+  if Clock.monotonic() >= due - quiet_time { sleep_until(due) }
 }
 
 // Other waits can run a millisecond over, but a Timer's are precise.
@@ -183,7 +199,7 @@ fn sleep_until(due: MonotonicTime) {
 // Lets other connections send the cells that are due, before this one spends time on its input.
 fn give_way() { _ = tasks.sleep(0s) }
 
-// Passes on each whole frame that has been read, and leaves the rest in the inlet.
+// Passes on whole frames that have been read, and leaves the rest in the inlet.
 fn accept_frames(edit inlet: Inlet, place: Place) {
   // What's passed on is exactly what was taken from the input, stamped with the real time.
   claim Board.accept.calls.size == 1
@@ -200,13 +216,13 @@ fn accept_frames(edit inlet: Inlet, place: Place) {
   if inlet.is_too_large() { Board.refuse_large_message(place, arrived) }
 }
 
-// Passes on what arrived before the connection broke.
+// Passes on what arrived before the connection broke, in the same steps as any other input.
 fn accept_last_frames(edit inlet: Inlet, place: Place) {
-  var has_more = true
-  while has_more and Board.may_send(place) {
-    give_way()
-    has_more = inlet.read() is :more
+  give_way()
+  while Board.may_send(place) and (inlet.has_frame() or inlet.read() is :more) {
     accept_frames(edit inlet, place)
+    sit_out_quiet_time(Board.next_due(place)) catch _ { return }
+    give_way()
   }
 }
 
