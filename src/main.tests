@@ -1349,8 +1349,8 @@ test "a caller that's behind keeps a session open only while a message waits for
 }
 
 test "a pause of the relay counts as quiet time, unless it holds up a message" {
-  // Ann's message comes just before the pause, or is still unread when the overdue cells are cut.
-  (at, duration, carried) = each((105ms, 1200, 1), (300ms, 600, 0))
+  // Ann's message comes just before the pause, or during it and so in the first cell after it.
+  (at, duration) = each((105ms, 1200), (300ms, 1800))
   with_options("--idle 600ms", () => {
     sockets = connect_pair()
     (heard, _) = tasks.all(
@@ -1361,7 +1361,49 @@ test "a pause of the relay counts as quiet time, unless it holds up a message" {
       },
     )
     expect outcome_of(heard).0 is :idle and report_in(heard[0]).duration_ms == duration
-    expect without_filler(heard[1]) == message("hi").repeat(carried)
-    expect report_in(heard[0]).sent.messages == carried
+    expect without_filler(heard[1]) == message("hi")
+    expect report_in(heard[0]).sent.messages == 1
+  })
+}
+
+// Has a session that follows the cues, while the relay is paused between these times.
+fn follow_through_pause(from: Duration, to: Duration, cues: [Cue]) -> [List<Cell>; 2] {
+  sockets = connect_pair()
+  (heard, _) = tasks.all(
+    () => follow(sockets, cues),
+    () => {
+      wait(from)
+      main_host().pause(to - from)
+    },
+  )
+  heard
+}
+
+test "a pause of the relay doesn't end a talking session as idle" {
+  with_options("--idle 600ms", () => {
+    cues = List.filled_by(10, i => Cue { at: 250ms + 300ms * i, side: 0, bytes: message("hello") })
+    heard = follow_through_pause(1s, 2s, cues)
+    expect without_filler(heard[1]) == message("hello").repeat(10)
+    report = report_in(heard[0])
+    expect report.ending is :idle and report.duration_ms == 3600 and report.sent.messages == 10
+  })
+}
+
+test "a session is idle on time if nothing whole arrives during a pause" {
+  bytes = each(List<u8>(), copy message("x".repeat(100))[..14], [1, 0, 0, 0])
+  with_options("--idle 600ms", () => {
+    heard = follow_through_pause(100ms, 1100ms, [Cue { at: 300ms, side: 0, bytes }])
+    expect outcome_of(heard) == (:idle, 600, 2, 4)
+  })
+}
+
+test "a message that arrives during a long pause leaves the session stalled, and not idle" {
+  (bytes, ending) = each((message("hello"), Ending.relay_stalled), (List<u8>(), Ending.idle))
+  sim.set_max_delay(0ms)
+  flags = "--listen 127.0.0.1:8090 --pace 1ms --interval 200ms --idle 1s"
+  scenarios.run(main, settings: flags.words().list() + [tokens], () => {
+    heard = follow_through_pause(100ms, 5s, [Cue { at: 500ms, side: 0, bytes }])
+    (ended, duration, _, _) = outcome_of(heard)
+    expect ended == ending and (duration == 1000) == (ending is :idle)
   })
 }
