@@ -1407,3 +1407,85 @@ test "a message that arrives during a long pause leaves the session stalled, and
     expect ended == ending and (duration == 1000) == (ending is :idle)
   })
 }
+
+// What a caller sends while the relay is paused. A scene's network holds 64 KB.
+type Utterance = nothing | part | too_large | finishing | whole(size: u16) | long
+
+fn Utterance.bytes(self) -> List<u8> {
+  match self {
+    :nothing => []
+    :part => message("x".repeat(60_000))[..50_000]
+    :too_large => [1, 0, 0, 0]
+    :finishing => end
+    :whole(size) => message("x".repeat(size % 5000))
+    :long => message("x".repeat(60_000))
+  }
+}
+
+// The pause ends around the checkpoint at 600 ms, where the idle time runs out, or long after it.
+data Pause { start: u16, end: u8, is_long: Bool }
+
+test "whenever the relay pauses, every whole frame that reaches it meanwhile is carried" (
+  pause: Pause,
+  said: [Utterance; 2],
+) {
+  set_time_limit(120s)
+  from = 590ms - 1ms * (pause.start % 580)
+  to = if pause.is_long { 610ms + 10ms * pause.end } else { 596ms + 500us * (pause.end % 20) }
+  cues = List.filled_by(2, side => Cue { at: from + 1ms, side, bytes: said[side].bytes() })
+  with_options("--idle 600ms", () => {
+    heard = follow_through_pause(from, to, cues)
+    is_whole = said.map(each => each is :finishing | :whole(_) | :long)
+    for side in 0..2 {
+      if is_whole[side] and said[1 - side] is not :too_large {
+        expect without_filler(heard[1 - side]) == said[side].bytes()
+      }
+    }
+
+    if not is_whole.has(true) and not said.has(:too_large) {
+      expect outcome_of(heard) == (:idle, 600, 2, 4)
+    }
+  })
+}
+
+test "that holds for callers that are behind, whose input is otherwise left unread" {
+  // A link is full after 64 cells, at 1.28 s, and the idle time runs out at 2 s.
+  (is_paused, bob_is_behind) = (each(true, false), each(false, true))
+  with_options("--idle 2s", () => {
+    sockets = connect_pair()
+    (_, bob, _) = tasks.all(
+      () => {
+        wait(3500ms)
+        read_cells(sockets[0])
+      },
+      () => {
+        if bob_is_behind { wait(3500ms) }
+        read_cells(sockets[1])
+      },
+      () => {
+        wait(1550ms)
+        if is_paused { main_host().pause(1s) }
+        wait(100ms)
+        sockets[0].add(message("hi"))
+      },
+    )
+    expect without_filler(bob) == if is_paused { message("hi") } else { [] }
+    expect report_in(bob).ending is :idle
+    expect report_in(bob).duration_ms == if is_paused { 4600 } else { 2000 }
+  })
+}
+
+test "and for a caller that hangs up in the same pause" {
+  with_options("--idle 600ms", () => {
+    sockets = connect_pair()
+    [_, bob] = read_both(sockets, () => {
+      wait(110ms)
+      main_host().pause(1s)
+      wait(100ms)
+      sockets[0].add(message("bye"))
+      Net.close(sockets[0])
+    })
+
+    expect without_filler(bob) == message("bye") and report_in(bob).ending is :caller_left
+  })
+}

@@ -199,6 +199,11 @@ pub fn Switchboard.accept(edit self, place: Place, frames: [Frame], now: Monoton
   )
   claim @differs_only_at(place.pair, old self)
 
+  // The harm: however late the relay comes to a caller's frames, the session isn't idle over them.
+  claim if before.session.is_listening_to(place.side) and not frames.is_empty() {
+    @calls[place.pair].session.ending != :idle
+  }
+
   edit call = @call_at(place)
   elapsed = now - call.started
   call.session.run_until(elapsed)  // A frame can't ride in a cell that was due before it arrived.

@@ -164,6 +164,29 @@ fn fall_quiet(port: net.Port, caller: Int) {
   if report.at("sent").at("undelivered").int() != 0 { panic("a message was undelivered") }
 }
 
+fn said_in_pause(caller: Int) -> List<u8> {
+  match caller % 3 {
+    0 => message(u32(caller * 5000), caller)  // The largest take two reads.
+    1 => end
+    else => []
+  }
+}
+
+// The idle time runs out during the pause, after the caller has spoken.
+fn speak_in_pause(port: net.Port, caller: Int) {
+  socket = greet(port, caller)
+  (bytes, _) = tasks.all(
+    () => read_all(socket),
+    () => {
+      _ = tasks.sleep(2s)
+      socket.add(said_in_pause(caller))
+    },
+  )
+  (stream, last) = without_filler(bytes)
+  if stream != said_in_pause(caller ^ 1) { panic("a frame that came in a pause was lost") }
+  if json.parse(last).at("ending").text() != "idle" { panic("the session didn't end as idle") }
+}
+
 fn pause(relay: exec.Child) {
   for (delay, signal) in [(1s, unix.SignalKind.stop), (5s, unix.SignalKind.cont)] {
     _ = tasks.sleep(delay)
@@ -206,6 +229,13 @@ fn main() {
   with_relay("--pace 1ms --interval 1s --allowance 0", (port, relay) => {
     _ = tasks.all(
       () => tasks.each_index(4, caller => sit_out_pause(port, caller)),
+      () => pause(relay),
+    )
+  })
+
+  with_relay("--pace 5ms --interval 200ms --idle 3s", (port, relay) => {
+    _ = tasks.all(
+      () => tasks.each_index(20, caller => speak_in_pause(port, caller)),
       () => pause(relay),
     )
   })
