@@ -144,14 +144,16 @@ pub fn Model.take_payloads(edit self, side: Int) -> List<List<u8>> {
 
 pub fn Model.write(edit self, side: Int, payload: [u8]) { @parties[side].written += payload.size }
 
-pub fn Model.run_until(edit self, now: Duration) {
+// If a caller has spoken while these cells were overdue, none of them is idle.
+pub fn Model.run_until(edit self, now: Duration, has_spoken: Bool = false) {
   var overdue = 0
   while @ending is none and @due <= now {
     @pass_time(@due)
     overdue += 1
     is_checkpoint = @due >= (@checkpoints.last() else 0s) + @terms.interval
     @ending = if @is_stopping { :shutdown } else if is_checkpoint { @reason_to_end() } else { none }
-    if @ending is none and is_checkpoint and @has_been_quiet_too_long() { @ending = :idle }
+    is_idle = is_checkpoint and not has_spoken and @has_been_quiet_too_long()
+    if @ending is none and is_idle { @ending = :idle }
     costs_a_bit = is_checkpoint and any n in 1..40 { @checkpoints.size + 1 == (1 << n) - 1 }
     if @ending is none and costs_a_bit and @balance() == 0 { @ending = :budget_spent }
     if @ending is none and overdue > 4096 { @ending = :relay_stalled }

@@ -336,7 +336,8 @@ pub fn Session.check_progress(edit self) {
 
 // Cuts every cell that's due by `now`. If it finds too many overdue, it takes the relay to have
 // stalled, so it has to be called regularly even while no connection is ready for a cell.
-pub fn Session.run_until(edit self, now: Duration) {
+// `has_input` says that frames are about to be taken, which may have come at any time in a pause.
+pub fn Session.run_until(edit self, now: Duration, has_input: Bool = false) {
   claim @ending is not none or @schedule.due > now
   claim if old @schedule.due > now { identical(self, old self) }
 
@@ -382,10 +383,13 @@ pub fn Session.run_until(edit self, now: Duration) {
   // A session that stays quiet does end, within an interval and a pace of when its limit runs out.
   // If a write was late, that counts from the last checkpoint that it held up.
   spec terms = old @schedule.terms
-  claim if (old self).is_quiet() and terms.idle is some(idle) and @ending is none {
+  spec stays_quiet = (old self).is_quiet() and not has_input
+  claim if stays_quiet and terms.idle is some(idle) and @ending is none {
     now - max(old @quiet_since + idle, old @schedule.last_checkpoint)
       < terms.interval + terms.slowest()
   }
+
+  claim if has_input and old @ending is none { @ending != :idle }
 
   // After a shutdown, the next cell is the last.
   claim @is_stopping == old @is_stopping
@@ -417,7 +421,7 @@ pub fn Session.run_until(edit self, now: Duration) {
 
     // A quiet session stays so, and passes no checkpoint beyond its limit. If a caller has left,
     // its lane may still be draining, but then the next checkpoint ends the session anyway.
-    invariant if (old self).is_quiet() and terms.idle is some(idle) and @ending is none {
+    invariant if stays_quiet and terms.idle is some(idle) and @ending is none {
       @is_quiet()
         and (@quiet_since == old @quiet_since
           or not @callers[0].is_connected
@@ -426,7 +430,7 @@ pub fn Session.run_until(edit self, now: Duration) {
           or @schedule.last_checkpoint - old @quiet_since < idle)
     }
 
-    @pulse(has_stalled: count == max_overdue_cells and @has_caller())
+    @pulse(has_stalled: count == max_overdue_cells and @has_caller(), has_input)
     count += 1
   }
 }
@@ -434,7 +438,7 @@ pub fn Session.run_until(edit self, now: Duration) {
 fn Session.has_caller(self) -> Bool { @callers[0].is_connected or @callers[1].is_connected }
 
 // Gives both callers the cell that's due, or ends the session, whose report is then that cell.
-fn Session.pulse(edit self, has_stalled: Bool) {
+fn Session.pulse(edit self, has_stalled: Bool, has_input: Bool) {
   require @ending is none
 
   // Only a shutdown or a stall can end a session between checkpoints.
@@ -443,7 +447,7 @@ fn Session.pulse(edit self, has_stalled: Bool) {
   }
 
   // A stall ends the session, and gives way to any other reason to end it here.
-  claim (@ending == :relay_stalled) == (has_stalled and (old self).ending_now() is none)
+  claim (@ending == :relay_stalled) == (has_stalled and (old self).ending_now(has_input) is none)
   claim if has_stalled { @ending is not none }
 
   // So does going on with no bit to pay for it, unless the session would end here anyway.
@@ -452,11 +456,11 @@ fn Session.pulse(edit self, has_stalled: Bool) {
       and (old @schedule).balance() == 0
       and not old @is_stopping
       and ((old self).is_owed_more(0) or (old self).is_owed_more(1))
-      and not (old self).has_been_quiet_too_long())
+      and (has_input or not (old self).has_been_quiet_too_long()))
 
   // A checkpoint ends a session that has been quiet for too long. That's as idle, unless the relay
   // is stopping, a caller is at fault or both have finished.
-  spec is_timed_out = (old @schedule).is_at_checkpoint() and (old self).has_been_quiet_too_long()
+  spec is_timed_out = (old @schedule).is_at_checkpoint() and (old self).has_been_quiet_too_long() and not has_input
   claim if is_timed_out {
     @ending is some(ending) and ending is not (:budget_spent | :relay_stalled)
   }
@@ -524,8 +528,8 @@ fn Session.pulse(edit self, has_stalled: Bool) {
   claim @holds_changed_only_at(old @schedule.due, old self)
 
   due = @schedule.due
-  if @ending_now() is not none or has_stalled {
-    ending = @ending_now() else :relay_stalled
+  if @ending_now(has_input) is not none or has_stalled {
+    ending = @ending_now(has_input) else :relay_stalled
     @callers[0].count_report_cell(due)
     @callers[1].count_report_cell(due)
     @holds[0].stop(due)
@@ -554,14 +558,14 @@ spec fn Session.has_nothing_left(self) -> Bool {
   }
 }
 
-fn Session.ending_now(self) -> Ending? {
+fn Session.ending_now(self, has_input: Bool) -> Ending? {
   if @is_stopping { return :shutdown }
   if not @schedule.is_at_checkpoint() { return none }
   if not @is_owed_more(0) and not @is_owed_more(1) {
     return @fault(0) else @fault(1) else :finished
   }
 
-  if @is_idle() { return :idle }
+  if @is_idle() and not has_input { return :idle }
   if @schedule.can_go_on() { none } else { :budget_spent }
 }
 

@@ -57,9 +57,9 @@ type Call { session: Session, started: MonotonicTime, has_left: Side? = none }
   claim if @has_left is some(side) { not @session.callers[side].is_connected }
 
 // For claims: the session once every cell that's due by `now` has been cut.
-fn Call.session_at(self, now: MonotonicTime) -> Session {
+fn Call.session_at(self, now: MonotonicTime, has_input: Bool = false) -> Session {
   var session = copy @session
-  session.run_until(now - @started)
+  session.run_until(now - @started, has_input)
   session
 }
 
@@ -189,10 +189,11 @@ pub fn Switchboard.next_due(self, place: Place) -> MonotonicTime {
 
 pub fn Switchboard.accept(edit self, place: Place, frames: [Frame], now: MonotonicTime) {
   spec before = (old @calls)[place.pair]
+  spec is_heard = before.session.is_listening_to(place.side) and not frames.is_empty()
 
   // The frames reach this caller's peer and nobody else, in cells that are still to come.
   claim @calls[place.pair].session.has_taken(
-    before.session_at(now),
+    before.session_at(now, has_input: is_heard),
     place.side,
     frames,
     now - before.started,
@@ -200,13 +201,14 @@ pub fn Switchboard.accept(edit self, place: Place, frames: [Frame], now: Monoton
   claim @differs_only_at(place.pair, old self)
 
   // The harm: however late the relay comes to a caller's frames, the session isn't idle over them.
-  claim if before.session.is_listening_to(place.side) and not frames.is_empty() {
-    @calls[place.pair].session.ending != :idle
-  }
+  claim if is_heard { @calls[place.pair].session.ending != :idle }
 
   edit call = @call_at(place)
   elapsed = now - call.started
-  call.session.run_until(elapsed)  // A frame can't ride in a cell that was due before it arrived.
+  has_input = call.session.is_listening_to(place.side) and not frames.is_empty()
+
+  // A frame can't ride in a cell that was due before it arrived.
+  call.session.run_until(elapsed, has_input)
   call.session.accept_all(place.side, frames, elapsed)
 }
 

@@ -122,7 +122,10 @@ fn World.act(edit self, seat: Seat, act: Act) {
   edit call = @calls[seat.pair] else return
   edit model = call.model
   elapsed = @now - call.started
-  if act is not :stop { model.run_until(elapsed) }
+  speaks = act is :finish or (act is :send(_, times) and times > 0)
+  if act is not :stop {
+    model.run_until(elapsed, speaks and model.is_listening_to(seat.side))
+  }
 
   match act {
     :send(size, times) => {
