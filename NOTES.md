@@ -31,6 +31,7 @@
     undelivered.
 15. With `--idle`, a session that stays quiet does end.
 16. At paces of 5 ms and slower, what my peer or I send can't make our cells late.
+17. A pause of the relay never ends my session as `idle` over a whole message that reached it meanwhile.
 
 ## Other rules
 - A session starts at the slowest pace. Both directions share one pace, chosen by the larger backlog
@@ -52,6 +53,11 @@
   made then is the fastest pace.
 - Input is taken in steps of up to 64 KB read and 1,024 frames. None begins in the 3 ms before a cell,
   except that a caller always has one just after the last cell. That wait isn't reported as delay.
+- With `--idle`, the relay also reads until it has a whole frame or nothing is left, and takes a step of
+  frames, at two times: from each caller whose cells it's writing, about 3 ms before a checkpoint that
+  would be `idle`, and from both callers after a pause, even if they aren't reading.
+- A frame that's taken after a pause rides in the first cell that isn't overdue, and its delay counts
+  from then. The checkpoints that it kept from being `idle` are paid for like any others.
 - A hold runs from when the relay took the frames that reached that limit, to when the cell that brings
   them under it is due. It stops sooner at the report's cell, or when the relay finds that the sender
   has finished, left or begun too large a message.

@@ -42,6 +42,10 @@ or else from the start. A session isn't quiet while anything but filler is waiti
 caller that's still there. On the same cell, `finished`, `caller_left`, `message_too_large` and `shutdown`
 come before `idle`, and `budget_spent` and `relay_stalled` give way to it.
 
+If a whole message, or a caller's finishing, reaches the relay while it's paused, no checkpoint in that
+pause is `idle`. It's carried like any other, unless the session ends there for another reason, such as
+`relay_stalled`. If nothing whole arrives, the pause counts as quiet time.
+
 **To keep a quiet session open,** either caller sends an empty message, `00 00 00 00`, well within each
 idle time, such as every half of it. With `call`, that's an empty line. The peer gets it like any other
 message. Finishing restarts the time too, but only the peer can keep the session open after that. Part of
@@ -127,9 +131,10 @@ Numbers are big-endian.
   of 20 ms or slower, a caller that's partway through a message, and none of whose bytes arrive during
   a pause of a minute, counts as having left.
 - **`idle` goes by the messages that the relay has taken.** One that's on its way at the last checkpoint,
-  or arrives in the 3 ms before it, is neither carried nor counted as undelivered. Nor is one that's sent
-  during a pause of the relay, if the idle time runs out in that pause. To be sure, compare
-  `sent.messages` with what you sent.
+  or arrives in the 3 ms before it, is neither carried nor counted as undelivered. A pause of the relay
+  can't be told from that if it's under 5 ms, or under 200 ms while neither caller is reading. Nor has a
+  message reached a paused relay if the system had no room for all of it, which is about 100 KB across a
+  network. To be sure, compare `sent.messages` with what you sent.
 - **A held sender's leaving is found only when a write to it fails,** a cell or two later, since the
   relay isn't reading from it. If it closes only its sending side, the hold runs its course.
 - **Keeping the same pace spends a choice.** With the defaults, a session that's quiet for its first

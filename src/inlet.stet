@@ -1,9 +1,12 @@
-// What has been read from one caller, and not yet passed on. The listener's own buffer won't do,
-// since it reads too little from a caller that's waiting.
+// What has been read from each caller, and not yet passed on. The listener's own buffer won't do.
+// It reads too little from a caller that's waiting, and only its own task can fill it, whereas
+// whichever task runs first after a pause of the relay has to read from both callers.
+must only panic explicitly
+
 import net
-import tasks
-import server/listener { EndReason }
 import /share/frame { Frame, stream_of }
+import ./session { peer_of }
+import ./switchboard { Board, Place }
 import ./terms { max_backlog }
 
 // Input is handled in steps of one read and this many frames, so that a step is always short. Even
@@ -14,48 +17,32 @@ const max_frames = 1024
 // How long a caller may be silent in the middle of a message.
 const max_silence = 60s
 
-pub type Inlet {
+type Inlet {
   socket: net.ConnId,
-  pub readonly bytes: List<u8>,
+  bytes: List<u8>,
   silent_since: MonotonicTime? = none,  // when the relay began to wait for more of a message
+  back_by: MonotonicTime? = none,  // when its connection will have run again, unless it's writing
 }
 
-pub fn Inlet.new(socket: net.ConnId, bytes: [u8]) -> Inlet {
-  claim result.bytes == bytes
-
-  Inlet { socket, bytes }
+// Whether the bytes begin with a whole frame.
+fn Inlet.has_whole_frame(self) -> Bool {
+  (frame.first_size(@bytes) is not none) catch frame.TooLarge(_) { false }
 }
 
-// Whether the bytes begin with a whole frame, or with a size that's over the limit.
-pub fn Inlet.has_frame(self) -> Bool {
-  (frame.first_size(@bytes) is not none) catch frame.TooLarge(_) { true }
+// Whether the bytes begin with a size that's over the limit.
+fn Inlet.is_too_large(self) -> Bool {
+  claim result == (@bytes.be32(0) is some(header) and 1 << 20 < header < 0xffff_ffff)
+
+  _ = frame.first_size(@bytes) catch frame.TooLarge(_) { return true }
+  false
 }
 
-// Waits for more from a caller that has no peer yet, and returns false if it has hung up. TCP holds
-// a close back behind unread input, so this reads as much as a backlog.
-pub fn Inlet.read_ahead(edit self) -> Bool {
-  claim @bytes.starts_with(old @bytes)
-
-  if @bytes.size >= max_backlog { return Net.wait_for_close(@socket) is not :closed }
-  Net.read(@socket, edit @bytes, max_read_size) is not (:closed | :malformed)
-}
-
-// Waits until there may be something to read, or until the deadline.
-pub fn Inlet.wait(edit self, deadline: MonotonicTime) {
-  claim @bytes == old @bytes
-
-  now = Clock.monotonic()
-  if not @bytes.is_empty() and @silent_since is none { @silent_since = now }
-  patience = if @silent_since is some(since) { since + max_silence - now } else { forever }
-  if patience <= 0s and Net.peek(@socket) is :quiet { fail EndReason.idle }
-  _ = tasks.limit_waits(min(deadline - now, patience), () => Net.wait_for_any([@socket], []))
-}
+fn Inlet.has_frame(self) -> Bool { @has_whole_frame() or @is_too_large() }
 
 pub type Reading = more | nothing | closed
 
-// Reads some of what has arrived, and never waits.
-pub fn Inlet.read(edit self) -> Reading {
-  claim @bytes.starts_with(old @bytes)
+fn Inlet.read(edit self) -> Reading {
+  claim @bytes.starts_with(old @bytes) and @socket == old @socket
 
   :ok(count) = Net.read_some(@socket, edit @bytes, max_read_size) else return :closed
   if count == 0 { return :nothing }
@@ -63,16 +50,8 @@ pub fn Inlet.read(edit self) -> Reading {
   :more
 }
 
-// Whether the bytes begin with a size that's over the limit.
-pub fn Inlet.is_too_large(self) -> Bool {
-  claim result == (@bytes.be32(0) is some(header) and 1 << 20 < header < 0xffff_ffff)
-
-  _ = frame.first_size(@bytes) catch frame.TooLarge(_) { return true }
-  false
-}
-
 // Removes the whole frames that the bytes begin with, or as many as one step may handle.
-pub fn Inlet.take_frames(edit self) -> List<Frame> {
+fn Inlet.take_frames(edit self) -> List<Frame> {
   claim old @bytes == stream_of(result) + @bytes and result.size <= 1024
 
   var frames = List<Frame>(), size: Size = 0
@@ -94,4 +73,109 @@ pub fn Inlet.take_frames(edit self) -> List<Frame> {
 
   @bytes.remove_range(0, size)
   frames
+}
+
+pub shared port Inlets = Intake {
+  open,
+  close,
+  places,
+  is_full,
+  has_frame,
+  patience,
+  read,
+  read_frame,
+  pass_on,
+  expect_connection,
+  expect_check,
+  make_up_for_pause,
+}
+
+pub type Intake {
+  has_idle_time: Bool,
+  inlets: Map<Place, Inlet> = Map(),
+  check_back_by: MonotonicTime? = none,
+}
+
+pub fn Intake.new(has_idle_time: Bool) -> Intake { Intake { has_idle_time } }
+
+// `bytes` are what came after the greeting.
+pub fn Intake.open(edit self, place: Place, socket: net.ConnId, bytes: [u8]) {
+  claim @inlets[place].socket == socket and @inlets[place].bytes == bytes
+
+  @inlets[place] = Inlet { socket, bytes }
+}
+
+pub fn Intake.close(edit self, place: Place) { @inlets.swap_remove(place) }
+
+pub fn Intake.places(self) -> List<Place> { @inlets.keys() }
+
+fn Intake.at(self, place: Place) -> edit Inlet {
+  @inlets.get(place) else panic("a caller has an inlet for as long as it has its place")
+}
+
+pub fn Intake.is_full(self, place: Place) -> Bool { @at(place).bytes.size >= max_backlog }
+
+// Whether the input begins with a whole frame, or with a size that's over the limit.
+pub fn Intake.has_frame(self, place: Place) -> Bool { @at(place).has_frame() }
+
+// How much longer the caller may be silent, now that the relay is about to wait for it.
+pub fn Intake.patience(edit self, place: Place, now: MonotonicTime) -> Duration {
+  edit inlet = @at(place)
+  if inlet.bytes.is_empty() { return forever }
+  since = inlet.silent_since else now
+  inlet.silent_since = since
+  since + max_silence - now
+}
+
+// Reads some of what has arrived.
+pub fn Intake.read(edit self, place: Place) -> Reading { @at(place).read() }
+
+// Reads for as long as it takes to find whether a whole frame has arrived.
+pub fn Intake.read_frame(edit self, place: Place) -> Bool {
+  edit inlet = @at(place)
+  while not inlet.has_frame() and inlet.read() is :more {}
+  inlet.has_whole_frame()
+}
+
+// Passes on whole frames that have been read, and keeps the rest.
+pub fn Intake.pass_on(edit self, place: Place, now: MonotonicTime) {
+  // What's passed on is exactly what was taken from this caller's own input.
+  claim Board.accept.calls.size == 1
+  claim (old @inlets)[place].bytes
+    == stream_of(Board.accept.calls[0].args.frames) + @inlets[place].bytes
+  claim before Board.accept(sender, _, time) { sender == place and time == now }
+
+  // A caller is refused exactly when the size that follows them is over the limit.
+  claim (Board.refuse_large_message called)
+    == (@inlets[place].bytes.be32(0) is some(header) and 1 << 20 < header < 0xffff_ffff)
+  claim before Board.refuse_large_message(sender, _) { sender == place }
+
+  edit inlet = @at(place)
+  Board.accept(place, inlet.take_frames(), now)
+  if inlet.is_too_large() { Board.refuse_large_message(place, now) }
+}
+
+// These two say by when a task will have run again, unless the relay is paused. A connection that's
+// writing can't say, since its caller may hold it up.
+pub fn Intake.expect_connection(edit self, place: Place, by: MonotonicTime?) {
+  @at(place).back_by = by
+}
+
+pub fn Intake.expect_check(edit self, by: MonotonicTime) { @check_back_by = by }
+
+// If the relay has been paused, takes frames that came meanwhile from both of a session's callers,
+// so that its overdue checkpoints don't find it idle.
+pub fn Intake.make_up_for_pause(edit self, place: Place, now: MonotonicTime) {
+  claim before Intake.pass_on(_, _, time) { time == now }
+
+  if not @has_idle_time { return }
+  both = [place, Place { ..place, side: peer_of(place.side) }]
+  times = [@check_back_by, @inlets.get(both[0])?.back_by, @inlets.get(both[1])?.back_by]
+  if not times.any(time => time is some(by) and now >= by) { return }
+
+  for sender in both {
+    if @inlets.has(sender) and Board.may_send(sender) and @read_frame(sender) {
+      @pass_on(sender, now)
+    }
+  }
 }

@@ -7,6 +7,7 @@ import tasks
 import server/config
 import server/listener
 import ./account { Bits, Budget, Refill }
+import ./inlet { Inlets, Intake }
 import ./switchboard { Board, Switchboard }
 import ./talk
 import ./terms { Allowance, IdleTime, Interval, Menu, Pace, Terms }
@@ -50,7 +51,7 @@ fn main() {
   terms = options.terms()
   budget = options.pair_budget()
   tokens = config.tokens_from_env("TOKENS")
-  with Board = Switchboard(terms, budget) {
+  with Board = Switchboard(terms, budget), Inlets = Intake(terms.idle is not none) {
     has_listened = listener.serve(
       options.listen.host,
       options.listen.port,

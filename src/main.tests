@@ -1489,3 +1489,27 @@ test "and for a caller that hangs up in the same pause" {
     expect without_filler(bob) == message("bye") and report_in(bob).ending is :caller_left
   })
 }
+
+test "and for one that was being held back when the pause began" {
+  set_time_limit(120s)
+  sim.set_max_delay(0ms)
+  flags = "--listen 127.0.0.1:8090 --pace 1ms --interval 200ms --idle 600ms"
+  scenarios.run(main, settings: flags.words().list() + [tokens], () => {
+    sockets = connect_pair()
+    stream = message("x".repeat(1_000_000)).repeat(2)
+    (_, bob) = tasks.all(
+      () => {
+        tasks.cancel_when(() => sockets[0].add(stream), () => drain(sockets[0]))
+        wait(20ms)
+        main_host().pause(3s)
+        sockets[0].add(message("last"))
+
+        // She's slow to take the overdue cells, and the next checkpoint doesn't wait for her.
+        wait(3500ms)
+        drain(sockets[0])
+      },
+      () => read_cells(sockets[1]),
+    )
+    expect without_filler(bob)[stream.size..] == message("last")
+  })
+}

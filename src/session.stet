@@ -460,7 +460,8 @@ fn Session.pulse(edit self, has_stalled: Bool, has_input: Bool) {
 
   // A checkpoint ends a session that has been quiet for too long. That's as idle, unless the relay
   // is stopping, a caller is at fault or both have finished.
-  spec is_timed_out = (old @schedule).is_at_checkpoint() and (old self).has_been_quiet_too_long() and not has_input
+  spec is_timed_out =
+    (old @schedule).is_at_checkpoint() and (old self).has_been_quiet_too_long() and not has_input
   claim if is_timed_out {
     @ending is some(ending) and ending is not (:budget_spent | :relay_stalled)
   }
@@ -567,6 +568,10 @@ fn Session.ending_now(self, has_input: Bool) -> Ending? {
 
   if @is_idle() and not has_input { return :idle }
   if @schedule.can_go_on() { none } else { :budget_spent }
+}
+
+pub fn Session.is_about_to_idle(self) -> Bool {
+  @ending is none and @ending_now(has_input: false) == :idle
 }
 
 // Whether all has been written, and the session has been quiet for too long when its next cell is

@@ -22,6 +22,7 @@ pub shared port Board = Switchboard {
   is_paired,
   may_send,
   next_due,
+  is_about_to_idle,
   accept,
   refuse_large_message,
   stop,
@@ -185,6 +186,10 @@ pub fn Switchboard.may_send(self, place: Place) -> Bool {
 pub fn Switchboard.next_due(self, place: Place) -> MonotonicTime {
   call = @call_at(place)
   call.started + call.session.schedule.due
+}
+
+pub fn Switchboard.is_about_to_idle(self, place: Place) -> Bool {
+  @call_at(place).session.is_about_to_idle()
 }
 
 pub fn Switchboard.accept(edit self, place: Place, frames: [Frame], now: MonotonicTime) {

@@ -5,8 +5,7 @@ import server/auth_throttle
 import server/config
 import server/listener
 import /share/cell { Cell, Payload }
-import /share/frame { stream_of }
-import ./inlet { Inlet }
+import ./inlet { Inlets, Intake }
 import ./refusal { Refusal }
 import ./session { Session }
 import ./switchboard { Board, Place, paired, place_of }
@@ -17,6 +16,9 @@ const peer_timeout = 60s
 
 // No step of input begins this soon before a cell, so that even the longest can't delay it.
 const quiet_time = 3ms
+
+// A connection that wakes this much later than its cell was due has been paused.
+const max_oversleep = 2ms
 
 const check_interval = 100ms
 
@@ -32,14 +34,37 @@ pub fn options(terms: Terms) -> listener.Options {
 // Keeps each session up to date even while all its connections are waiting to write. Otherwise
 // callers that stop reading could leave cells overdue, which would pass for a stall of the relay.
 pub fn keep_time() {
+  claim before Inlets.make_up_for_pause(_, now) {
+    last Clock.monotonic() returned time and now == time
+  }
+
   loop {
-    started = Clock.monotonic()
+    back_by = Clock.monotonic() + check_interval * 2
+    Inlets.expect_check(back_by)
     if tasks.sleep(check_interval) is not :woke { return }
     now = Clock.monotonic()
+    for place in Inlets.places() { prepare(place, now) }
 
     // If the relay itself was held up, the callers have had no chance to take their cells.
-    Board.keep_time(now, checks_progress: now - started < check_interval * 2)
+    Board.keep_time(now, checks_progress: now < back_by)
   }
+}
+
+// Tells a session what has happened unseen. This has to come before its cells are cut up to `now`,
+// with no wait between. The clock is read first, so a later pause can't have held any of those up.
+fn prepare(place: Place, now: MonotonicTime) {
+  if Board.is_paired(place) { Inlets.make_up_for_pause(place, now) }
+}
+
+// Returns the real time, with the session prepared for it.
+fn session_time(place: Place) -> MonotonicTime {
+  claim before Inlets.make_up_for_pause(_, now) {
+    last Clock.monotonic() returned time and now == time
+  }
+
+  now = Clock.monotonic()
+  prepare(place, now)
+  now
 }
 
 // However the connection ends, its Seat is dropped, and that gives up its place.
@@ -55,7 +80,9 @@ fn join(place: Place) {
 fn leave(place: Place) {
   claim before Board.leave(_, now) { last Clock.monotonic() returned time and now == time }
 
-  report = Board.leave(place, Clock.monotonic()) else return
+  now = session_time(place)
+  Inlets.close(place)
+  report = Board.leave(place, now) else return
   Log.line("report for {place.pair.first}, with {place.pair.second}: {report}")
 }
 
@@ -70,11 +97,17 @@ pub fn handle_connection(edit connection: listener.Connection, tokens: config.To
     last sign_in returned names and place == place_of(names.0, names.1)
   }
 
-  claim before Board.accept(place, _, _) { Board.join(place, _) returned none }
+  claim before Inlets.open(place, socket, _) {
+    Board.join(place, _) returned none and socket == (old connection).socket
+  }
+
   claim before Board.collect(place, _) { Board.join(place, _) returned none }
   claim before Board.mark_written(place) { Board.join(place, _) returned none }
-  claim before Board.refuse_large_message(place, _) { Board.join(place, _) returned none }
   claim before Board.stop(place) { Board.join(place, _) returned none }
+
+  // A caller's frames reach its session only from its own inlet.
+  claim never uses Board.accept except [Intake.pass_on]
+  claim never uses Board.refuse_large_message except [Intake.pass_on]
 
   // Nothing that a caller does can pass for a shutdown, which would end a session between
   // checkpoints.
@@ -83,39 +116,48 @@ pub fn handle_connection(edit connection: listener.Connection, tokens: config.To
   // Nor can it cause a check, which could count against its peer.
   claim never uses Session.check_progress
 
-  (seat, greeted) = meet_peer(edit connection, tokens) catch Refusal(refusal) {
+  seat = meet_peer(edit connection, tokens) catch Refusal(refusal) {
     return send_cell(edit connection, refusal.cell())
   }
 
   // Once the cells have begun, send_goodbye mustn't add one that's off the schedule.
-  var inlet = greeted
-  relay(edit connection, edit inlet, seat.place) catch _ {
-    accept_last_frames(edit inlet, seat.place)
+  relay(edit connection, seat.place) catch _ {
+    accept_last_frames(seat.place)
     fail listener.EndReason.aborted
   }
 }
 
-fn meet_peer(edit connection: listener.Connection, tokens: config.Tokens) -> (Seat, Inlet) {
+fn meet_peer(edit connection: listener.Connection, tokens: config.Tokens) -> Seat {
   (name, peer) = sign_in(edit connection, tokens)
   connection.evict_when_full = :never
   place = place_of(name, peer)
   join(place)
   seat = Seat { place }
-  var inlet = Inlet(connection.socket, connection.buffered())
-  connection.skip(inlet.bytes.size)
+  Inlets.open(place, connection.socket, connection.buffered())
+  connection.skip(connection.buffered_size())
 
   deadline = Clock.monotonic() + peer_timeout
   while not Board.is_paired(place) {
     // A shutdown doesn't end this wait, so it's kept short.
-    is_there =
-      tasks.cancel_on_wake(paired, () => tasks.limit_waits(500ms, () => inlet.read_ahead()))
+    is_there = tasks.cancel_on_wake(paired, () => {
+      tasks.limit_waits(500ms, () => read_ahead(connection.socket, place))
+    })
+
     if Board.is_paired(place) { break }
     if not is_there { fail listener.EndReason.closed }
     if listener.is_draining() { fail Refusal.try_later }
     if Clock.monotonic() >= deadline { fail Refusal.peer_absent }
   }
 
-  (seat, inlet)
+  seat
+}
+
+// Waits for more from a caller that has no peer yet, and returns false if it has hung up. TCP holds
+// a close back behind unread input, so this reads as much as a backlog.
+fn read_ahead(socket: net.ConnId, place: Place) -> Bool {
+  if Inlets.is_full(place) { return Net.wait_for_close(socket) is not :closed }
+  _ = Net.wait_for_any([socket], [])
+  Inlets.read(place) is not :closed
 }
 
 // Reads the line "call PEER TOKEN", and returns the names of the caller and its peer.
@@ -142,7 +184,7 @@ fn sign_in(edit connection: listener.Connection, tokens: config.Tokens) -> (Text
 }
 
 // Sends each cell as it comes due, and reads the caller's frames in between.
-fn relay(edit connection: listener.Connection, edit inlet: Inlet, place: Place) {
+fn relay(edit connection: listener.Connection, place: Place) {
   // Cells are asked for by the real time, and only those that were given are sent.
   claim before Board.collect(_, now) { last Clock.monotonic() returned time and now == time }
   claim before send_payloads(_, _, sent) { last Board.collect returned due and sent == due.0 }
@@ -153,14 +195,15 @@ fn relay(edit connection: listener.Connection, edit inlet: Inlet, place: Place) 
 
   loop {
     if listener.is_draining() { Board.stop(place) }
-    (payloads, next) = Board.collect(place, Clock.monotonic())
+    (payloads, next) = Board.collect(place, session_time(place))
+    Inlets.expect_connection(place, none)
     has_sent = not payloads.is_empty()
     send_payloads(edit connection, place, payloads)
     if has_sent { give_way() }
 
     match next {
-      :listen_until(due) => listen(edit inlet, place, due)
-      :sleep_until(due) => sleep_until(due)
+      :listen_until(due) => listen(connection.socket, place, due)
+      :sleep_until(due) => sleep_until(place, due)
       :report(report) => {
         send_cell(edit connection, report.cell())
         return give_way()  // The listener is about to read and discard whatever input is left.
@@ -172,56 +215,64 @@ fn relay(edit connection: listener.Connection, edit inlet: Inlet, place: Place) 
 
 // Takes a step of input, if there is any before the quiet time. A fast pace is all quiet time, so
 // it has just one step after each cell.
-fn listen(edit inlet: Inlet, place: Place, due: MonotonicTime) {
+fn listen(socket: net.ConnId, place: Place, due: MonotonicTime) {
+  Inlets.expect_connection(place, due)
   quiet_from = due - quiet_time
-  if not inlet.has_frame() {
+  if not Inlets.has_frame(place) {
     is_fast = Clock.monotonic() >= quiet_from
-    inlet.wait(quiet_from)
-    if not is_fast and Clock.monotonic() >= quiet_from { return sleep_until(due) }
-    if inlet.read() is :closed { fail listener.EndReason.closed }
+    wait_for_input(socket, place, quiet_from)
+    if not is_fast and Clock.monotonic() >= quiet_from { return sit_out_quiet_time(place, due) }
+    if Inlets.read(place) is :closed { fail listener.EndReason.closed }
   }
 
-  if inlet.has_frame() { accept_frames(edit inlet, place) }
-  sit_out_quiet_time(due)
+  if Inlets.has_frame(place) { accept_frames(place) }
+  sit_out_quiet_time(place, due)
+}
+
+fn wait_for_input(socket: net.ConnId, place: Place, deadline: MonotonicTime) {
+  now = Clock.monotonic()
+  patience = Inlets.patience(place, now)
+  if patience <= 0s and Net.peek(socket) is :quiet { fail listener.EndReason.idle }
+  _ = tasks.limit_waits(min(deadline - now, patience), () => Net.wait_for_any([socket], []))
 }
 
 // Lets the peer take a step too, and then waits for the cell if there's no time for another.
-fn sit_out_quiet_time(due: MonotonicTime) {
+fn sit_out_quiet_time(place: Place, due: MonotonicTime) {
   give_way()
-  if Clock.monotonic() >= due - quiet_time { sleep_until(due) }
+  if Clock.monotonic() < due - quiet_time { return }
+
+  // A pause that has only just ended may have left a frame unread. Nothing is waiting in a session
+  // that's about to idle, so there is time for this.
+  if Board.is_about_to_idle(place) and Inlets.read_frame(place) { accept_frames(place) }
+  sleep_until(place, due)
 }
 
 // Other waits can run a millisecond over, but a Timer's are precise.
-fn sleep_until(due: MonotonicTime) {
+fn sleep_until(place: Place, due: MonotonicTime) {
+  Inlets.expect_connection(place, due + max_oversleep)
   if Timer.sleep(due - Clock.monotonic()) is not :woke { fail listener.EndReason.aborted }
 }
 
 // Lets other connections send the cells that are due, before this one spends time on its input.
 fn give_way() { _ = tasks.sleep(0s) }
 
-// Passes on whole frames that have been read, and leaves the rest in the inlet.
-fn accept_frames(edit inlet: Inlet, place: Place) {
-  // What's passed on is exactly what was taken from the input, stamped with the real time.
-  claim Board.accept.calls.size == 1
-  claim old inlet.bytes == stream_of(Board.accept.calls[0].args.frames) + inlet.bytes
-  claim before Board.accept(_, _, now) { last Clock.monotonic() returned time and now == time }
+fn accept_frames(place: Place) {
+  // They're stamped with the real time. `session_time` claims that of any that it takes itself.
+  claim before Inlets.pass_on(_, now) {
+    last Clock.monotonic() returned time and now == time
+  } except [Inlets.make_up_for_pause]
 
-  // A caller is refused exactly when the size that follows them is over the limit.
-  claim (Board.refuse_large_message called)
-    == (inlet.bytes.be32(0) is some(header) and 1 << 20 < header < 0xffff_ffff)
-
-  frames = inlet.take_frames()
-  arrived = Clock.monotonic()
-  Board.accept(place, frames, arrived)
-  if inlet.is_too_large() { Board.refuse_large_message(place, arrived) }
+  Inlets.pass_on(place, session_time(place))
 }
 
 // Passes on what arrived before the connection broke, in the same steps as any other input.
-fn accept_last_frames(edit inlet: Inlet, place: Place) {
+fn accept_last_frames(place: Place) {
   give_way()
-  while Board.may_send(place) and (inlet.has_frame() or inlet.read() is :more) {
-    accept_frames(edit inlet, place)
-    sit_out_quiet_time(Board.next_due(place)) catch _ { return }
+  while Board.may_send(place) and (Inlets.has_frame(place) or Inlets.read(place) is :more) {
+    accept_frames(place)
+    due = Board.next_due(place)
+    Inlets.expect_connection(place, due)
+    sit_out_quiet_time(place, due) catch _ { return }
     give_way()
   }
 }
