@@ -1399,9 +1399,7 @@ test "a session is idle on time if nothing whole arrives during a pause" {
 
 test "a message that arrives during a long pause leaves the session stalled, and not idle" {
   (bytes, ending) = each((message("hello"), Ending.relay_stalled), (List<u8>(), Ending.idle))
-  sim.set_max_delay(0ms)
-  flags = "--listen 127.0.0.1:8090 --pace 1ms --interval 200ms --idle 1s"
-  scenarios.run(main, settings: flags.words().list() + [tokens], () => {
+  with_settings("--pace 1ms --interval 200ms --idle 1s", () => {
     heard = follow_through_pause(100ms, 5s, [Cue { at: 500ms, side: 0, bytes }])
     (ended, duration, _, _) = outcome_of(heard)
     expect ended == ending and (duration == 1000) == (ending is :idle)
@@ -1492,9 +1490,7 @@ test "and for a caller that hangs up in the same pause" {
 
 test "and for one that was being held back when the pause began" {
   set_time_limit(120s)
-  sim.set_max_delay(0ms)
-  flags = "--listen 127.0.0.1:8090 --pace 1ms --interval 200ms --idle 600ms"
-  scenarios.run(main, settings: flags.words().list() + [tokens], () => {
+  with_settings("--pace 1ms --interval 200ms --idle 600ms", () => {
     sockets = connect_pair()
     stream = message("x".repeat(1_000_000)).repeat(2)
     (_, bob) = tasks.all(
@@ -1511,5 +1507,43 @@ test "and for one that was being held back when the pause began" {
       () => read_cells(sockets[1]),
     )
     expect without_filler(bob)[stream.size..] == message("last")
+  })
+}
+
+// Shutdowns
+
+fn with_settings(options: Str, scenario: fn()) {
+  sim.set_max_delay(0ms)
+  flags = "--listen 127.0.0.1:8090 {options}"
+  scenarios.run(main, settings: flags.words().list() + [tokens], scenario)
+}
+
+// The ending and duration_ms in the log's one report.
+fn logged_outcome(lines: [Text]) -> (Text, Int) {
+  [line] = lines.filter(each => each.contains("report for")) else panic("there isn't one report")
+  figures =
+    Map.of(line.words().list(), word => (copy word.cut('=').0, copy word.cut('=').1 else ""))
+  ending = figures.get("ending") else panic("the report has no ending")
+  (ending, figures.get("duration_ms")?.to_int() else panic("the report has no duration"))
+}
+
+test "a shutdown ends a session in which neither caller is reading" {
+  (options, reads_again) = each(("", false), ("--interval 200ms --idle 4s", true))
+  with_settings("--pace 5ms {options}", () => {
+    since = checkpoint()
+    sockets = connect_pair()
+    wait(3s)
+    _ = tasks.all(
+      () => send_sigterm(),
+      () => if reads_again {
+        wait(2s)
+        for cells in read_both(sockets, () => {}) {
+          expect report_in(cells).ending is :shutdown
+          expect (report_in(cells).duration_ms - 3000).abs() <= 150
+        }
+      },
+    )
+    (ending, duration) = logged_outcome(since.log_lines())
+    expect ending == "shutdown" and (duration - 3000).abs() <= 150
   })
 }
