@@ -1547,3 +1547,45 @@ test "a shutdown ends a session in which neither caller is reading" {
     expect ending == "shutdown" and (duration - 3000).abs() <= 150
   })
 }
+
+type Reaction = stays | hangs_up | sends(Utterance)
+
+// A caller that isn't reading has a full link by the time of the signal.
+data Bystander { is_reading: Bool, reaction: Reaction, delay: u8 }
+
+fn Bystander.act(self, socket: net.Conn, signal_at: Duration) {
+  _ = tasks.all(
+    () => if @is_reading { drain(socket) },
+    () => {
+      wait(signal_at + 1ms * (1 + @delay % 120))
+      match @reaction {
+        :stays => {}
+        :hangs_up => Net.close(socket)
+        :sends(said) => { _ = Net.write(socket, said.bytes()) }
+      }
+    },
+  )
+}
+
+test "whatever the callers do, a session's next cell after a shutdown is its report" (
+  callers: [Bystander; 2],
+  early: u8,
+) {
+  set_time_limit(120s)
+  signal_at = 1995ms - 1ms * early  // The session would be idle at 2 s.
+  with_options("--idle 2s", () => {
+    since = checkpoint()
+    sockets = connect_pair()
+    _ = tasks.all(
+      () => tasks.each_index(2, side => callers[side].act(sockets[side], signal_at)),
+      () => {
+        wait(signal_at)
+        send_sigterm()
+      },
+    )
+
+    // With nobody reading, cells are cut only at each check.
+    (ending, duration) = logged_outcome(since.log_lines())
+    expect ending == "shutdown" and -100 <= duration - signal_at.ms() <= 20
+  })
+}

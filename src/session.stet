@@ -611,6 +611,9 @@ pub fn Session.report(self, side: Side) -> Report {
   }
 
   claim result.ending == @ending or (@ending is none and result.ending is :caller_left)
+
+  // The harm: once it has been told to stop, a session doesn't blame a caller for ending.
+  claim if @is_stopping and @ending is none { result.ending is :shutdown }
   claim @callers[side].meter.is_told_by(result.received)
   claim @callers[1 - side].meter.is_told_by(result.sent)
   claim result.sent.held_back_ms == @holds[side].total.ms()
