@@ -32,6 +32,7 @@
 15. With `--idle`, a session that stays quiet does end.
 16. At paces of 5 ms and slower, what my peer or I send can't make our cells late.
 17. A pause of the relay never ends my session as `idle` over a whole message that reached it meanwhile.
+18. Once the relay is told to shut down, no session goes on, or blames a caller for that.
 
 ## Other rules
 - A session starts at the slowest pace. Both directions share one pace, chosen by the larger backlog
@@ -44,7 +45,9 @@
   `budget_spent` and `relay_stalled` give way to it. So a session with a caller at fault is never `idle`.
 - Once both callers have left, the session is over at once, and only the log has its report. Its
   duration runs to the first cell that wasn't cut.
-- A shutdown makes each session's next cell its report, and whatever was waiting is undelivered.
+- A shutdown makes each session's next cell its report, and whatever was waiting is undelivered. That's
+  the first cell that wasn't cut, so with neither caller reading, it may have been due up to 100 ms
+  before the signal. The ending is `shutdown` even if both callers leave before that cell.
 - After a shutdown, a stall or `budget_spent`, a report doesn't wait for the peer's cells to be written.
   So a caller that's behind may still get messages that its peer's report called undelivered.
 - A caller waits 60 seconds for its peer, and can't name itself. It may send frames meanwhile.

@@ -230,7 +230,7 @@ fn bits_for(things: Int) -> Int {
 pub fn Model.report(self, side: Int) -> Report {
   last_checkpoint = @checkpoints.size + 1
   Report {
-    ending: @ending else :caller_left,
+    ending: @ending else if @is_stopping { :shutdown } else { :caller_left },
     duration_ms: @due.ms(),
     pace_choices: @picks.size,
     allowance: @terms.allowance,

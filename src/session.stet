@@ -610,7 +610,8 @@ pub fn Session.report(self, side: Side) -> Report {
     result.pair_revealed_bits is none and result.budget_left is none
   }
 
-  claim result.ending == @ending or (@ending is none and result.ending is :caller_left)
+  claim if @ending is not none { result.ending == @ending }
+  claim if @ending is none and not @is_stopping { result.ending is :caller_left }
 
   // The harm: once it has been told to stop, a session doesn't blame a caller for ending.
   claim if @is_stopping and @ending is none { result.ending is :shutdown }
@@ -633,7 +634,7 @@ pub fn Session.report(self, side: Side) -> Report {
   }
 
   Report {
-    ending: @ending else :caller_left,
+    ending: @ending else if @is_stopping { :shutdown } else { :caller_left },
     duration_ms: @schedule.due.ms(),
     pace_choices: @schedule.choices,
     allowance: @schedule.terms.allowance,

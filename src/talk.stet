@@ -34,6 +34,7 @@ pub fn options(terms: Terms) -> listener.Options {
 // Keeps each session up to date even while all its connections are waiting to write. Otherwise
 // callers that stop reading could leave cells overdue, which would pass for a stall of the relay.
 pub fn keep_time() {
+  claim never uses Board.stop except [prepare]
   claim before Inlets.make_up_for_pause(_, now) {
     last Clock.monotonic() returned time and now == time
   }
@@ -50,10 +51,14 @@ pub fn keep_time() {
   }
 }
 
-// Tells a session what has happened unseen. This has to come before its cells are cut up to `now`,
+// Tells a session of a shutdown or a pause. This has to come before its cells are cut up to `now`,
 // with no wait between. The clock is read first, so a later pause can't have held any of those up.
 fn prepare(place: Place, now: MonotonicTime) {
-  if Board.is_paired(place) { Inlets.make_up_for_pause(place, now) }
+  claim before Board.stop(stopped) { stopped == place and listener.is_draining() returned true }
+
+  if not Board.is_paired(place) { return }
+  if listener.is_draining() { Board.stop(place) }
+  Inlets.make_up_for_pause(place, now)
 }
 
 // Returns the real time, with the session prepared for it.
@@ -103,7 +108,6 @@ pub fn handle_connection(edit connection: listener.Connection, tokens: config.To
 
   claim before Board.collect(place, _) { Board.join(place, _) returned none }
   claim before Board.mark_written(place) { Board.join(place, _) returned none }
-  claim before Board.stop(place) { Board.join(place, _) returned none }
 
   // A caller's frames reach its session only from its own inlet.
   claim never uses Board.accept except [Intake.pass_on]
@@ -111,7 +115,7 @@ pub fn handle_connection(edit connection: listener.Connection, tokens: config.To
 
   // Nothing that a caller does can pass for a shutdown, which would end a session between
   // checkpoints.
-  claim before Board.stop(_) { listener.is_draining() returned true }
+  claim never uses Board.stop except [prepare]
 
   // Nor can it cause a check, which could count against its peer.
   claim never uses Session.check_progress
@@ -194,7 +198,6 @@ fn relay(edit connection: listener.Connection, place: Place) {
   }
 
   loop {
-    if listener.is_draining() { Board.stop(place) }
     (payloads, next) = Board.collect(place, session_time(place))
     Inlets.expect_connection(place, none)
     has_sent = not payloads.is_empty()
