@@ -125,6 +125,8 @@ Numbers are big-endian.
 - **A late relay doesn't excuse a checkpoint at which the session would have finished on time.** A session
   can't finish until its messages are written, so one whose last cells were held up by a pause has to go
   on. It pays for that, or ends with `budget_spent` if it can't.
+- **A signal that comes during a pause may be noticed only after the overdue cells are cut.** A session
+  that ends on one of those keeps that ending, such as `idle`. That was so in about one run in ten.
 - **At most 16,384 cells wait for a caller.** One that isn't reading is usually dropped at 4,096. If
   the relay keeps running too late to tell, it drops any caller that reaches the higher limit.
 - **A pause counts toward a caller's 60 seconds of silence,** if the session outlasts it. So at a pace

@@ -54,10 +54,10 @@ pub fn keep_time() {
 // Tells a session of a shutdown or a pause. This has to come before its cells are cut up to `now`,
 // with no wait between. The clock is read first, so a later pause can't have held any of those up.
 fn prepare(place: Place, now: MonotonicTime) {
-  claim before Board.stop(stopped) { stopped == place and listener.is_draining() returned true }
+  claim before Board.stop(stopped) { stopped == place and listener.is_stopping() returned true }
 
   if not Board.is_paired(place) { return }
-  if listener.is_draining() { Board.stop(place) }
+  if listener.is_stopping() { Board.stop(place) }
   Inlets.make_up_for_pause(place, now)
 }
 
