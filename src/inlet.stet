@@ -42,7 +42,8 @@ fn Inlet.has_frame(self) -> Bool { @has_whole_frame() or @is_too_large() }
 pub type Reading = more | nothing | closed
 
 fn Inlet.read(edit self) -> Reading {
-  claim @bytes.starts_with(old @bytes) and @socket == old @socket
+  claim @bytes.starts_with(old @bytes)
+  claim before Net.read_some(from, _, _) { from == old @socket }
 
   :ok(count) = Net.read_some(@socket, edit @bytes, max_read_size) else return :closed
   if count == 0 { return :nothing }
@@ -95,12 +96,21 @@ pub type Intake {
   inlets: Map<Place, Inlet> = Map(),
   check_back_by: MonotonicTime? = none,
 }
+  // A place is only ever read from the socket that it was opened with.
+  claim every method except [at, open] {
+    every place, inlet in @inlets {
+      (old @inlets).get(place) is some(earlier) and inlet.socket == earlier.socket
+    }
+  }
 
 pub fn Intake.new(has_idle_time: Bool) -> Intake { Intake { has_idle_time } }
 
 // `bytes` are what came after the greeting.
 pub fn Intake.open(edit self, place: Place, socket: net.ConnId, bytes: [u8]) {
   claim @inlets[place].socket == socket and @inlets[place].bytes == bytes
+  claim every other: Place {
+    other == place or identical(@inlets.get(other), (old @inlets).get(other))
+  }
 
   @inlets[place] = Inlet { socket, bytes }
 }

@@ -389,11 +389,13 @@ pub fn Session.run_until(edit self, now: Duration, has_input: Bool = false) {
       < terms.interval + terms.slowest()
   }
 
+  // One with frames to take isn't idle.
   claim if has_input and old @ending is none { @ending != :idle }
 
   // After a shutdown, the next cell is the last.
   claim @is_stopping == old @is_stopping
   claim if @is_stopping { identical(@schedule, old @schedule) }
+  claim if @is_stopping and @ending != old @ending { @ending == :shutdown }
 
   // The relay adds nothing of its own to what the callers sent.
   claim @speech == old @speech
