@@ -1,12 +1,7 @@
 # Notes
 
 ## Open questions about the spec
-- **Should `--idle` end a session between checkpoints?** Here it doesn't. The ticket ends a session once
-  it has been quiet for that long, but then the last cell would show just when the last real one was
-  due, which breaks rules 7 and 10. So it ends at the first checkpoint by which it has been that quiet.
-- **Should quiet time start again when a cell that was held up is written at last?** Here it doesn't,
-  since the ticket counts from when the cell was due. So a caller that was behind for longer than
-  `--idle` gets its messages, but may have only until the next checkpoint to answer.
+None.
 
 ## Rules that must always hold
 1. Every cell that I get is the same size, whatever is in it.
@@ -43,14 +38,17 @@
   That leaves out any that were being held back, or that a reset discarded on their way to the relay.
 - On the same cell, `finished`, `caller_left`, `message_too_large` and `shutdown` come before `idle`, and
   `budget_spent` and `relay_stalled` give way to it. So a session with a caller at fault is never `idle`.
+- Quiet time doesn't start again when a cell that was held up is written at last. So a caller that was
+  behind for longer than `--idle` gets its messages, but may have only until the next checkpoint to answer.
 - Once both callers have left, the session is over at once, and only the log has its report. Its
   duration runs to the first cell that wasn't cut.
 - A shutdown makes each session's next cell its report, and whatever was waiting is undelivered. That's
   the first cell that wasn't cut, so with neither caller reading, it may have been due up to 100 ms
   before the signal. The ending is `shutdown` even if both callers leave before that cell.
 - After a shutdown, a stall or `budget_spent`, a report doesn't wait for the peer's cells to be written.
-  So a caller that's behind may still get messages that its peer's report called undelivered.
-- A caller waits 60 seconds for its peer, and can't name itself. It may send frames meanwhile.
+  Nor does it wait for a peer that was dropped, or began too large a message.
+- A caller waits 60 seconds for its peer, and can't name itself. It may send frames meanwhile, and
+  the wait doesn't count as silence inside one.
 - A caller is `busy` if it's already waiting for that peer, or the two have a session.
 - The relay stops reading from a caller while 1 MiB or more of its frames are waiting, and a choice
   made then is the fastest pace.
@@ -70,7 +68,6 @@
   finished.
 - So does a caller that accepts no bytes for 60 seconds, or falls more than 4,096 cells behind.
   A caller that counts as having left gets no report.
-- A caller has to read while it sends, since the relay doesn't read from one whose link is full.
 - A message counts as carried once its last cell has been written to its caller's socket. Every other
   byte of the cells that were cut for a connected caller is wasted, even if they were never written.
 - If the relay falls behind, it sends the overdue cells at once, and the schedule doesn't move.

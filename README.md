@@ -94,7 +94,8 @@ Numbers are big-endian.
 
 1. A caller sends the line `call PEER TOKEN`. The session starts when its peer has named it too.
 2. It sends *frames*. A message is a 4-byte size, of up to 1 MiB, and then its bytes. The four bytes
-   `FF FF FF FF` say that it has finished. It keeps its connection open until the report comes.
+   `FF FF FF FF` say that it has finished. It keeps its connection open until the report comes, and
+   reads while it sends.
 3. It gets only *cells*: a kind byte, a 2-byte payload size, the payload, and zeros up to 1,024 bytes.
 
 | Kind | Payload |
@@ -118,6 +119,22 @@ Numbers are big-endian.
 | `held_back_ms` | How long the relay read no more from a sender that hadn't finished, because 1 MiB or more of its frames were waiting |
 | `undelivered` | Messages that the relay took and didn't pass on |
 
+## How punctual the cells are
+At paces of 5 ms and slower, nothing that a session's callers send makes its cells late. The relay handles
+input in short steps, and begins none in the 3 ms before a cell, so a large burst may be taken a beat or
+more later. The longest step, which takes a message of 1 MiB, lasts about a millisecond.
+
+These are the latest cells of a typical run, by the kernel's receive times on a quiet machine:
+
+| Pace | Silent | One message of 1 MiB | Both callers' worst bursts |
+|-|-|-|-|
+| 2 ms and slower | under 0.1 ms | under 0.1 ms | under 0.1 ms |
+| 1 ms | under 0.1 ms | under 0.1 ms | 1.1 ms, or 0.6 ms from one caller |
+
+So **2 ms is the fastest pace that stays within 0.3 ms,** and it has little to spare on a slower machine.
+At 1 ms, a message of 1 MiB with many small ones after it can mark a cell. The machine itself made a cell
+later than that in about one run in ten, silent or not. `slow/punctuality.py` measures a build.
+
 ## Limits to know about
 - **A long pause of the relay ends its sessions.** If it finds more than 4,096 of a session's cells
   overdue, which is about 20 seconds at a 5 ms pace, it sends the first 4,096. The next cell is the
@@ -129,6 +146,7 @@ Numbers are big-endian.
   that ends on one of those keeps that ending, such as `idle`. That was so in about one run in ten.
 - **At most 16,384 cells wait for a caller.** One that isn't reading is usually dropped at 4,096. If
   the relay keeps running too late to tell, it drops any caller that reaches the higher limit.
+- **Restarting the relay fills every budget,** since balances are kept only in memory.
 - **A pause counts toward a caller's 60 seconds of silence,** if the session outlasts it. So at a pace
   of 20 ms or slower, a caller that's partway through a message, and none of whose bytes arrive during
   a pause of a minute, counts as having left.
@@ -137,14 +155,34 @@ Numbers are big-endian.
   can't be told from that if it's under 5 ms, or under 200 ms while neither caller is reading. Nor has a
   message reached a paused relay if the system had no room for all of it, which is about 100 KB across a
   network. To be sure, compare `sent.messages` with what you sent.
+- **A caller has to read while it sends.** Once its link is full, after about 260 cells on loopback, the
+  relay reads nothing from it. So its session can end as `idle` while it's sending, with those messages
+  neither carried nor counted.
+- **At paces of 3 ms and faster, the relay reads at most 64 KB from a caller for each cell.** So a large
+  message takes some cells to reach it, and a very short `--idle` can run out first.
+- **Sending after the report can cost a slow reader the rest of its cells.** The relay closes a connection
+  within seconds of writing the report. A keep-alive after that gets a reset, which discards the messages
+  and the report that were still unread, though they were counted as carried.
 - **A held sender's leaving is found only when a write to it fails,** a cell or two later, since the
   relay isn't reading from it. If it closes only its sending side, the hold runs its course.
+- **A sender that hangs up while it's held back loses the messages that the relay hadn't taken,** even if
+  it had finished. They aren't counted as undelivered.
+- **A message that's called undelivered may still arrive,** at a caller that was behind. That can happen
+  after `caller_left`, `message_too_large`, `shutdown`, `relay_stalled` or `budget_spent`, so sending it
+  again can repeat it. The log is written once both callers have gone, and counts it as carried.
 - **Keeping the same pace spends a choice.** With the defaults, a session that's quiet for its first
   80 seconds stays at the slowest pace, 5 KB/s, until it ends.
 - **Each session has its own allowance.** A pair that reconnects gets a new one, so only `--budget`
   limits what it reveals in all. A caller has a separate budget with each of its peers.
 - **`finished` means written to the peer's socket,** and not read by the peer. One that stalls or
-  vanishes can still lose what the system holds for it, about 260 cells on loopback.
+  vanishes can still lose what the system holds for it, about 260 cells on loopback. So a sender's `call`
+  can exit with 0 though its peer, paused or just killed, never gets the messages.
+- **A frozen caller keeps its pair `busy` after its peer's report,** for up to a minute, until the write
+  to it times out.
+- **The relay takes one caller for each 40 MB of its memory limit,** and tells the rest `try later`. With
+  `STET_MEMORY=512M` that's six pairs, and with 64M it starts but can pair nobody.
+- **TOKENS accepts callers that can never sign in.** A name or a token with a space in it gets `bad
+  greeting`, and so does a greeting of over 1,024 bytes.
 - **Delay leaves out** the wait for a peer, the time before the relay reads a message, and any
   lateness of the cells themselves. When you choose a menu, look at `held_back_ms` too.
 - **Pairs share the relay's time,** and aren't isolated from each other. A busy one can make another's
@@ -162,9 +200,9 @@ Numbers are big-endian.
 - **The link into the relay,** which isn't paced, and so shows when its caller sends, and how much.
 - **When sessions start,** and how many there are. A budget limits their number, but a start costs
   just one bit, however much its time could tell.
-- **A cell's lateness.** On a quiet machine, it varied by about 0.1 ms. It does depend on load, by
-  tens of microseconds for the session's own, and by milliseconds if another pair floods the
-  relay's one core.
+- **A cell's lateness.** On a quiet machine, it varied by about 0.1 ms. It does depend on load: by
+  tens of microseconds for the session's own, by up to a millisecond or so for that at a pace of 1 ms,
+  and by milliseconds if other pairs flood the relay's one core.
 
 ## What's proved
 The relay *takes* a message once it has read all of it, and the message then waits in a *backlog*. A cell
@@ -191,6 +229,8 @@ All of these rules share three gaps:
 - With any ending but those two or `budget_spent`, each caller that's still there, and has kept to the
   size limit, has been written every message that was taken for it.
 - A checkpoint does end a session in which both callers have finished and everything has been written.
+- Once a session has been told of a shutdown, it cuts no more cells. If it hadn't ended, its report says
+  `shutdown`, even if both callers leave. That it's told in time is only tested.
 - A stall ends a session only at the 4,097th cell that's found overdue at one time, and only if
   nothing else ends it there. While a caller is there, no more than 4,096 are cut at one time.
 
@@ -215,11 +255,14 @@ All of these rules share three gaps:
   backlog, at the time that the cell was due.
 - A session ends as `idle` only if it has an idle time, and its quiet time has reached that. Every message
   that the relay took has then been written, and had its last cell at least that long before the report.
-- A checkpoint ends a session whose quiet time has reached the idle time, if nothing but filler is waiting
-  for a connected caller. The ending is `idle` unless the relay is stopping, a caller has left or begun too
-  large a message, or both have finished. It's never `budget_spent` or `relay_stalled`.
+- A checkpoint ends a session whose quiet time has reached the idle time, if nothing but filler is
+  waiting for a connected caller, and the relay isn't catching up to take a caller's frames. The ending
+  is `idle` unless the relay is stopping, a caller has left or begun too large a message, or both have
+  finished. It's never `budget_spent` or `relay_stalled`.
 - So one that stays quiet ends within an interval and the slowest pace of when its idle time runs out, or
   of the last checkpoint at which something was still waiting.
+- When the relay comes to take a caller's frames, none of the checkpoints that are then overdue is `idle`.
+  That it finds those frames after a pause, before anything else cuts the cells, is only tested.
 
 **Messages**
 - A connection sends and receives only as the owner of its token. Two callers can share a session only
@@ -267,8 +310,12 @@ All of these rules share three gaps:
 - That a hold stops soon after a real connection breaks.
 - That a caller's last frames are read, each once, when its connection breaks. That relies on the
   system keeping them after a reset, as Linux does.
-- That neither caller's input is handled between the two cells of a beat.
-- Reading the greeting, checking the token, the time limits, and that a caller that hangs up frees its place.
+- That neither caller's input is handled between the two cells of a beat, and that a steady sender fills
+  every cell. How late a burst makes a cell is measured by slow/punctuality.py, which the gate doesn't run.
+- That every whole frame that reaches the relay in a pause is carried, whenever the pause begins and ends,
+  and that a shutdown ends a session whether its callers read, send or hang up.
+- Reading the greeting, checking the token, the time limits, and that a caller that hangs up frees its
+  place, with any amount under 1 MiB sent.
 - That a session with a caller at fault ends as soon as it should, and then keeps that ending at a
   balance of 0. The switchboard is compared with a plain model, in sessions with every ending, with and
   without a budget and an idle time.
@@ -276,10 +323,10 @@ All of these rules share three gaps:
   every timeline of a short session, with menus of one to eight paces, and with small budgets for two
   to four.
 - The options, the refusals' cells, and the report's form in JSON and in the log.
-- `call`, with injected faults, and the built relay, with the largest messages, 50 pairs, a pause, a
-  budget and an idle time.
+- `call`, with injected faults and with white space in its token, and the built relay, with the largest
+  messages, 50 pairs, a pause, a budget and an idle time.
 
-That a report fits in a cell, that a connection's session still exists, that no more cells are
+That a report fits in a cell, that a connection's session and inlet still exist, that no more cells are
 written than were collected, and that no count overflows are checked at run time. The proofs say nothing
 about a run that fails one of those checks.
 
@@ -287,5 +334,6 @@ about a run that fails one of those checks.
 share/ has the formats of cells and frames, and src/call/ has the caller. In src/, `terms` and
 `schedule` decide when cells are due, `lane`, `meter` and `caller` fill and count them, `holds` times
 a sender's waits, and `session` puts those together, with no clock or socket. `account` is a pair's
-balance, which its schedule pays from. `switchboard` holds all the sessions and accounts, and `talk`
-serves one connection and runs the checks. src/model.tests is the plain model.
+balance, which its schedule pays from. `block_queue` holds the messages that a meter is waiting on.
+`switchboard` holds all the sessions and accounts, `inlet` holds what has been read from each caller, and
+`talk` serves one connection and runs the checks. src/model.tests is the plain model.
