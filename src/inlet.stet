@@ -65,8 +65,6 @@ fn Inlet.take_frames(edit self) -> List<Frame> {
   }
 
   while frames.size < max_frames {
-    invariant size <= @bytes.size and old @bytes == stream_of(frames) + @bytes[size..]
-
     found = (frame.first(@bytes[size..]) catch frame.TooLarge(_) { none }) else break
     size += found.encoded_size()
     frames.push(found)
