@@ -132,8 +132,12 @@ These are the latest cells of a typical run, by the kernel's receive times on a 
 | 1 ms | under 0.1 ms | under 0.1 ms | 1.1 ms, or 0.6 ms from one caller |
 
 So **2 ms is the fastest pace that stays within 0.3 ms,** and it has little to spare on a slower machine.
-At 1 ms, a message of 1 MiB with many small ones after it can mark a cell. The machine itself made a cell
-later than that in about one run in ten, silent or not. `slow/punctuality.py` measures a build.
+At 1 ms, a message of 1 MiB with many small ones after it can mark a cell.
+
+That was a virtual machine, which by itself made one of 100 cells over 0.3 ms late in about one run in
+six, silent or not. In one run in 25 it also took 2 to 6 ms to supply the new memory for a large message,
+which the 3 ms doesn't always cover. `slow/punctuality.py` measures a build, and such noise can fail its
+case at 1 ms.
 
 ## Limits to know about
 - **A long pause of the relay ends its sessions.** If it finds more than 4,096 of a session's cells
