@@ -1589,3 +1589,93 @@ test "whatever the callers do, a session's next cell after a shutdown is its rep
     expect ending == "shutdown" and -100 <= duration - signal_at.ms() <= 20
   })
 }
+
+// Edges of the protocol
+
+fn padded_greeting(size: Int) -> Text { greeting("ann", "bob").trim().pad_end(size) + "\n" }
+
+test "a greeting may have any white space around its words, and up to 1,024 bytes" {
+  line = each(copy " call\t bob   ann-0123456789abcdef \r\n", padded_greeting(1024))
+  with_options("", () => {
+    expect refusal_of(padded_greeting(1025)) == "bad greeting"
+    ann = net.connect("127.0.0.1", 8090)
+    ann.add(concat([line, message("hi"), end]))
+    heard = follow([ann, connect("bob", "ann")], [Cue { at: 0s, side: 1, bytes: end }])
+    expect without_filler(heard[1]) == message("hi") + end
+    expect outcome_of(heard) == (:finished, 200, 0, 1)
+  })
+}
+
+test "a caller that begins too large a message while it waits still has its session" {
+  with_options("", () => {
+    ann = connect("ann", "bob")
+    ann.add(message("hi") + [0, 16, 0, 1])
+    wait(1s)
+    expect cells_written().is_empty()
+    bytes = message("ok") + end
+    heard = follow([ann, connect("bob", "ann")], [Cue { at: 0s, side: 1, bytes }])
+    expect without_filler(heard[0]) == bytes and without_filler(heard[1]) == message("hi")
+    expect outcome_of(heard) == (:message_too_large, 200, 0, 1)
+    report = report_in(heard[0])
+    for tally in [report.sent, report.received] {
+      expect tally.messages == 1 and tally.undelivered == 0
+    }
+  })
+}
+
+test "when both callers are at fault, the ending is that of the one whose name sorts first" {
+  (sender, ending) = each((0, Ending.message_too_large), (1, Ending.caller_left))
+  with_options("", () => {
+    since = checkpoint()
+    sockets = connect_pair()
+    sockets[sender].add([0, 16, 0, 1])
+    heard = read_both(sockets, () => {
+      wait(50ms)
+      Net.close(sockets[1 - sender])
+    })
+
+    report = report_in(heard[sender])
+    expect report.ending == ending and report.duration_ms == 200
+    wait(5s)
+    expect logged_outcome(since.log_lines()) == (ending.name, 200)
+  })
+}
+
+test "a caller that closes its sending side before it's paired has left, even if it has finished" {
+  with_options("", () => {
+    ann = connect("ann", "bob")
+    ann.add(message("hi") + end)
+    Net.shutdown(ann)
+    expect read_cells(ann).is_empty()
+    wait(1s)
+    bob = connect("bob", "ann")
+    bob.add(end)
+    wait(1s)
+    expect cells_written().is_empty()
+
+    bytes = message("new") + end
+    heard = follow([connect("ann", "bob"), bob], [Cue { at: 0s, side: 0, bytes }])
+    expect without_filler(heard[1]) == bytes and outcome_of(heard) == (:finished, 200, 0, 1)
+  })
+}
+
+test "messages that cross the limits of a step of input all arrive, in order" {
+  sizes = [1, 65_536, 65_537] + List.filled(1025, 0) + [1]
+  stream = sizes.flat_map(size => message("x".repeat(size))) + end
+  with_options("", () => {
+    ann = connect("ann", "bob")
+    ann.add(stream)
+    heard = follow([ann, connect("bob", "ann")], [Cue { at: 0s, side: 1, bytes: end }])
+    expect without_filler(heard[1]) == stream and outcome_of(heard) == (:finished, 1000, 4, 7)
+    tally = report_in(heard[1]).received
+    expect tally.cells == 140 and tally.messages == 1029 and tally.message_bytes == 131_075
+  })
+}
+
+test "a pace that's repeated doesn't count toward the menu's eight" {
+  paces = [1, 2, 3, 4, 5, 6, 7, 20, 20].map(ms => "--pace {ms}ms").join(" ")
+  with_settings("--interval 200ms {paces}", () => {
+    cues = [Cue { at: 0s, side: 1, bytes: end }, Cue { at: 300ms, side: 0, bytes: end }]
+    expect outcome_of(follow(connect_pair(), cues)) == (:finished, 400, 1, 5)
+  })
+}

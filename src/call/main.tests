@@ -58,6 +58,29 @@ test "a line may be as long as the largest message" {
   })
 }
 
+test "a message that holds a line feed is printed as two lines" {
+  flags = "--listen 127.0.0.1:8090 --pace 5ms --pace 20ms --interval 200ms {tokens}"
+  scenarios.run(relay.main, settings: flags.words().list(), other_programs: _ => main(), () => {
+    sent =
+      concat(["call bob {anns_token}\n", Frame.message("one\ntwo").encode(), Frame.end.encode()])
+    (ann, bob) = tasks.all(
+      () => scenarios.write_bytes_until("ann", sent, 10m, _ => false),
+      () => call("bob", "ann", ""),
+    )
+    expect bob.stdout == "one\ntwo\n" and bob.exit_code == 0
+    report = cell.decode(ann.bytes().last_items(1024)) else panic("that isn't a cell")
+    expect json.parse(report.payload).at("sent").at("messages").int() == 1
+  })
+}
+
+test "a caller needs TOKEN and --relay" {
+  with_relay(() => {
+    unset = run_command("--relay 127.0.0.1:8090 bob", program: "call")
+    expect unset.exit_code == 1 and unset.stderr.contains("TOKEN isn't set")
+    expect run_command("TOKEN={anns_token} bob", program: "call").exit_code == 2
+  })
+}
+
 test "a refusal is explained" {
   with_relay(() => {
     refused = call("eve", "bob", "hi\n")
