@@ -8,9 +8,11 @@ import server/config
 import server/listener
 import ./account { Bits, Budget, Refill }
 import ./inlet { Inlets, Intake }
+import ./output
 import ./switchboard { Board, Switchboard }
 import ./talk
 import ./terms { Allowance, IdleTime, Interval, Menu, Pace, Terms }
+import ./timekeeper
 
 const default_menu: List<Pace> = [5ms, 20ms, 50ms, 200ms]
 const default_refill: Refill = 1m
@@ -58,8 +60,8 @@ fn main() {
       talk.options(terms),
       port => Console.line("listening on {options.listen.line_with_port(port)}"),
       connection => talk.handle_connection(edit connection, tokens),
-      talk.send_goodbye,
-      background: talk.keep_time,
+      output.send_goodbye,
+      background: timekeeper.keep_time,
     )
     if not has_listened { tasks.quit(1) }
   }

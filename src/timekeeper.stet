@@ -1,0 +1,48 @@
+// Keeps every session up with the real time, and with what happens to the relay as a whole.
+import tasks
+import server/listener
+import ./inlet { Inlets }
+import ./switchboard { Board, Place }
+
+const check_interval = 100ms
+
+// Keeps each session up to date even while all its connections are waiting to write. Otherwise
+// callers that stop reading could leave cells overdue, which would pass for a stall of the relay.
+pub fn keep_time() {
+  claim never uses Board.stop except [prepare]
+  claim before Inlets.make_up_for_pause(_, now) {
+    last Clock.monotonic() returned time and now == time
+  }
+
+  loop {
+    back_by = Clock.monotonic() + check_interval * 2
+    Inlets.expect_check(back_by)
+    if tasks.sleep(check_interval) is not :woke { return }
+    now = Clock.monotonic()
+    for place in Inlets.places() { prepare(place, now) }
+
+    // If the relay itself was held up, the callers have had no chance to take their cells.
+    Board.keep_time(now, checks_progress: now < back_by)
+  }
+}
+
+// Tells a session of a shutdown or a pause. This has to come before its cells are cut up to `now`,
+// with no wait between. The clock is read first, so a later pause can't have held any of those up.
+pub fn prepare(place: Place, now: MonotonicTime) {
+  claim before Board.stop(stopped) { stopped == place and listener.is_stopping() returned true }
+
+  if not Board.is_paired(place) { return }
+  if listener.is_stopping() { Board.stop(place) }
+  Inlets.make_up_for_pause(place, now)
+}
+
+// Returns the real time, with the session prepared for it.
+pub fn session_time(place: Place) -> MonotonicTime {
+  claim before Inlets.make_up_for_pause(_, now) {
+    last Clock.monotonic() returned time and now == time
+  }
+
+  now = Clock.monotonic()
+  prepare(place, now)
+  now
+}
