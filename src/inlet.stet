@@ -5,7 +5,6 @@ must only panic explicitly
 
 import net
 import /share/frame { Frame, stream_of }
-import ./session { peer_of }
 import ./switchboard { Board, Place }
 import ./terms { max_backlog }
 
@@ -21,7 +20,6 @@ type Inlet {
   socket: net.ConnId,
   bytes: List<u8>,
   silent_since: MonotonicTime? = none,  // when the relay began to wait for more of a message
-  back_by: MonotonicTime? = none,  // when its connection will have run again, unless it's writing
 }
 
 // Whether the bytes begin with a whole frame.
@@ -77,6 +75,7 @@ fn Inlet.take_frames(edit self) -> List<Frame> {
 pub shared port Inlets = Intake {
   open,
   close,
+  is_open,
   places,
   is_full,
   has_frame,
@@ -84,16 +83,9 @@ pub shared port Inlets = Intake {
   read,
   read_frame,
   pass_on,
-  expect_connection,
-  expect_check,
-  make_up_for_pause,
 }
 
-pub type Intake {
-  has_idle_time: Bool,
-  inlets: Map<Place, Inlet> = Map(),
-  check_back_by: MonotonicTime? = none,
-}
+pub type Intake { inlets: Map<Place, Inlet> = Map() }
   // A place is only ever read from the socket that it was opened with.
   claim every method except [at, open] {
     every place, inlet in @inlets {
@@ -101,7 +93,7 @@ pub type Intake {
     }
   }
 
-pub fn Intake.new(has_idle_time: Bool) -> Intake { Intake { has_idle_time } }
+pub fn Intake.new() -> Intake { Intake {} }
 
 // `bytes` are what came after the greeting.
 pub fn Intake.open(edit self, place: Place, socket: net.ConnId, bytes: [u8]) {
@@ -114,6 +106,8 @@ pub fn Intake.open(edit self, place: Place, socket: net.ConnId, bytes: [u8]) {
 }
 
 pub fn Intake.close(edit self, place: Place) { @inlets.swap_remove(place) }
+
+pub fn Intake.is_open(self, place: Place) -> Bool { @inlets.has(place) }
 
 pub fn Intake.places(self) -> List<Place> { @inlets.keys() }
 
@@ -161,29 +155,4 @@ pub fn Intake.pass_on(edit self, place: Place, now: MonotonicTime) {
   edit inlet = @at(place)
   Board.accept(place, inlet.take_frames(), now)
   if inlet.is_too_large() { Board.refuse_large_message(place, now) }
-}
-
-// These two say by when a task will have run again, unless the relay is paused. A connection that's
-// writing can't say, since its caller may hold it up.
-pub fn Intake.expect_connection(edit self, place: Place, by: MonotonicTime?) {
-  @at(place).back_by = by
-}
-
-pub fn Intake.expect_check(edit self, by: MonotonicTime) { @check_back_by = by }
-
-// If the relay has been paused, takes frames that came meanwhile from both of a session's callers,
-// so that its overdue checkpoints don't find it idle.
-pub fn Intake.make_up_for_pause(edit self, place: Place, now: MonotonicTime) {
-  claim before Intake.pass_on(_, _, time) { time == now }
-
-  if not @has_idle_time { return }
-  both = [place, Place { ..place, side: peer_of(place.side) }]
-  times = [@check_back_by, @inlets.get(both[0])?.back_by, @inlets.get(both[1])?.back_by]
-  if not times.any(time => time is some(by) and now >= by) { return }
-
-  for sender in both {
-    if @inlets.has(sender) and Board.may_send(sender) and @read_frame(sender) {
-      @pass_on(sender, now)
-    }
-  }
 }

@@ -9,6 +9,7 @@ import server/listener
 import ./account { Bits, Budget, Refill }
 import ./inlet { Inlets, Intake }
 import ./output
+import ./pauses { PauseWatch, Pauses }
 import ./switchboard { Board, Switchboard }
 import ./talk
 import ./terms { Allowance, IdleTime, Interval, Menu, Pace, Terms }
@@ -53,7 +54,7 @@ fn main() {
   terms = options.terms()
   budget = options.pair_budget()
   tokens = config.tokens_from_env("TOKENS")
-  with Board = Switchboard(terms, budget), Inlets = Intake(terms.idle is not none) {
+  with Board = Switchboard(terms, budget), Inlets = Intake(), Pauses = PauseWatch() {
     has_listened = listener.serve(
       options.listen.host,
       options.listen.port,

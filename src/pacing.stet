@@ -3,19 +3,17 @@ import net
 import tasks
 import server/listener
 import ./inlet { Inlets }
+import ./pauses { Pauses }
 import ./switchboard { Board, Place }
 import ./timekeeper { session_time }
 
 // No step of input begins this soon before a cell, so that even the longest can't delay it.
 const quiet_time = 3ms
 
-// A connection that wakes this much later than its cell was due has been paused.
-const max_oversleep = 2ms
-
 // Takes a step of input, if there is any before the quiet time. A fast pace is all quiet time, so
 // it has just one step after each cell.
 pub fn listen(socket: net.ConnId, place: Place, due: MonotonicTime) {
-  Inlets.expect_connection(place, due)
+  Pauses.note_activity(place, :taking_input(due))
   quiet_from = due - quiet_time
   if not Inlets.has_frame(place) {
     is_fast = Clock.monotonic() >= quiet_from
@@ -48,7 +46,7 @@ fn sit_out_quiet_time(place: Place, due: MonotonicTime) {
 
 // Other waits can run a millisecond over, but a Timer's are precise.
 pub fn sleep_until(place: Place, due: MonotonicTime) {
-  Inlets.expect_connection(place, due + max_oversleep)
+  Pauses.note_activity(place, :sleeping(due))
   if Timer.sleep(due - Clock.monotonic()) is not :woke { fail listener.EndReason.aborted }
 }
 
@@ -56,10 +54,8 @@ pub fn sleep_until(place: Place, due: MonotonicTime) {
 pub fn give_way() { _ = tasks.sleep(0s) }
 
 fn accept_frames(place: Place) {
-  // They're stamped with the real time. `session_time` claims that of any that it takes itself.
-  claim before Inlets.pass_on(_, now) {
-    last Clock.monotonic() returned time and now == time
-  } except [Inlets.make_up_for_pause]
+  // They're stamped with the real time.
+  claim before Inlets.pass_on(_, now) { last Clock.monotonic() returned time and now == time }
 
   Inlets.pass_on(place, session_time(place))
 }
@@ -70,7 +66,7 @@ pub fn accept_last_frames(place: Place) {
   while Board.may_send(place) and (Inlets.has_frame(place) or Inlets.read(place) is :more) {
     accept_frames(place)
     due = Board.next_due(place)
-    Inlets.expect_connection(place, due)
+    Pauses.note_activity(place, :taking_input(due))
     sit_out_quiet_time(place, due) catch _ { return }
     give_way()
   }

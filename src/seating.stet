@@ -5,6 +5,7 @@ import server/auth_throttle
 import server/config
 import server/listener
 import ./inlet { Inlets }
+import ./pauses { Pauses }
 import ./refusal { Refusal }
 import ./switchboard { Board, Place, paired, place_of }
 import ./timekeeper { session_time }
@@ -75,6 +76,7 @@ fn leave(place: Place) {
 
   now = session_time(place)
   Inlets.close(place)
+  Pauses.forget(place)
   report = Board.leave(place, now) else return
   Log.line("report for {place.pair.first}, with {place.pair.second}: {report}")
 }

@@ -18,6 +18,7 @@ import ./terms { Terms }
 pub const paired = tasks.Notify.new()
 
 pub shared port Board = Switchboard {
+  has_idle_time,
   join,
   is_paired,
   may_send,
@@ -124,6 +125,8 @@ spec fn Switchboard.differs_only_at(self, pair: Pair, before: Switchboard) -> Bo
 pub fn Switchboard.new(terms: Terms, budget: Budget? = none) -> Switchboard {
   Switchboard { terms, budget }
 }
+
+pub fn Switchboard.has_idle_time(self) -> Bool { @terms.idle is not none }
 
 // What the pair's next session will start from, or none if there's no budget.
 fn Switchboard.account_of(self, pair: Pair) -> Account? {

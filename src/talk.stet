@@ -6,6 +6,7 @@ import server/listener
 import ./inlet { Inlets, Intake }
 import ./output { send_cell, send_payloads }
 import ./pacing { accept_last_frames, give_way, listen, sleep_until }
+import ./pauses { Pauses }
 import ./refusal { Refusal }
 import ./seating { meet_peer }
 import ./session { Session }
@@ -74,7 +75,7 @@ fn relay(edit connection: listener.Connection, place: Place) {
 
   loop {
     (payloads, next) = Board.collect(place, session_time(place))
-    Inlets.expect_connection(place, none)
+    Pauses.note_activity(place, :writing)
     has_sent = not payloads.is_empty()
     send_payloads(edit connection, place, payloads)
     if has_sent { give_way() }

@@ -2,6 +2,8 @@
 import tasks
 import server/listener
 import ./inlet { Inlets }
+import ./pauses { Pauses }
+import ./session { peer_of }
 import ./switchboard { Board, Place }
 
 const check_interval = 100ms
@@ -10,19 +12,16 @@ const check_interval = 100ms
 // callers that stop reading could leave cells overdue, which would pass for a stall of the relay.
 pub fn keep_time() {
   claim never uses Board.stop except [prepare]
-  claim before Inlets.make_up_for_pause(_, now) {
-    last Clock.monotonic() returned time and now == time
-  }
+  claim before Inlets.pass_on(_, now) { last Clock.monotonic() returned time and now == time }
 
   loop {
-    back_by = Clock.monotonic() + check_interval * 2
-    Inlets.expect_check(back_by)
+    Pauses.note_next_check(Clock.monotonic() + check_interval)
     if tasks.sleep(check_interval) is not :woke { return }
     now = Clock.monotonic()
     for place in Inlets.places() { prepare(place, now) }
 
     // If the relay itself was held up, the callers have had no chance to take their cells.
-    Board.keep_time(now, checks_progress: now < back_by)
+    Board.keep_time(now, checks_progress: not Pauses.has_held_up_check(now))
   }
 }
 
@@ -33,14 +32,26 @@ pub fn prepare(place: Place, now: MonotonicTime) {
 
   if not Board.is_paired(place) { return }
   if listener.is_stopping() { Board.stop(place) }
-  Inlets.make_up_for_pause(place, now)
+  if Board.has_idle_time() { take_frames_after_pause(place, now) }
+}
+
+// If the relay has been paused, takes frames that came meanwhile from both of a session's callers,
+// so that its overdue checkpoints don't find it idle.
+fn take_frames_after_pause(place: Place, now: MonotonicTime) {
+  claim before Inlets.pass_on(_, time) { time == now }
+
+  both = [place, Place { ..place, side: peer_of(place.side) }]
+  if not Pauses.has_held_up_session(both, now) { return }
+  for sender in both {
+    if Inlets.is_open(sender) and Board.may_send(sender) and Inlets.read_frame(sender) {
+      Inlets.pass_on(sender, now)
+    }
+  }
 }
 
 // Returns the real time, with the session prepared for it.
 pub fn session_time(place: Place) -> MonotonicTime {
-  claim before Inlets.make_up_for_pause(_, now) {
-    last Clock.monotonic() returned time and now == time
-  }
+  claim before Inlets.pass_on(_, now) { last Clock.monotonic() returned time and now == time }
 
   now = Clock.monotonic()
   prepare(place, now)
