@@ -1,47 +1,61 @@
-// Fits a caller's input into the time between its cells, so that no cell is late for it.
+// Fits a caller's input into the time between its cells, so that no cell is late for it. Input is
+// handled in short steps, and a margin before each cell is kept clear of them.
 import net
 import tasks
 import server/listener
 import ./inlet { Inlets }
 import ./pauses { Pauses }
 import ./switchboard { Board, Place }
-import ./timekeeper { session_time }
+import ./timekeeper { handle_shutdown_or_pause }
 
-// No step of input begins this soon before a cell, so that even the longest can't delay it.
-const quiet_time = 3ms
+// Even the longest step fits in this.
+const cell_margin = 3ms
 
-// Takes a step of input, if there is any before the quiet time. A fast pace is all quiet time, so
-// it has just one step after each cell.
+fn time_until_margin(due: MonotonicTime) -> Duration { due - cell_margin - Clock.monotonic() }
+
+// Takes a step of input if there is any, and returns when it's time for another or for the cell.
 pub fn listen(socket: net.ConnId, place: Place, due: MonotonicTime) {
   Pauses.note_activity(place, :taking_input(due))
-  quiet_from = due - quiet_time
+  take_step(socket, place, due)
+  wait_for_next_turn(place, due)
+}
+
+// Input that's at hand is always taken, and only a wait for more is cut off by the margin. So a
+// pace that's no longer than the margin still has one step after each cell.
+fn take_step(socket: net.ConnId, place: Place, due: MonotonicTime) {
   if not Inlets.has_frame(place) {
-    is_fast = Clock.monotonic() >= quiet_from
-    wait_for_input(socket, place, quiet_from)
-    if not is_fast and Clock.monotonic() >= quiet_from { return sit_out_quiet_time(place, due) }
+    patience = patience_with(socket, place)
+    spare = time_until_margin(due)
+    if spare > 0s {
+      _ = tasks.limit_waits(min(spare, patience), () => Net.wait_for_any([socket], []))
+      if time_until_margin(due) <= 0s { return }
+    }
+
     if Inlets.read(place) is :closed { fail listener.EndReason.closed }
   }
 
   if Inlets.has_frame(place) { accept_frames(place) }
-  sit_out_quiet_time(place, due)
 }
 
-fn wait_for_input(socket: net.ConnId, place: Place, deadline: MonotonicTime) {
-  now = Clock.monotonic()
-  patience = Inlets.patience(place, now)
+// Returns how much longer the caller may be silent, and fails if it has been silent for too long.
+fn patience_with(socket: net.ConnId, place: Place) -> Duration {
+  patience = Inlets.patience(place, Clock.monotonic())
   if patience <= 0s and Net.peek(socket) is :quiet { fail listener.EndReason.idle }
-  _ = tasks.limit_waits(min(deadline - now, patience), () => Net.wait_for_any([socket], []))
+  patience
 }
 
 // Lets the peer take a step too, and then waits for the cell if there's no time for another.
-fn sit_out_quiet_time(place: Place, due: MonotonicTime) {
+fn wait_for_next_turn(place: Place, due: MonotonicTime) {
   give_way()
-  if Clock.monotonic() < due - quiet_time { return }
-
-  // A pause that has only just ended may have left a frame unread. Nothing is waiting in a session
-  // that's about to idle, so there is time for this.
-  if Board.is_about_to_idle(place) and Inlets.read_frame(place) { accept_frames(place) }
+  if time_until_margin(due) > 0s { return }
+  take_frames_before_idle(place)
   sleep_until(place, due)
+}
+
+// A pause that has only just ended may have left a frame unread. Nothing is waiting in a session
+// that's about to idle, so this step fits even though the margin has begun.
+fn take_frames_before_idle(place: Place) {
+  if Board.is_about_to_idle(place) and Inlets.read_frame(place) { accept_frames(place) }
 }
 
 // Other waits can run a millisecond over, but a Timer's are precise.
@@ -57,7 +71,9 @@ fn accept_frames(place: Place) {
   // They're stamped with the real time.
   claim before Inlets.pass_on(_, now) { last Clock.monotonic() returned time and now == time }
 
-  Inlets.pass_on(place, session_time(place))
+  now = Clock.monotonic()
+  handle_shutdown_or_pause(place, now)
+  Inlets.pass_on(place, now)
 }
 
 // Passes on what arrived before the connection broke, in the same steps as any other input.
@@ -67,7 +83,7 @@ pub fn accept_last_frames(place: Place) {
     accept_frames(place)
     due = Board.next_due(place)
     Pauses.note_activity(place, :taking_input(due))
-    sit_out_quiet_time(place, due) catch _ { return }
+    wait_for_next_turn(place, due) catch _ { return }
     give_way()
   }
 }

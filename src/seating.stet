@@ -8,7 +8,7 @@ import ./inlet { Inlets }
 import ./pauses { Pauses }
 import ./refusal { Refusal }
 import ./switchboard { Board, Place, paired, place_of }
-import ./timekeeper { session_time }
+import ./timekeeper { handle_shutdown_or_pause }
 
 const max_greeting_size = 1024
 const peer_timeout = 60s
@@ -73,8 +73,10 @@ fn join(place: Place) {
 
 fn leave(place: Place) {
   claim before Board.leave(_, now) { last Clock.monotonic() returned time and now == time }
+  claim before Inlets.pass_on(_, now) { last Clock.monotonic() returned time and now == time }
 
-  now = session_time(place)
+  now = Clock.monotonic()
+  handle_shutdown_or_pause(place, now)
   Inlets.close(place)
   Pauses.forget(place)
   report = Board.leave(place, now) else return

@@ -12,13 +12,16 @@ import ./seating { meet_peer }
 import ./session { Session }
 import ./switchboard { Board, Place, place_of }
 import ./terms { Terms }
-import ./timekeeper { prepare, session_time }
+import ./timekeeper { handle_shutdown_or_pause }
 
 pub fn options(terms: Terms) -> listener.Options {
   listener.Options {
     shutdown_timeout: terms.slowest() + 4s,  // A session's report has to wait for its cell.
     files_per_connection: 0,
-    memory_per_connection: 20 << 20,  // A full backlog of empty messages was measured at 16 MB.
+
+    // A full backlog of empty messages was measured at 16 MB. The listener gives connections only
+    // half of the memory limit, so the relay takes one caller for each 40 MB of that.
+    memory_per_connection: 20 << 20,
     limits: tasks.Limits { cpu: :per_slice(10s), memory: 64 << 20 },
   }
 }
@@ -47,7 +50,7 @@ pub fn handle_connection(edit connection: listener.Connection, tokens: config.To
 
   // Nothing that a caller does can pass for a shutdown, which would end a session between
   // checkpoints.
-  claim never uses Board.stop except [prepare]
+  claim never uses Board.stop except [handle_shutdown_or_pause]
 
   // Nor can it cause a check, which could count against its peer.
   claim never uses Session.check_progress
@@ -73,8 +76,13 @@ fn relay(edit connection: listener.Connection, place: Place) {
       or (last Board.collect returned due and due.1 is :report(report) and sent == report.cell())
   }
 
+  // Frames are stamped with the real time too.
+  claim before Inlets.pass_on(_, now) { last Clock.monotonic() returned time and now == time }
+
   loop {
-    (payloads, next) = Board.collect(place, session_time(place))
+    now = Clock.monotonic()
+    handle_shutdown_or_pause(place, now)
+    (payloads, next) = Board.collect(place, now)
     Pauses.note_activity(place, :writing)
     has_sent = not payloads.is_empty()
     send_payloads(edit connection, place, payloads)

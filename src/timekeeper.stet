@@ -11,23 +11,24 @@ const check_interval = 100ms
 // Keeps each session up to date even while all its connections are waiting to write. Otherwise
 // callers that stop reading could leave cells overdue, which would pass for a stall of the relay.
 pub fn keep_time() {
-  claim never uses Board.stop except [prepare]
+  claim never uses Board.stop except [handle_shutdown_or_pause]
   claim before Inlets.pass_on(_, now) { last Clock.monotonic() returned time and now == time }
 
   loop {
     Pauses.note_next_check(Clock.monotonic() + check_interval)
     if tasks.sleep(check_interval) is not :woke { return }
     now = Clock.monotonic()
-    for place in Inlets.places() { prepare(place, now) }
+    for place in Inlets.places() { handle_shutdown_or_pause(place, now) }
 
     // If the relay itself was held up, the callers have had no chance to take their cells.
     Board.keep_time(now, checks_progress: not Pauses.has_held_up_check(now))
   }
 }
 
-// Tells a session of a shutdown or a pause. This has to come before its cells are cut up to `now`,
-// with no wait between. The clock is read first, so a later pause can't have held any of those up.
-pub fn prepare(place: Place, now: MonotonicTime) {
+// Stops the session if the relay is shutting down, and takes its callers' frames if the relay has
+// been paused. This has to come before its cells are cut up to `now`, with no wait between. Read
+// the clock first, so that a later pause can't have held any of those up.
+pub fn handle_shutdown_or_pause(place: Place, now: MonotonicTime) {
   claim before Board.stop(stopped) { stopped == place and listener.is_stopping() returned true }
 
   if not Board.is_paired(place) { return }
@@ -47,13 +48,4 @@ fn take_frames_after_pause(place: Place, now: MonotonicTime) {
       Inlets.pass_on(sender, now)
     }
   }
-}
-
-// Returns the real time, with the session prepared for it.
-pub fn session_time(place: Place) -> MonotonicTime {
-  claim before Inlets.pass_on(_, now) { last Clock.monotonic() returned time and now == time }
-
-  now = Clock.monotonic()
-  prepare(place, now)
-  now
 }
