@@ -1,7 +1,6 @@
 // These tests run the real main on a simulated network and clock.
 import json
 import net
-import sim
 import tasks
 import server/scenarios {
   checkpoint, close, main_host, run_command, send_sigterm, wait, write_bytes, write_bytes_until,
@@ -10,14 +9,9 @@ import /share/cell { Cell }
 import /share/frame { Frame }
 import ./refusal { Refusal }
 import ./report { Ending, Report }
+import ./scenes/helpers { fixed_pace, short_interval, tokens, two_choices, with_relay }
 
 with scenarios
-
-const tokens = "TOKENS=ann:ann-0123456789abcdef,bob:bob-0123456789abcdef,cy:cy-0123456789abcdef"
-
-fn with_server(scenario: fn()) {
-  scenarios.run(main, settings: ["--listen", "127.0.0.1:8090", tokens], scenario)
-}
 
 fn greeting(name: Str, peer: Str) -> Text { "call {peer} {name}-0123456789abcdef\n" }
 
@@ -32,7 +26,7 @@ fn refusal_of(line: [u8]) -> Text {
 }
 
 test "a caller needs a token, and has to name another caller" {
-  with_server(() => {
+  with_relay(timing: :loose, () => {
     expect refusal_of("hello\n") == "bad greeting"
     expect refusal_of("call bob {"x".repeat(2000)}\n") == "bad greeting"
     expect refusal_of(concat(["call bob ", [255], "\n"])) == "bad greeting"
@@ -69,7 +63,7 @@ fn report_in(cells: [Cell]) -> Report {
 }
 
 test "paired callers get each other's messages, and then a report" {
-  with_server(() => {
+  with_relay(timing: :loose, () => {
     since = checkpoint()
     from_ann = message("hello") + message("") + message("x".repeat(3000)) + end
     from_bob = message([0, 0, 255]) + end
@@ -96,7 +90,7 @@ test "paired callers get each other's messages, and then a report" {
 }
 
 test "a caller is paired only with the one that it named, and only if that one names it" {
-  with_server(() => {
+  with_relay(timing: :loose, () => {
     say("ann", concat([greeting("ann", "bob"), message("for bob")]))
     say("bob", greeting("bob", "cy"))
     expect refusal_of(greeting("cy", "ann")) == "peer absent"
@@ -107,7 +101,7 @@ test "a caller is paired only with the one that it named, and only if that one n
 
 test "a caller waits a minute for its peer" {
   is_late = each(false, true)
-  with_server(() => {
+  with_relay(timing: :loose, () => {
     say("ann", concat([greeting("ann", "bob"), end]))
     wait(if is_late { 61s } else { 59s })
     say("bob", concat([greeting("bob", "ann"), end]))
@@ -121,7 +115,7 @@ test "a caller waits a minute for its peer" {
 }
 
 test "a pair has one session at a time, and can have another afterward" {
-  with_server(() => {
+  with_relay(timing: :loose, () => {
     for _ in 0..2 {
       say("ann", concat([greeting("ann", "bob"), end]))
       expect refusal_of(greeting("ann", "bob")) == "busy"
@@ -136,7 +130,7 @@ test "a pair has one session at a time, and can have another afterward" {
 }
 
 test "a caller that gives up waiting frees its place, and its messages are forgotten" {
-  with_server(() => {
+  with_relay(timing: :loose, () => {
     say("ann", concat([greeting("ann", "bob"), message("stale")]))
     close("ann")
     wait(10ms)
@@ -152,7 +146,7 @@ test "with anything under 1 MiB sent, a caller that gives up waiting has left" (
   each_frame = message("x".repeat(words.size))
   total = ((1 << 20) - 1 - Int(words.short_by)) >> (words.halvings % 6)
   stream = copy each_frame.repeat(total / each_frame.size + 1)[..total]
-  with_options("--budget 8 --refill 1h", () => {
+  with_relay("{short_interval} --budget 8 --refill 1h", () => {
     ann = connect("ann", "bob")
     wait(10ms * words.pause)
     expect tasks.limit_waits(1s, () => Net.write(ann, stream)) is :sent
@@ -169,7 +163,7 @@ test "with anything under 1 MiB sent, a caller that gives up waiting has left" (
 }
 
 test "a caller's wait for its peer doesn't count as silence in the middle of a message" {
-  with_options("", () => {
+  with_relay(short_interval, () => {
     ann = connect("ann", "bob")
     ann.add(message("hello")[..6])
     wait(59s)
@@ -193,8 +187,7 @@ test "callers that all arrive at once each hear from their own peer" {
     ("bob", "cy"),
     ("cy", "bob"),
   ]
-  flags: [Str] = ["--listen", "127.0.0.1:8090", "--interval", "2s", tokens]
-  scenarios.run(main, settings: flags, () => {
+  with_relay("--interval 2s", timing: :loose, () => {
     heard = simulate(only: [], () => tasks.map(calls, ((name, peer)) => {
       bytes = concat([greeting(name, peer), message("{name} to {peer}"), end])
       without_filler(finish("{name}-{peer}", bytes))
@@ -205,8 +198,7 @@ test "callers that all arrive at once each hear from their own peer" {
 }
 
 test "of two callers that race for one place, one gets the session and the other is refused" {
-  flags: [Str] = ["--listen", "127.0.0.1:8090", "--interval", "2s", tokens]
-  scenarios.run(main, settings: flags, () => {
+  with_relay("--interval 2s", timing: :loose, () => {
     say("bob", concat([greeting("bob", "ann"), end]))
     heard = simulate(only: [], () => tasks.map_index(2, i => {
       finish("ann-{i}", concat([greeting("ann", "bob"), message("from {i}"), end]))
@@ -240,14 +232,6 @@ test "terms that make no sense are refused at the start" {
 }
 
 // Timing
-
-// The menu is out of order and has a repeat, which main has to sort out.
-fn with_quick_server(scenario: fn()) {
-  sim.set_max_delay(0ms)
-  flags =
-    "--listen 127.0.0.1:8090 --pace 100ms --pace 20ms --pace 100ms --interval 1s --allowance 2"
-  scenarios.run(main, settings: flags.words().list() + [tokens], scenario)
-}
 
 // What reached a caller. An observer of its link sees only the times.
 data Watched { times: List<Moment> = [], cells: List<Cell> = [] }
@@ -310,7 +294,7 @@ test "between checkpoints, nothing that the peer does shows in the timing" {
     ([], 300ms, :caller_left),
   ]
   (pieces, stay, ending) = acts[each(0..acts.size)]
-  with_quick_server(() => {
+  with_relay(two_choices, () => {
     (bob, _) = tasks.all(() => watch_bob(end), () => act_as_ann(pieces, stay))
     expect bob.has_gaps(List.filled(9, 100ms))
     expect report_in(bob.cells).ending == ending
@@ -325,7 +309,7 @@ test "nor does anything that the caller itself sends" {
     [[], [], [], [], [1, 0, 0, 0, 7]],
   ]
   pieces = acts[each(0..acts.size)]
-  with_quick_server(() => {
+  with_relay(two_choices, () => {
     say("ann", concat([greeting("ann", "bob"), end]))
     socket = net.connect("127.0.0.1", 8090)
     socket.add(greeting("bob", "ann"))
@@ -360,7 +344,7 @@ fn connect_pair() -> List<net.Conn> {
 }
 
 test "a caller's input isn't handled while its peer's cell is due" {
-  with_quick_server(() => {
+  with_relay(two_choices, () => {
     sockets = connect_pair()
     wait(299ms)
     for socket in sockets { socket.add(message("hi")) }
@@ -372,9 +356,7 @@ test "a caller's input isn't handled while its peer's cell is due" {
 data Send { pause: u8, is_bob: Bool, size: u8 }
 
 test "whenever callers send, both of a beat's cells go before any input" (sends: [Send; 12]) {
-  sim.set_max_delay(0ms)
-  flags = "--listen 127.0.0.1:8090 --pace {each(3ms, 5ms)}"
-  scenarios.run(main, settings: flags.words().list() + [tokens], () => {
+  with_relay("--pace {each(3ms, 5ms)}", () => {
     sockets = connect_pair()
     for send in sends {
       wait(40us * send.pause)
@@ -390,7 +372,7 @@ test "whenever callers send, both of a beat's cells go before any input" (sends:
 test "a steady sender fills every cell, at any pace and with messages of any size" {
   set_time_limit(120s)
   (pace, size) = (each(1ms, 3ms, 5ms), each(0, 100, 5000))
-  with_one_pace(pace, () => {
+  with_relay(fixed_pace(pace), () => {
     sockets = connect_pair()
     sockets[1].add(end)
     stream = message("x".repeat(size)).repeat(150_000 / (4 + size)) + end
@@ -403,7 +385,7 @@ test "a steady sender fills every cell, at any pace and with messages of any siz
 }
 
 test "a backlog changes the pace at a checkpoint, but not once the allowance is spent" {
-  with_quick_server(() => {
+  with_relay(two_choices, () => {
     burst = message("x".repeat(30_000))
     say("ann", concat([greeting("ann", "bob"), burst]))
     (bob, _) = tasks.all(
@@ -427,7 +409,7 @@ test "a backlog changes the pace at a checkpoint, but not once the allowance is 
 test "by default, the paces are 200, 50, 20 and 5 ms, and there are eight choices" {
   // Fifty cells leave before the first checkpoint, and what's left picks the pace.
   (size, cells) = each((60_000, 50), (150_000, 200), (400_000, 500), (600_000, 2000))
-  with_server(() => {
+  with_relay(timing: :loose, () => {
     from_ann = concat([greeting("ann", "bob"), message("x".repeat(size)), end])
     (_, bob) = tasks.all(() => finish("ann", from_ann), () => watch_bob(end))
     report = report_in(bob.cells)
@@ -437,7 +419,7 @@ test "by default, the paces are 200, 50, 20 and 5 ms, and there are eight choice
 }
 
 test "another pair's backlog, choices and ending don't show in the timing or the report" {
-  with_quick_server(() => {
+  with_relay(two_choices, () => {
     say("ann", concat([greeting("ann", "bob"), end]))
     (bob, _) = tasks.all(
       () => watch_bob(message("x".repeat(18_000)) + end),
@@ -457,7 +439,7 @@ test "another pair's backlog, choices and ending don't show in the timing or the
 }
 
 test "the reported delay is the one that the callers saw" {
-  with_quick_server(() => {
+  with_relay(two_choices, () => {
     (bob, sent) = tasks.all(
       () => watch_bob(end),
       () => {
@@ -502,7 +484,7 @@ fn read_cells(socket: net.Conn) -> List<Cell> {
 }
 
 test "a shutdown puts the report in the next cell, and turns away a caller that's waiting" {
-  with_quick_server(() => {
+  with_relay(two_choices, () => {
     since = checkpoint()
     say("cy", greeting("cy", "ann"))
     say("ann", concat([greeting("ann", "bob"), message("hi"), message("x".repeat(9000))]))
@@ -525,9 +507,7 @@ test "a shutdown puts the report in the next cell, and turns away a caller that'
 }
 
 test "a shutdown waits for the next cell, however slow the pace" {
-  flags = "--listen 127.0.0.1:8090 --pace 1m --interval 10m"
-  sim.set_max_delay(0ms)
-  scenarios.run(main, settings: flags.words().list() + [tokens], () => {
+  with_relay("--pace 1m --interval 10m", () => {
     say("ann", greeting("ann", "bob"))
     (bob, _) = tasks.all(
       () => watch_bob([]),
@@ -543,7 +523,7 @@ test "a shutdown waits for the next cell, however slow the pace" {
 test "nothing is carried after a caller has finished, or has begun too large a message" {
   too_large: List<u8> = [0, 16, 0, 1]
   (last, ending) = each((end, Ending.finished), (too_large, Ending.message_too_large))
-  with_quick_server(() => {
+  with_relay(two_choices, () => {
     say("ann", concat([greeting("ann", "bob"), message("hi"), last, message("no"), too_large]))
     (bob, ann) = tasks.all(
       () => watch_bob(end),
@@ -561,7 +541,7 @@ test "nothing is carried after a caller has finished, or has begun too large a m
 
 test "a caller may close its sending side once it has finished, but not before" {
   has_finished = each(false, true)
-  with_quick_server(() => {
+  with_relay(two_choices, () => {
     stream = message("hi") + if has_finished { end } else { [] }
     (bob, ann) = tasks.all(
       () => watch_bob(end),
@@ -585,8 +565,7 @@ test "a caller may close its sending side once it has finished, but not before" 
 test "a caller that pauses gets its cells in order, and is dropped only if it's 4,096 behind" {
   set_time_limit(120s)
   (pause, is_dropped) = each((4s, false), (5s, true))
-  flags = "--listen 127.0.0.1:8090 --pace 1ms --interval 6s"
-  scenarios.run(main, settings: flags.words().list() + [tokens], () => {
+  with_relay("--pace 1ms --interval 6s", timing: :loose, () => {
     stream = message(List.filled_by(200_000, i => u8(i % 251))) + end
     (ann, bob) = tasks.all(
       () => finish("ann", concat([greeting("ann", "bob"), stream])),
@@ -605,7 +584,7 @@ test "a caller that pauses gets its cells in order, and is dropped only if it's 
 }
 
 test "a caller that stops reading doesn't disturb its peer's cells, and is dropped in the end" {
-  with_quick_server(() => {
+  with_relay(two_choices, () => {
     say("ann", greeting("ann", "bob"))
     bob = watch_bob(end)
     expect bob.has_gaps(List.filled(bob.cells.size - 1, 100ms))
@@ -616,7 +595,7 @@ test "a caller that stops reading doesn't disturb its peer's cells, and is dropp
 }
 
 test "a message that was never written to a stalled caller is reported as undelivered" {
-  with_quick_server(() => {
+  with_relay(two_choices, () => {
     say("ann", concat([greeting("ann", "bob"), end]))
     socket = net.connect("127.0.0.1", 8090)
     socket.add(greeting("bob", "ann"))
@@ -648,7 +627,7 @@ test "however a caller's stall ends, the messages reported are the ones that wer
   start = each(1s, 6s, 6350ms, 8s)  // Ann's link is full after 64 cells, at 6.4 s.
   size = each(0, 1017, 1500)
   stream = message("x".repeat(size)).repeat(6) + end
-  with_quick_server(() => {
+  with_relay(two_choices, () => {
     since = checkpoint()
     ann = net.connect("127.0.0.1", 8090)
     ann.add(concat([greeting("ann", "bob"), end]))
@@ -679,7 +658,7 @@ test "however a caller's stall ends, the messages reported are the ones that wer
 
 test "a sender that fills its backlog loses nothing" {
   set_time_limit(120s)
-  with_quick_server(() => {
+  with_relay(two_choices, () => {
     stream = concat([message("a".repeat(1 << 20)), message("b".repeat(300_000)), message("c"), end])
     (_, bob) = tasks.all(
       () => {
@@ -695,7 +674,7 @@ test "a sender that fills its backlog loses nothing" {
 }
 
 test "the relay stops reading from a sender whose backlog is full" {
-  with_quick_server(() => {
+  with_relay(two_choices, () => {
     (bob, _, _) = tasks.all(
       () => watch_bob([]),
       () => {
@@ -715,7 +694,7 @@ test "the relay stops reading from a sender whose backlog is full" {
 }
 
 test "a session that both callers abandon is still reported, and frees the pair" {
-  with_quick_server(() => {
+  with_relay(two_choices, () => {
     since = checkpoint()
     say("ann", greeting("ann", "bob"))
     say("bob", greeting("bob", "ann"))
@@ -729,8 +708,7 @@ test "a session that both callers abandon is still reported, and frees the pair"
 
 test "a sender that's held back for minutes in the middle of a message isn't taken for silent" {
   set_time_limit(120s)
-  flags: [Str] = ["--listen", "127.0.0.1:8090", "--allowance", "0", tokens]
-  scenarios.run(main, settings: flags, () => {
+  with_relay("--allowance 0", timing: :loose, () => {
     largest = message("x".repeat(1 << 20))
     stream = concat([largest[..], message("y".repeat(900_000)), largest, end])
     (_, bob) = tasks.all(
@@ -753,7 +731,7 @@ test "a sender that's held back for minutes in the middle of a message isn't tak
 
 test "a caller may be silent for long, but not in the middle of a message" {
   is_midway = each(false, true)
-  with_server(() => {
+  with_relay(timing: :loose, () => {
     (_, bob) = tasks.all(
       () => {
         socket = net.connect("127.0.0.1", 8090)
@@ -783,12 +761,6 @@ test "a caller may be silent for long, but not in the middle of a message" {
 
 // Pauses of the relay
 
-fn with_one_pace(pace: Duration, scenario: fn()) {
-  sim.set_max_delay(0ms)
-  flags = "--listen 127.0.0.1:8090 --pace {pace} --interval 1s --allowance 0"
-  scenarios.run(main, settings: flags.words().list() + [tokens], scenario)
-}
-
 // Reads the cells of both callers until their connections end, while `meanwhile` acts.
 fn read_both(sockets: [net.Conn], meanwhile: concurrent fn()) -> [List<Cell>; 2] {
   (ann, bob, _) = tasks.all(() => read_cells(sockets[0]), () => read_cells(sockets[1]), meanwhile)
@@ -804,7 +776,7 @@ fn pause_after_cell_700(overdue: Int) {
 
 test "a long pause of the relay ends the session, and both callers are told why" {
   overdue = each(5000, 4097)
-  with_one_pace(1ms, () => {
+  with_relay(fixed_pace(1ms), () => {
     since = checkpoint()
     sockets = connect_pair()
     sockets[1].add(end)
@@ -827,7 +799,7 @@ test "a long pause of the relay ends the session, and both callers are told why"
 }
 
 test "a session goes on after a pause that leaves just 4,096 cells overdue" {
-  with_one_pace(1ms, () => {
+  with_relay(fixed_pace(1ms), () => {
     sockets = connect_pair()
     sockets[1].add(end)
     heard = read_both(sockets, () => {
@@ -843,7 +815,7 @@ test "a session goes on after a pause that leaves just 4,096 cells overdue" {
 }
 
 test "a session that was ready to end keeps its ending through a pause" {
-  with_one_pace(1ms, () => {
+  with_relay(fixed_pace(1ms), () => {
     sockets = connect_pair()
     for socket in sockets { socket.add(message("hi") + end) }
     heard = read_both(sockets, () => pause_after_cell_700(overdue: 5000))
@@ -856,7 +828,7 @@ test "a session that was ready to end keeps its ending through a pause" {
 test "callers that both stop reading can't pass for a stall of the relay" {
   // Their links hold 64 cells, and the relay is writing one more.
   (silence, is_dropped) = each((4150ms, false), (4170ms, true), (10s, true))
-  with_one_pace(1ms, () => {
+  with_relay(fixed_pace(1ms), () => {
     since = checkpoint()
     sockets = connect_pair()
     sockets[1].add(end)
@@ -874,7 +846,7 @@ test "callers that both stop reading can't pass for a stall of the relay" {
 test "a caller that wasn't reading before a pause is still dropped, and its peer is not" {
   // Bob is dropped at about cell 4,160, and the next checkpoint is at 5,000.
   (start, ending, cells) = each((700ms, Ending.relay_stalled, 4797), (2s, Ending.caller_left, 5000))
-  with_one_pace(1ms, () => {
+  with_relay(fixed_pace(1ms), () => {
     sockets = connect_pair()
     sockets[1].add(end)
     (ann, bob) = tasks.all(
@@ -893,7 +865,7 @@ test "a caller that wasn't reading before a pause is still dropped, and its peer
 
 test "a pause that ends the session isn't taken for silence in the middle of a message" {
   start = 100ms + 1ms * each(0..5)
-  with_one_pace(5ms, () => {
+  with_relay(fixed_pace(5ms), () => {
     sockets = connect_pair()
     sockets[0].add(message("hello")[..6])
     heard = read_both(sockets, () => {
@@ -922,7 +894,7 @@ test "however the relay pauses, a caller that keeps reading gets every cell and 
   // Ann sends this much before the relay pauses, and the rest while it's paused.
   (stream, split) =
     each((message("hi"), 0), (message("hi"), 5), (message("x".repeat(300_000)), 200_000))
-  with_one_pace(pace, () => {
+  with_relay(fixed_pace(pace), () => {
     since = checkpoint()
     sockets = connect_pair()
     sockets[0].add(stream[..split])
@@ -957,7 +929,7 @@ test "however the relay pauses, a caller that keeps reading gets every cell and 
 
 test "a caller that never reads is dropped, even if the relay is late for every check" {
   set_time_limit(120s)
-  with_one_pace(1ms, () => {
+  with_relay(fixed_pace(1ms), () => {
     sockets = connect_pair()
     sockets[1].add(end)
     (ann, _) = tasks.all(
@@ -981,7 +953,7 @@ test "a caller that never reads is dropped, even if the relay is late for every 
 test "the report says how long a large transfer was held back" {
   set_time_limit(120s)
   (count, least, most) = each((4000, 2500, 3100), (500, 0, 0))
-  with_one_pace(1ms, () => {
+  with_relay(fixed_pace(1ms), () => {
     since = checkpoint()
     sockets = connect_pair()
     sockets[1].add(end)
@@ -1002,7 +974,7 @@ type HoldEnd = sender_leaves | shutdown | stall
 test "a hold stops when its sender leaves, or the session ends" {
   set_time_limit(120s)
   hold_end = each(HoldEnd.all)
-  with_one_pace(1ms, () => {
+  with_relay(fixed_pace(1ms), () => {
     sockets = connect_pair()
     sockets[1].add(end)
 
@@ -1029,12 +1001,6 @@ test "a hold stops when its sender leaves, or the session ends" {
 }
 
 // Budgets
-
-fn with_options(options: Str, scenario: fn()) {
-  sim.set_max_delay(0ms)
-  flags = "--listen 127.0.0.1:8090 --pace 5ms --pace 20ms --interval 200ms {options}"
-  scenarios.run(main, settings: flags.words().list() + [tokens], scenario)
-}
 
 fn connect(name: Str, peer: Str) -> net.Conn {
   socket = net.connect("127.0.0.1", 8090)
@@ -1081,7 +1047,7 @@ fn figures_in(heard: [List<Cell>; 2]) -> (Ending, List<Int>) {
 }
 
 test "a pair's sessions share one balance until it's spent, and another pair has its own" {
-  with_options("--budget 20 --refill 1h", () => {
+  with_relay("{short_interval} --budget 20 --refill 1h", () => {
     since = checkpoint()
     for i, figures in [[1000, 4, 7, 7, 13], [1000, 4, 7, 14, 6], [1000, 2, 5, 19, 1]] {
       heard = converse(900ms, end, peer_is_first: i == 1)
@@ -1114,7 +1080,7 @@ test "a pair's sessions share one balance until it's spent, and another pair has
 }
 
 test "waiting costs nothing, and one bit is enough for a short session" {
-  with_options("--budget 1 --refill 1h", () => {
+  with_relay("{short_interval} --budget 1 --refill 1h", () => {
     say("ann", greeting("ann", "bob"))
     wait(1s)
     close("ann")
@@ -1126,7 +1092,7 @@ test "waiting costs nothing, and one bit is enough for a short session" {
 }
 
 test "bits come back during a session, and a checkpoint goes by when its cell was due" {
-  with_options("--budget 4 --refill 1s", () => {
+  with_relay("{short_interval} --budget 4 --refill 1s", () => {
     stream = message("x".repeat(30_000)) + end
     heard = converse(3910ms, stream)
     expect figures_in(heard) == (:finished, [4200, 2, 7, 7, 1])
@@ -1148,20 +1114,20 @@ test "bits come back during a session, and a checkpoint goes by when its cell wa
 test "with four paces, a choice costs two bits" {
   (bytes, ending, duration) =
     each((end, Ending.finished, 2000), (List<u8>(), Ending.budget_spent, 3000))
-  with_options("--pace 10ms --pace 15ms --budget 6 --refill 1h", () => {
+  with_relay("{short_interval} --pace 10ms --pace 15ms --budget 6 --refill 1h", () => {
     expect figures_in(converse(1900ms, bytes)) == (ending, [duration, 1, 6, 6, 0])
   })
 }
 
 test "a large budget doesn't stretch the allowance" {
-  with_options("--allowance 2 --budget 100 --refill 1h", () => {
+  with_relay("{short_interval} --allowance 2 --budget 100 --refill 1h", () => {
     heard = converse(910ms, message("x".repeat(30_000)) + end)
     expect figures_in(heard) == (:finished, [1600, 2, 6, 6, 94]) and heard[1].size == 1600 / 20
   })
 }
 
 test "a session that both callers abandon is paid for" {
-  with_options("--budget 20 --refill 1h", () => {
+  with_relay("{short_interval} --budget 20 --refill 1h", () => {
     since = checkpoint()
     sockets = connect_pair()
     wait(500ms)
@@ -1177,7 +1143,7 @@ test "a session that both callers abandon is paid for" {
 }
 
 test "by default a bit comes back each minute, and being refused doesn't put it off" {
-  with_options("--budget 1", () => {
+  with_relay("{short_interval} --budget 1", () => {
     expect figures_in(converse(0s, end)) == (:finished, [200, 0, 1, 1, 0])
     wait(59s)
     expect read_cells(connect("ann", "bob")) == [Refusal.budget_spent.cell()]
@@ -1187,7 +1153,7 @@ test "by default a bit comes back each minute, and being refused doesn't put it 
 }
 
 test "of the callers that race for a pair's last bit, only two get a session" {
-  with_options("--budget 1 --refill 24h", () => {
+  with_relay("{short_interval} --budget 1 --refill 24h", () => {
     heard = simulate(only: [], () => tasks.map_index(6, i => {
       (name, peer) = if i % 2 == 0 { ("ann", "bob") } else { ("bob", "ann") }
       wait(200ms * (i / 4))
@@ -1230,7 +1196,7 @@ fn outcome_of(heard: [List<Cell>; 2]) -> (Ending, Int, Int, Int) {
 }
 
 test "a session in which nothing is said ends as idle, and the pair can have another" {
-  with_options("--idle 600ms", () => {
+  with_relay("{short_interval} --idle 600ms", () => {
     for _ in 0..2 {
       since = checkpoint()
       ann = connect("ann", "bob")
@@ -1247,7 +1213,7 @@ test "a session in which nothing is said ends as idle, and the pair can have ano
 }
 
 test "a message from either caller restarts the quiet time, even an empty one" {
-  with_options("--idle 600ms", () => {
+  with_relay("{short_interval} --idle 600ms", () => {
     heard = follow(connect_pair(), [
       Cue { at: 390ms, side: 0, bytes: message("hi") },
       Cue { at: 790ms, side: 1, bytes: message("ok") },
@@ -1260,7 +1226,7 @@ test "a message from either caller restarts the quiet time, even an empty one" {
 }
 
 test "a session isn't quiet until a long message has all been carried" {
-  with_options("--allowance 0 --idle 200ms", () => {
+  with_relay("{short_interval} --allowance 0 --idle 200ms", () => {
     bytes = message("x".repeat(30_000))
     heard = follow(connect_pair(), [Cue { at: 0s, side: 0, bytes }])
     expect outcome_of(heard) == (:idle, 800, 0, 3) and without_filler(heard[1]) == bytes
@@ -1269,7 +1235,7 @@ test "a session isn't quiet until a long message has all been carried" {
 }
 
 test "finishing restarts the quiet time, and part of a message doesn't" {
-  with_options("--idle 600ms", () => {
+  with_relay("{short_interval} --idle 600ms", () => {
     heard = follow(connect_pair(), [
       Cue { at: 190ms, side: 1, bytes: end },
       Cue { at: 500ms, side: 0, bytes: message("x".repeat(100))[..14] },
@@ -1286,7 +1252,7 @@ test "callers that both finish aren't idle, and with no --idle they may take the
     ("--idle 24h", 2900ms, 3000),
     ("", 2900ms, 3000),
   )
-  with_options(options, () => {
+  with_relay("{short_interval} {options}", () => {
     heard = follow(connect_pair(), List.filled_by(2, side => Cue { at, side, bytes: end }))
     (ending, duration_ms, _, _) = outcome_of(heard)
     expect ending is :finished and duration_ms == duration
@@ -1294,7 +1260,7 @@ test "callers that both finish aren't idle, and with no --idle they may take the
 }
 
 test "a caller that hangs up on a quiet session has left" {
-  with_options("--idle 600ms", () => {
+  with_relay("{short_interval} --idle 600ms", () => {
     sockets = connect_pair()
     [ann, _] = read_both(sockets, () => {
       wait(500ms)
@@ -1307,21 +1273,21 @@ test "a caller that hangs up on a quiet session has left" {
 
 test "a session that is idle needs no bit to end, and one that isn't yet needs one to go on" {
   (idle, ending) = each((600ms, Ending.idle), (800ms, Ending.budget_spent))
-  with_options("--budget 2 --refill 1h --idle {idle}", () => {
+  with_relay("{short_interval} --budget 2 --refill 1h --idle {idle}", () => {
     expect figures_in(follow(connect_pair(), [])) == (ending, [600, 0, 2, 2, 0])
   })
 }
 
 test "between checkpoints, the time of the last message doesn't show in when a session ends" {
   at = each(105ms, 150ms, 210ms, 290ms)
-  with_options("--idle 500ms", () => {
+  with_relay("{short_interval} --idle 500ms", () => {
     heard = follow(connect_pair(), [Cue { at, side: 0, bytes: message("hi") }])
     expect outcome_of(heard) == (:idle, 800, 3, 6)
   })
 }
 
 test "an empty message now and then keeps a quiet session open" {
-  with_options("--idle 600ms", () => {
+  with_relay("{short_interval} --idle 600ms", () => {
     cues = List.filled_by(20, i => Cue { at: 300ms * (i + 1), side: 0, bytes: message("") })
     heard = follow(connect_pair(), [Cue { at: 0s, side: 1, bytes: end }] + cues)
     expect outcome_of(heard) == (:idle, 6800, 8, 14)
@@ -1332,7 +1298,7 @@ test "an empty message now and then keeps a quiet session open" {
 test "a caller that's behind keeps a session open only while a message waits for it" {
   // Bob's link is full after 64 cells, at 1.28 s, and he reads nothing until 5.1 s.
   (bytes, duration) = each((message("vital"), 5200), (List<u8>(), 2000))
-  with_options("--idle 2s", () => {
+  with_relay("{short_interval} --idle 2s", () => {
     sockets = connect_pair()
     (ann, bob) = tasks.all(
       () => read_cells(sockets[0]),
@@ -1351,7 +1317,7 @@ test "a caller that's behind keeps a session open only while a message waits for
 test "a pause of the relay counts as quiet time, unless it holds up a message" {
   // Ann's message comes just before the pause, or during it and so in the first cell after it.
   (at, duration) = each((105ms, 1200), (300ms, 1800))
-  with_options("--idle 600ms", () => {
+  with_relay("{short_interval} --idle 600ms", () => {
     sockets = connect_pair()
     (heard, _) = tasks.all(
       () => follow(sockets, [Cue { at, side: 0, bytes: message("hi") }]),
@@ -1380,7 +1346,7 @@ fn follow_through_pause(from: Duration, to: Duration, cues: [Cue]) -> [List<Cell
 }
 
 test "a pause of the relay doesn't end a talking session as idle" {
-  with_options("--idle 600ms", () => {
+  with_relay("{short_interval} --idle 600ms", () => {
     cues = List.filled_by(10, i => Cue { at: 250ms + 300ms * i, side: 0, bytes: message("hello") })
     heard = follow_through_pause(1s, 2s, cues)
     expect without_filler(heard[1]) == message("hello").repeat(10)
@@ -1391,7 +1357,7 @@ test "a pause of the relay doesn't end a talking session as idle" {
 
 test "a session is idle on time if nothing whole arrives during a pause" {
   bytes = each(List<u8>(), copy message("x".repeat(100))[..14], [1, 0, 0, 0])
-  with_options("--idle 600ms", () => {
+  with_relay("{short_interval} --idle 600ms", () => {
     heard = follow_through_pause(100ms, 1100ms, [Cue { at: 300ms, side: 0, bytes }])
     expect outcome_of(heard) == (:idle, 600, 2, 4)
   })
@@ -1399,7 +1365,7 @@ test "a session is idle on time if nothing whole arrives during a pause" {
 
 test "a message that arrives during a long pause leaves the session stalled, and not idle" {
   (bytes, ending) = each((message("hello"), Ending.relay_stalled), (List<u8>(), Ending.idle))
-  with_settings("--pace 1ms --interval 200ms --idle 1s", () => {
+  with_relay("--pace 1ms --interval 200ms --idle 1s", () => {
     heard = follow_through_pause(100ms, 5s, [Cue { at: 500ms, side: 0, bytes }])
     (ended, duration, _, _) = outcome_of(heard)
     expect ended == ending and (duration == 1000) == (ending is :idle)
@@ -1431,7 +1397,7 @@ test "whenever the relay pauses, every whole frame that reaches it meanwhile is 
   from = 590ms - 1ms * (pause.start % 580)
   to = if pause.is_long { 610ms + 10ms * pause.end } else { 596ms + 500us * (pause.end % 20) }
   cues = List.filled_by(2, side => Cue { at: from + 1ms, side, bytes: said[side].bytes() })
-  with_options("--idle 600ms", () => {
+  with_relay("{short_interval} --idle 600ms", () => {
     heard = follow_through_pause(from, to, cues)
     is_whole = said.map(each => each is :finishing | :whole(_) | :long)
     for side in 0..2 {
@@ -1449,7 +1415,7 @@ test "whenever the relay pauses, every whole frame that reaches it meanwhile is 
 test "that holds for callers that are behind, whose input is otherwise left unread" {
   // A link is full after 64 cells, at 1.28 s, and the idle time runs out at 2 s.
   (is_paused, bob_is_behind) = (each(true, false), each(false, true))
-  with_options("--idle 2s", () => {
+  with_relay("{short_interval} --idle 2s", () => {
     sockets = connect_pair()
     (_, bob, _) = tasks.all(
       () => {
@@ -1474,7 +1440,7 @@ test "that holds for callers that are behind, whose input is otherwise left unre
 }
 
 test "and for a caller that hangs up in the same pause" {
-  with_options("--idle 600ms", () => {
+  with_relay("{short_interval} --idle 600ms", () => {
     sockets = connect_pair()
     [_, bob] = read_both(sockets, () => {
       wait(110ms)
@@ -1490,7 +1456,7 @@ test "and for a caller that hangs up in the same pause" {
 
 test "and for one that was being held back when the pause began" {
   set_time_limit(120s)
-  with_settings("--pace 1ms --interval 200ms --idle 600ms", () => {
+  with_relay("--pace 1ms --interval 200ms --idle 600ms", () => {
     sockets = connect_pair()
     stream = message("x".repeat(1_000_000)).repeat(2)
     (_, bob) = tasks.all(
@@ -1512,12 +1478,6 @@ test "and for one that was being held back when the pause began" {
 
 // Shutdowns
 
-fn with_settings(options: Str, scenario: fn()) {
-  sim.set_max_delay(0ms)
-  flags = "--listen 127.0.0.1:8090 {options}"
-  scenarios.run(main, settings: flags.words().list() + [tokens], scenario)
-}
-
 // The ending and duration_ms in the log's one report.
 fn logged_outcome(lines: [Text]) -> (Text, Int) {
   [line] = lines.filter(each => each.contains("report for")) else panic("there isn't one report")
@@ -1529,7 +1489,7 @@ fn logged_outcome(lines: [Text]) -> (Text, Int) {
 
 test "a shutdown ends a session in which neither caller is reading" {
   (options, reads_again) = each(("", false), ("--interval 200ms --idle 4s", true))
-  with_settings("--pace 5ms {options}", () => {
+  with_relay("--pace 5ms {options}", () => {
     since = checkpoint()
     sockets = connect_pair()
     wait(3s)
@@ -1573,7 +1533,7 @@ test "whatever the callers do, a session's next cell after a shutdown is its rep
 ) {
   set_time_limit(120s)
   signal_at = 1995ms - 1ms * early  // The session would be idle at 2 s.
-  with_options("--idle 2s", () => {
+  with_relay("{short_interval} --idle 2s", () => {
     since = checkpoint()
     sockets = connect_pair()
     _ = tasks.all(
@@ -1596,7 +1556,7 @@ fn padded_greeting(size: Int) -> Text { greeting("ann", "bob").trim().pad_end(si
 
 test "a greeting may have any white space around its words, and up to 1,024 bytes" {
   line = each(copy " call\t bob   ann-0123456789abcdef \r\n", padded_greeting(1024))
-  with_options("", () => {
+  with_relay(short_interval, () => {
     expect refusal_of(padded_greeting(1025)) == "bad greeting"
     ann = net.connect("127.0.0.1", 8090)
     ann.add(concat([line, message("hi"), end]))
@@ -1607,7 +1567,7 @@ test "a greeting may have any white space around its words, and up to 1,024 byte
 }
 
 test "a caller that begins too large a message while it waits still has its session" {
-  with_options("", () => {
+  with_relay(short_interval, () => {
     ann = connect("ann", "bob")
     ann.add(message("hi") + [0, 16, 0, 1])
     wait(1s)
@@ -1625,7 +1585,7 @@ test "a caller that begins too large a message while it waits still has its sess
 
 test "when both callers are at fault, the ending is that of the one whose name sorts first" {
   (sender, ending) = each((0, Ending.message_too_large), (1, Ending.caller_left))
-  with_options("", () => {
+  with_relay(short_interval, () => {
     since = checkpoint()
     sockets = connect_pair()
     sockets[sender].add([0, 16, 0, 1])
@@ -1642,7 +1602,7 @@ test "when both callers are at fault, the ending is that of the one whose name s
 }
 
 test "a caller that closes its sending side before it's paired has left, even if it has finished" {
-  with_options("", () => {
+  with_relay(short_interval, () => {
     ann = connect("ann", "bob")
     ann.add(message("hi") + end)
     Net.shutdown(ann)
@@ -1662,7 +1622,7 @@ test "a caller that closes its sending side before it's paired has left, even if
 test "messages that cross the limits of a step of input all arrive, in order" {
   sizes = [1, 65_536, 65_537] + List.filled(1025, 0) + [1]
   stream = sizes.flat_map(size => message("x".repeat(size))) + end
-  with_options("", () => {
+  with_relay(short_interval, () => {
     ann = connect("ann", "bob")
     ann.add(stream)
     heard = follow([ann, connect("bob", "ann")], [Cue { at: 0s, side: 1, bytes: end }])
@@ -1674,7 +1634,7 @@ test "messages that cross the limits of a step of input all arrive, in order" {
 
 test "a pace that's repeated doesn't count toward the menu's eight" {
   paces = [1, 2, 3, 4, 5, 6, 7, 20, 20].map(ms => "--pace {ms}ms").join(" ")
-  with_settings("--interval 200ms {paces}", () => {
+  with_relay("--interval 200ms {paces}", () => {
     cues = [Cue { at: 0s, side: 1, bytes: end }, Cue { at: 300ms, side: 0, bytes: end }]
     expect outcome_of(follow(connect_pair(), cues)) == (:finished, 400, 1, 5)
   })

@@ -1,17 +1,14 @@
 // These tests run the real caller against the real relay, on a simulated network and clock.
 import shlex
-import sim
 import tasks
 import server/scenarios { CommandResult, host, main_host, run_command, start_command, wait }
-import /src/main as relay
+import /src/scenes/helpers { Timing, short_interval, with_relay }
 
 with scenarios
 
-const tokens = "TOKENS=ann:ann-0123456789abcdef,bob:bob-0123456789abcdef"
-
-fn with_relay(scenario: fn()) {
-  settings: [Str] = ["--listen", "127.0.0.1:8090", tokens]
-  scenarios.run(relay.main, settings: settings, other_programs: _ => main(), scenario)
+// Starts the relay, with `call` installed beside it.
+fn with_call(options: Str = "", timing: Timing = :loose, scene: fn()) {
+  with_relay(options, timing, other_programs: _ => main(), scene)
 }
 
 fn arguments(name: Str, peer: Str) -> Text {
@@ -23,7 +20,7 @@ fn call(name: Str, peer: Str, input: Str) -> CommandResult {
 }
 
 test "each caller prints the other's lines, and then its report" {
-  with_relay(() => {
+  with_call(() => {
     lines = "one\n\n{"x".repeat(5000)}\nlast\n"
     (ann, bob) = tasks.all(() => call("ann", "bob", lines), () => call("bob", "ann", "hi\n"))
     expect ann.stdout == "hi\n" and bob.stdout == lines
@@ -33,7 +30,7 @@ test "each caller prints the other's lines, and then its report" {
 }
 
 test "a line keeps every byte but its line feed" {
-  with_relay(() => {
+  with_call(() => {
     lines = "\u{feff}one\r\n\r\n two\t\0\r\r\nlast\r"
     (_, bob) = tasks.all(() => call("ann", "bob", lines), () => call("bob", "ann", ""))
     expect bob.stdout == lines + "\n" and bob.exit_code == 0
@@ -42,7 +39,7 @@ test "a line keeps every byte but its line feed" {
 
 test "a line that's too long is refused without waiting for its end" {
   ending = each("x", "\n")
-  with_relay(() => {
+  with_call(() => {
     ann = start_command(arguments("ann", "bob"), program: "call")
     ann.type_text("x".repeat((1 << 20) + 1) + ending)
     expect ann.wait_for_exit(1s) == 1 and ann.stderr().contains("too long")
@@ -51,7 +48,7 @@ test "a line that's too long is refused without waiting for its end" {
 
 test "a line may be as long as the largest message" {
   set_time_limit(120s)
-  with_relay(() => {
+  with_call(() => {
     line = "x".repeat(1 << 20) + "\n"
     (_, bob) = tasks.all(() => call("ann", "bob", line), () => call("bob", "ann", ""))
     expect bob.stdout == line
@@ -59,8 +56,7 @@ test "a line may be as long as the largest message" {
 }
 
 test "a message that holds a line feed is printed as two lines" {
-  flags = "--listen 127.0.0.1:8090 --pace 5ms --pace 20ms --interval 200ms {tokens}"
-  scenarios.run(relay.main, settings: flags.words().list(), other_programs: _ => main(), () => {
+  with_call(short_interval, () => {
     sent =
       concat(["call bob {anns_token}\n", Frame.message("one\ntwo").encode(), Frame.end.encode()])
     (ann, bob) = tasks.all(
@@ -74,7 +70,7 @@ test "a message that holds a line feed is printed as two lines" {
 }
 
 test "a caller needs TOKEN and --relay" {
-  with_relay(() => {
+  with_call(() => {
     unset = run_command("--relay 127.0.0.1:8090 bob", program: "call")
     expect unset.exit_code == 1 and unset.stderr.contains("TOKEN isn't set")
     expect run_command("TOKEN={anns_token} bob", program: "call").exit_code == 2
@@ -82,14 +78,14 @@ test "a caller needs TOKEN and --relay" {
 }
 
 test "a refusal is explained" {
-  with_relay(() => {
+  with_call(() => {
     refused = call("eve", "bob", "hi\n")
     expect refused.exit_code == 1 and refused.stderr.contains("bad token")
   })
 }
 
 test "a caller whose peer dies fails, without waiting for more input" {
-  with_relay(() => {
+  with_call(() => {
     ann = start_command(arguments("ann", "bob"), program: "call")
     bob = start_command(arguments("bob", "ann"), program: "call")
     ann.type_text("last words\n")
@@ -102,8 +98,7 @@ test "a caller whose peer dies fails, without waiting for more input" {
 }
 
 test "a caller prints the report of a relay that stalled, and fails" {
-  settings: [Str] = ["--listen", "0.0.0.0:8090", "--pace", "5ms", tokens]
-  scenarios.run(relay.main, settings: settings, other_programs: _ => main(), () => {
+  with_call("--pace 5ms", () => {
     callers = [("ann", "bob"), ("bob", "ann")].map(((name, peer)) => {
       line = "TOKEN={name}-0123456789abcdef --relay {main_host().address()}:8090 {peer}"
       host(name).start_command(line, program: "call")
@@ -118,8 +113,7 @@ test "a caller prints the report of a relay that stalled, and fails" {
 }
 
 test "a caller fails if the budget runs out, and is then refused" {
-  settings: [Str] = ["--listen", "127.0.0.1:8090", "--budget", "1", tokens]
-  scenarios.run(relay.main, settings: settings, other_programs: _ => main(), () => {
+  with_call("--budget 1", () => {
     lines = "one\n{"x".repeat(100_000)}\n"
     (ann, bob) = tasks.all(() => call("ann", "bob", lines), () => call("bob", "ann", ""))
     expect bob.stdout == "one\n"
@@ -134,8 +128,7 @@ test "a caller fails if the budget runs out, and is then refused" {
 }
 
 test "a caller whose session goes quiet prints the report and fails, with its input still open" {
-  flags = "--listen 127.0.0.1:8090 --pace 5ms --pace 20ms --interval 200ms --idle 600ms {tokens}"
-  scenarios.run(relay.main, settings: flags.words().list(), other_programs: _ => main(), () => {
+  with_call("{short_interval} --idle 600ms", () => {
     ann = start_command(arguments("ann", "bob"), program: "call")
     wait(1s)
     bob = start_command(arguments("bob", "ann"), program: "call")
@@ -147,8 +140,7 @@ test "a caller whose session goes quiet prints the report and fails, with its in
 }
 
 test "empty lines keep a caller's session open, and its peer prints them" {
-  settings: [Str] = ["--listen", "127.0.0.1:8090", "--idle", "10s", tokens]
-  scenarios.run(relay.main, settings: settings, other_programs: _ => main(), () => {
+  with_call("--idle 10s", () => {
     ann = start_command(arguments("ann", "bob"), program: "call")
     bob = start_command(arguments("bob", "ann"), program: "call")
     for _ in 0..6 {
@@ -169,7 +161,7 @@ fn send_three_lines() -> (CommandResult, CommandResult) {
 
 // Silence is left out, since a caller whose requests stall looks like one with nothing to say.
 test "whatever fails, a caller prints whole messages in order, and succeeds only with them all" {
-  with_relay(() => {
+  with_call(() => {
     (_, bob) = simulate(except: [:silence], send_three_lines)
     expect three_lines.starts_with(bob.stdout) and (bob.stdout == "" or bob.stdout.ends_with("\n"))
     if bob.exit_code == 0 { expect bob.stdout == three_lines }
@@ -177,7 +169,7 @@ test "whatever fails, a caller prints whole messages in order, and succeeds only
 }
 
 test "a caller gives up on a relay that has gone silent" {
-  with_relay(() => {
+  with_call(() => {
     (ann, bob) = simulate(replay: "stalled(port_8090_reply, 1)", send_three_lines)
     expect [ann.exit_code, bob.exit_code].sorted() == [0, 1]
   })
@@ -186,10 +178,7 @@ test "a caller gives up on a relay that has gone silent" {
 // Tokens
 
 // The pair has just one bit, so a session that's started by mistake leaves none for another.
-fn with_one_bit(scenario: fn()) {
-  flags = "--listen 127.0.0.1:8090 --pace 5ms --interval 200ms --budget 1 --refill 1h {tokens}"
-  scenarios.run(relay.main, settings: flags.words().list(), other_programs: _ => main(), scenario)
-}
+const one_bit = "--pace 5ms --interval 200ms --budget 1 --refill 1h"
 
 const anns_token = "ann-0123456789abcdef"
 
@@ -208,11 +197,11 @@ fn expect_one_exchange(act: concurrent fn() -> CommandResult) {
 
 test "a token may end in a line ending" {
   ending = each("\n", "\r\n")
-  with_one_bit(() => expect_one_exchange(() => call_as_ann(anns_token + ending, "bob")))
+  with_call(one_bit, () => expect_one_exchange(() => call_as_ann(anns_token + ending, "bob")))
 }
 
 test "a token with a second line starts no session" {
-  with_one_bit(() => expect_one_exchange(() => {
+  with_call(one_bit, () => expect_one_exchange(() => {
     expect call_as_ann(anns_token + "\nmore", "bob").exit_code == 1
     call_as_ann(anns_token, "bob")
   }))
@@ -239,7 +228,7 @@ test "whatever PEER and TOKEN hold, a call delivers or costs nothing" (
   token: Padded,
 ) {
   set_time_limit(120s)
-  with_one_bit(() => expect_one_exchange(() => {
+  with_call(one_bit, () => expect_one_exchange(() => {
     first = call_as_ann(token.around(anns_token, "more"), peer.around("bob", anns_token + "\n"))
     if not peer.has_more and not token.has_more { return first }
     expect first.exit_code == 1
@@ -253,9 +242,9 @@ fn numbered_lines(count: Int) -> Text { List.filled_by(count, i => "{i.zero_pad(
 
 test "a caller that waits with more than a backlog loses nothing, and the wait isn't delay" {
   set_time_limit(120s)
-  sim.set_max_delay(0ms)  // Otherwise bob takes 2 ms to print each line.
-  flags = "--listen 127.0.0.1:8090 --pace 1ms --interval 200ms {tokens}"
-  scenarios.run(relay.main, settings: flags.words().list(), other_programs: _ => main(), () => {
+
+  // With loose timing, bob would take 2 ms to print each line.
+  with_call("--pace 1ms --interval 200ms", timing: :exact, () => {
     lines = numbered_lines(30_000)
     (ann, bob) = tasks.all(
       () => call("ann", "bob", lines),
