@@ -13,7 +13,9 @@ import ./scenes/helpers { fixed_pace, short_interval, tokens, two_choices, with_
 
 with scenarios
 
-fn greeting(name: Str, peer: Str) -> Text { "call {peer} {name}-0123456789abcdef\n" }
+fn greeting(name: Str, peer: Str) -> List<u8> {
+  "call {peer} {name}-0123456789abcdef\n".into_bytes()
+}
 
 // Sends a line on a new connection, and returns the reason that it's refused.
 fn refusal_of(line: [u8]) -> Text {
@@ -42,11 +44,15 @@ fn message(body: [u8]) -> List<u8> { Frame.message(body).encode() }
 
 const end = Frame.end.encode()
 
+fn cells_in(bytes: [u8]) -> List<Cell> {
+  bytes.chunks(1024).map(chunk => cell.decode(chunk) else panic("that isn't a cell"))
+}
+
 // Sends bytes on the named connection, and returns the cells that arrive until it's closed.
 fn finish(connection: Str, bytes: [u8]) -> List<Cell> {
   reply = write_bytes_until(connection, bytes, 10m, _ => false)
   expect reply.is_closed()
-  reply.bytes().chunks(1024).map(chunk => cell.decode(chunk) else panic("that isn't a cell"))
+  cells_in(reply.bytes())
 }
 
 // Sends bytes on the named connection, and doesn't wait. It drops any cells that have arrived.
@@ -68,8 +74,8 @@ test "paired callers get each other's messages, and then a report" {
     from_ann = message("hello") + message("") + message("x".repeat(3000)) + end
     from_bob = message([0, 0, 255]) + end
     (ann, bob) = tasks.all(
-      () => finish("ann", concat([greeting("ann", "bob"), from_ann])),
-      () => finish("bob", concat([greeting("bob", "ann"), from_bob])),
+      () => finish("ann", greeting("ann", "bob") + from_ann),
+      () => finish("bob", greeting("bob", "ann") + from_bob),
     )
     expect without_filler(ann) == from_bob and without_filler(bob) == from_ann
     expect ann.size == 50 and bob.size == 50
@@ -91,7 +97,7 @@ test "paired callers get each other's messages, and then a report" {
 
 test "a caller is paired only with the one that it named, and only if that one names it" {
   with_relay(timing: :loose, () => {
-    say("ann", concat([greeting("ann", "bob"), message("for bob")]))
+    say("ann", greeting("ann", "bob") + message("for bob"))
     say("bob", greeting("bob", "cy"))
     expect refusal_of(greeting("cy", "ann")) == "peer absent"
     expect finish("ann", []) == [Refusal.peer_absent.cell()]
@@ -102,9 +108,9 @@ test "a caller is paired only with the one that it named, and only if that one n
 test "a caller waits a minute for its peer" {
   is_late = each(false, true)
   with_relay(timing: :loose, () => {
-    say("ann", concat([greeting("ann", "bob"), end]))
+    say("ann", greeting("ann", "bob") + end)
     wait(if is_late { 61s } else { 59s })
-    say("bob", concat([greeting("bob", "ann"), end]))
+    say("bob", greeting("bob", "ann") + end)
     cells = finish("ann", [])
     if is_late {
       expect cells == [Refusal.peer_absent.cell()]
@@ -117,9 +123,9 @@ test "a caller waits a minute for its peer" {
 test "a pair has one session at a time, and can have another afterward" {
   with_relay(timing: :loose, () => {
     for _ in 0..2 {
-      say("ann", concat([greeting("ann", "bob"), end]))
+      say("ann", greeting("ann", "bob") + end)
       expect refusal_of(greeting("ann", "bob")) == "busy"
-      say("bob", concat([greeting("bob", "ann"), end]))
+      say("bob", greeting("bob", "ann") + end)
       expect refusal_of(greeting("bob", "ann")) == "busy"
       for name in ["ann", "bob"] {
         expect report_in(finish(name, [])).ending is :finished
@@ -131,11 +137,11 @@ test "a pair has one session at a time, and can have another afterward" {
 
 test "a caller that gives up waiting frees its place, and its messages are forgotten" {
   with_relay(timing: :loose, () => {
-    say("ann", concat([greeting("ann", "bob"), message("stale")]))
+    say("ann", greeting("ann", "bob") + message("stale"))
     close("ann")
     wait(10ms)
-    say("ann", concat([greeting("ann", "bob"), end]))
-    expect without_filler(finish("bob", concat([greeting("bob", "ann"), end]))) == end
+    say("ann", greeting("ann", "bob") + end)
+    expect without_filler(finish("bob", greeting("bob", "ann") + end)) == end
   })
 }
 
@@ -158,7 +164,7 @@ test "with anything under 1 MiB sent, a caller that gives up waiting has left" (
     wait(1s)
     expect cells_written().is_empty()
     heard = follow([connect("ann", "bob"), bob], [Cue { at: 0s, side: 0, bytes: end }])
-    expect without_filler(heard[1]) == end and figures_in(heard) == (:finished, [200, 0, 1, 1, 7])
+    expect without_filler(heard[1]) == end and outcome_of(heard) == (:finished, [200, 0, 1, 1, 7])
   })
 }
 
@@ -167,13 +173,7 @@ test "a caller's wait for its peer doesn't count as silence in the middle of a m
     ann = connect("ann", "bob")
     ann.add(message("hello")[..6])
     wait(59s)
-    heard = follow(
-      [ann, connect("bob", "ann")],
-      [
-        Cue { at: 0s, side: 1, bytes: end },
-        Cue { at: 59s, side: 0, bytes: message("hello")[6..] + end },
-      ],
-    )
+    heard = follow([ann, connect("bob", "ann")], ann_sends(59s, message("hello")[6..] + end))
     expect without_filler(heard[1]) == message("hello") + end
   })
 }
@@ -189,7 +189,7 @@ test "callers that all arrive at once each hear from their own peer" {
   ]
   with_relay("--interval 2s", timing: :loose, () => {
     heard = simulate(only: [], () => tasks.map(calls, ((name, peer)) => {
-      bytes = concat([greeting(name, peer), message("{name} to {peer}"), end])
+      bytes = greeting(name, peer) + message("{name} to {peer}") + end
       without_filler(finish("{name}-{peer}", bytes))
     }))
 
@@ -199,9 +199,9 @@ test "callers that all arrive at once each hear from their own peer" {
 
 test "of two callers that race for one place, one gets the session and the other is refused" {
   with_relay("--interval 2s", timing: :loose, () => {
-    say("bob", concat([greeting("bob", "ann"), end]))
+    say("bob", greeting("bob", "ann") + end)
     heard = simulate(only: [], () => tasks.map_index(2, i => {
-      finish("ann-{i}", concat([greeting("ann", "bob"), message("from {i}"), end]))
+      finish("ann-{i}", greeting("ann", "bob") + message("from {i}") + end)
     }))
 
     loser = heard.find([Refusal.busy.cell()]) else panic("neither was refused")
@@ -252,14 +252,6 @@ fn Watched.has_gaps(self, gaps: [Duration]) -> Bool {
   latest - earliest <= simulated_jitter
 }
 
-// Calls as bob, sends the bytes, and watches the link until the session ends. It has a socket of
-// its own, since a scene's named connections gather up what arrives within 100 ms.
-fn watch_bob(bytes: [u8]) -> Watched {
-  socket = net.connect("127.0.0.1", 8090)
-  socket.add(concat([greeting("bob", "ann"), bytes]))
-  watch(socket)
-}
-
 fn watch(socket: net.Conn) -> Watched {
   var watched = Watched {}
   while socket.next() is some(arrived) {
@@ -270,10 +262,12 @@ fn watch(socket: net.Conn) -> Watched {
   watched
 }
 
+// Calls as bob, sends the frames, and watches the link until the session ends.
+fn watch_bob(frames: [u8]) -> Watched { watch(connect("bob", "ann", frames)) }
+
 // Calls as ann, writes the pieces a little apart, and stays connected for a while longer.
 fn act_as_ann(pieces: [List<u8>], stay: Duration) {
-  socket = net.connect("127.0.0.1", 8090)
-  socket.add(greeting("ann", "bob"))
+  socket = connect("ann", "bob")
   for piece in pieces {
     wait(47ms)
     socket.add(piece)
@@ -310,9 +304,8 @@ test "nor does anything that the caller itself sends" {
   ]
   pieces = acts[each(0..acts.size)]
   with_relay(two_choices, () => {
-    say("ann", concat([greeting("ann", "bob"), end]))
-    socket = net.connect("127.0.0.1", 8090)
-    socket.add(greeting("bob", "ann"))
+    say("ann", greeting("ann", "bob") + end)
+    socket = connect("bob", "ann")
     (bob, _) = tasks.all(
       () => watch(socket),
       () => for piece in pieces {
@@ -335,12 +328,8 @@ fn cells_before_each_read() -> List<Int> {
   (waited + polled).map(index => cells.count(call => call.start_index < index))
 }
 
-fn connect_pair() -> List<net.Conn> {
-  [("ann", "bob"), ("bob", "ann")].map(((name, peer)) => {
-    socket = net.connect("127.0.0.1", 8090)
-    socket.add(greeting(name, peer))
-    socket
-  })
+fn connect_pair(peer: Str = "bob") -> List<net.Conn> {
+  [connect("ann", peer), connect(peer, "ann")]
 }
 
 test "a caller's input isn't handled while its peer's cell is due" {
@@ -387,7 +376,7 @@ test "a steady sender fills every cell, at any pace and with messages of any siz
 test "a backlog changes the pace at a checkpoint, but not once the allowance is spent" {
   with_relay(two_choices, () => {
     burst = message("x".repeat(30_000))
-    say("ann", concat([greeting("ann", "bob"), burst]))
+    say("ann", greeting("ann", "bob") + burst)
     (bob, _) = tasks.all(
       () => watch_bob(end),
       () => {
@@ -410,7 +399,7 @@ test "by default, the paces are 200, 50, 20 and 5 ms, and there are eight choice
   // Fifty cells leave before the first checkpoint, and what's left picks the pace.
   (size, cells) = each((60_000, 50), (150_000, 200), (400_000, 500), (600_000, 2000))
   with_relay(timing: :loose, () => {
-    from_ann = concat([greeting("ann", "bob"), message("x".repeat(size)), end])
+    from_ann = greeting("ann", "bob") + message("x".repeat(size)) + end
     (_, bob) = tasks.all(() => finish("ann", from_ann), () => watch_bob(end))
     report = report_in(bob.cells)
     expect bob.cells.size == 50 + cells and report.duration_ms == 20_000
@@ -420,12 +409,12 @@ test "by default, the paces are 200, 50, 20 and 5 ms, and there are eight choice
 
 test "another pair's backlog, choices and ending don't show in the timing or the report" {
   with_relay(two_choices, () => {
-    say("ann", concat([greeting("ann", "bob"), end]))
+    say("ann", greeting("ann", "bob") + end)
     (bob, _) = tasks.all(
       () => watch_bob(message("x".repeat(18_000)) + end),
       () => {
         wait(30ms)
-        say("ann-cy", concat([greeting("ann", "cy"), message("y".repeat(40_000))]))
+        say("ann-cy", greeting("ann", "cy") + message("y".repeat(40_000)))
         say("cy", greeting("cy", "ann"))
         wait(1300ms)
         for name in ["ann-cy", "cy"] { close(name) }
@@ -443,8 +432,7 @@ test "the reported delay is the one that the callers saw" {
     (bob, sent) = tasks.all(
       () => watch_bob(end),
       () => {
-        socket = net.connect("127.0.0.1", 8090)
-        socket.add(greeting("ann", "bob"))
+        socket = connect("ann", "bob")
         var times = List<Moment>()
         for _ in 0..3 {
           wait(230ms)
@@ -480,14 +468,14 @@ fn drain(socket: net.Conn) {
 fn read_cells(socket: net.Conn) -> List<Cell> {
   var bytes = List<u8>()
   while Net.read(socket, edit bytes, 1 << 16) is :ok(_) {}
-  bytes.chunks(1024).map(chunk => cell.decode(chunk) else panic("that isn't a cell"))
+  cells_in(bytes)
 }
 
 test "a shutdown puts the report in the next cell, and turns away a caller that's waiting" {
   with_relay(two_choices, () => {
     since = checkpoint()
     say("cy", greeting("cy", "ann"))
-    say("ann", concat([greeting("ann", "bob"), message("hi"), message("x".repeat(9000))]))
+    say("ann", greeting("ann", "bob") + message("hi") + message("x".repeat(9000)))
     (bob, _) = tasks.all(
       () => watch_bob([]),
       () => {
@@ -524,7 +512,7 @@ test "nothing is carried after a caller has finished, or has begun too large a m
   too_large: List<u8> = [0, 16, 0, 1]
   (last, ending) = each((end, Ending.finished), (too_large, Ending.message_too_large))
   with_relay(two_choices, () => {
-    say("ann", concat([greeting("ann", "bob"), message("hi"), last, message("no"), too_large]))
+    say("ann", greeting("ann", "bob") + message("hi") + last + message("no") + too_large)
     (bob, ann) = tasks.all(
       () => watch_bob(end),
       () => {
@@ -546,8 +534,7 @@ test "a caller may close its sending side once it has finished, but not before" 
     (bob, ann) = tasks.all(
       () => watch_bob(end),
       () => {
-        socket = net.connect("127.0.0.1", 8090)
-        socket.add(greeting("ann", "bob"))
+        socket = connect("ann", "bob")
         wait(250ms)
         socket.add(stream)
         Net.shutdown(socket)
@@ -568,10 +555,9 @@ test "a caller that pauses gets its cells in order, and is dropped only if it's 
   with_relay("--pace 1ms --interval 6s", timing: :loose, () => {
     stream = message(List.filled_by(200_000, i => u8(i % 251))) + end
     (ann, bob) = tasks.all(
-      () => finish("ann", concat([greeting("ann", "bob"), stream])),
+      () => finish("ann", greeting("ann", "bob") + stream),
       () => {
-        socket = net.connect("127.0.0.1", 8090)
-        socket.add(concat([greeting("bob", "ann"), end]))
+        socket = connect("bob", "ann", end)
         wait(pause)
         read_cells(socket)
       },
@@ -596,9 +582,8 @@ test "a caller that stops reading doesn't disturb its peer's cells, and is dropp
 
 test "a message that was never written to a stalled caller is reported as undelivered" {
   with_relay(two_choices, () => {
-    say("ann", concat([greeting("ann", "bob"), end]))
-    socket = net.connect("127.0.0.1", 8090)
-    socket.add(greeting("bob", "ann"))
+    say("ann", greeting("ann", "bob") + end)
+    socket = connect("bob", "ann")
     (bob, _) = tasks.all(
       () => read_cells(socket),
       () => {
@@ -629,10 +614,8 @@ test "however a caller's stall ends, the messages reported are the ones that wer
   stream = message("x".repeat(size)).repeat(6) + end
   with_relay(two_choices, () => {
     since = checkpoint()
-    ann = net.connect("127.0.0.1", 8090)
-    ann.add(concat([greeting("ann", "bob"), end]))
-    bob = net.connect("127.0.0.1", 8090)
-    bob.add(greeting("bob", "ann"))
+    ann = connect("ann", "bob", end)
+    bob = connect("bob", "ann")
     (_, told) = tasks.all(
       () => {
         wait(start)
@@ -660,14 +643,7 @@ test "a sender that fills its backlog loses nothing" {
   set_time_limit(120s)
   with_relay(two_choices, () => {
     stream = concat([message("a".repeat(1 << 20)), message("b".repeat(300_000)), message("c"), end])
-    (_, bob) = tasks.all(
-      () => {
-        socket = net.connect("127.0.0.1", 8090)
-        socket.add(concat([greeting("ann", "bob"), stream]))
-        drain(socket)
-      },
-      () => watch_bob(end),
-    )
+    (_, bob) = tasks.all(() => drain(connect("ann", "bob", stream)), () => watch_bob(end))
     expect without_filler(bob.cells) == stream
     expect bob.has_gaps(List.filled(9, 100ms) + List.filled(bob.cells.size - 10, 20ms))
   })
@@ -677,11 +653,7 @@ test "the relay stops reading from a sender whose backlog is full" {
   with_relay(two_choices, () => {
     (bob, _, _) = tasks.all(
       () => watch_bob([]),
-      () => {
-        socket = net.connect("127.0.0.1", 8090)
-        socket.add(concat([greeting("ann", "bob"), message("x".repeat(1020)).repeat(4000)]))
-        drain(socket)
-      },
+      () => drain(connect("ann", "bob", message("x".repeat(1020)).repeat(4000))),
       () => {
         wait(450ms)
         send_sigterm()
@@ -701,7 +673,7 @@ test "a session that both callers abandon is still reported, and frees the pair"
     for name in ["ann", "bob"] { close(name) }
     wait(200ms)
     expect since.log_lines().count(line => line.contains("ending=caller_left")) == 1
-    say("ann", concat([greeting("ann", "bob"), end]))
+    say("ann", greeting("ann", "bob") + end)
     expect report_in(watch_bob(end).cells).ending is :finished
   })
 }
@@ -713,12 +685,9 @@ test "a sender that's held back for minutes in the middle of a message isn't tak
     stream = concat([largest[..], message("y".repeat(900_000)), largest, end])
     (_, bob) = tasks.all(
       () => {
-        socket = net.connect("127.0.0.1", 8090)
+        socket = connect("ann", "bob")
         tasks.all(
-          () => tasks.idle_write_timeout(forever, () => socket.add(concat([
-            greeting("ann", "bob"),
-            stream,
-          ]))),
+          () => tasks.idle_write_timeout(forever, () => socket.add(stream)),
           () => drain(socket),
         )
       },
@@ -734,11 +703,7 @@ test "a caller may be silent for long, but not in the middle of a message" {
   with_relay(timing: :loose, () => {
     (_, bob) = tasks.all(
       () => {
-        socket = net.connect("127.0.0.1", 8090)
-        socket.add(concat([
-          greeting("ann", "bob"),
-          message("hello")[..if is_midway { 6 } else { 9 }],
-        ]))
+        socket = connect("ann", "bob", message("hello")[..if is_midway { 6 } else { 9 }])
         tasks.all(
           () => drain(socket),
           () => {
@@ -1002,66 +967,39 @@ test "a hold stops when its sender leaves, or the session ends" {
 
 // Budgets
 
-fn connect(name: Str, peer: Str) -> net.Conn {
+// Calls on a socket of its own, since a scene's named connections gather up what arrives within
+// 100 ms.
+fn connect(name: Str, peer: Str, frames: [u8] = []) -> net.Conn {
   socket = net.connect("127.0.0.1", 8090)
-  socket.add(greeting(name, peer))
+  socket.add(greeting(name, peer) + frames)
   socket
 }
 
-// Has a session in which the peer finishes at once, and ann sends the bytes after a delay. It
-// returns ann's cells and then the peer's, once both have hung up.
-fn converse(
-  delay: Duration,
-  bytes: [u8],
-  peer: Str = "bob",
-  peer_is_first: Bool = false,
-) -> [List<Cell>; 2] {
-  first = if peer_is_first { connect(peer, "ann") } else { connect("ann", peer) }
-  wait(10ms)
-  second = if peer_is_first { connect("ann", peer) } else { connect(peer, "ann") }
-  sockets = if peer_is_first { [second, first] } else { [first, second] }
-  sockets[1].add(end)
-  heard = read_both(sockets, () => {
-    wait(delay)
-    sockets[0].add(bytes)
-  })
-
-  for socket in sockets { Net.close(socket) }
-  wait(10ms)
-  heard
-}
-
-// The ending, duration_ms, pace_choices, revealed_bits, pair_revealed_bits and budget_left, which
-// have to be the same for both callers.
-fn figures_in(heard: [List<Cell>; 2]) -> (Ending, List<Int>) {
-  report = report_in(heard[0])
-  expect report_in(heard[1]) == Report { ..report, sent: report.received, received: report.sent }
-  figures: List<Int?> = [
-    report.duration_ms,
-    Int(report.pace_choices),
-    report.revealed_bits,
-    report.pair_revealed_bits,
-    report.budget_left,
-  ]
-  (report.ending, figures.map(figure => figure else panic("a figure is missing")))
+// Ann's peer finishes at once, and she sends the bytes at this time.
+fn ann_sends(at: Duration, bytes: [u8]) -> List<Cue> {
+  [Cue { at: 0s, side: 1, bytes: end }, Cue { at, side: 0, bytes }]
 }
 
 test "a pair's sessions share one balance until it's spent, and another pair has its own" {
   with_relay("{short_interval} --budget 20 --refill 1h", () => {
     since = checkpoint()
     for i, figures in [[1000, 4, 7, 7, 13], [1000, 4, 7, 14, 6], [1000, 2, 5, 19, 1]] {
-      heard = converse(900ms, end, peer_is_first: i == 1)
-      expect figures_in(heard) == (:finished, figures) and since.was_logged("{report_in(heard[0])}")
+      (name, peer) = if i == 1 { ("bob", "ann") } else { ("ann", "bob") }
+      first = connect(name, peer)
+      wait(10ms)
+      second = connect(peer, name)
+      heard = follow(if i == 1 { [second, first] } else { [first, second] }, ann_sends(900ms, end))
+      expect outcome_of(heard) == (:finished, figures) and since.was_logged("{report_in(heard[0])}")
     }
 
     (last, refusal) = tasks.all(
-      () => converse(0s, message("x".repeat(20_000)) + end),
+      () => follow(connect_pair(), ann_sends(0s, message("x".repeat(20_000)) + end)),
       () => {
         wait(50ms)
         refusal_of(greeting("ann", "bob"))
       },
     )
-    expect refusal == "busy" and figures_in(last) == (:budget_spent, [200, 0, 1, 20, 0])
+    expect refusal == "busy" and outcome_of(last) == (:budget_spent, [200, 0, 1, 20, 0])
     for cells in last {
       expect cells.size == 10 and cells.count(each => each.kind is :stream) == 9
     }
@@ -1075,7 +1013,8 @@ test "a pair's sessions share one balance until it's spent, and another pair has
     }
 
     expect refusal_of("call bob ann-wrong\n") == "bad token"
-    expect figures_in(converse(900ms, end, peer: "cy")) == (:finished, [1000, 4, 7, 7, 13])
+    expect outcome_of(follow(connect_pair("cy"), ann_sends(900ms, end)))
+      == (:finished, [1000, 4, 7, 7, 13])
   })
 }
 
@@ -1085,28 +1024,22 @@ test "waiting costs nothing, and one bit is enough for a short session" {
     wait(1s)
     close("ann")
     wait(10ms)
-    heard = converse(0s, message("hi") + end)
+    heard = follow(connect_pair(), ann_sends(0s, message("hi") + end))
     expect without_filler(heard[1]) == message("hi") + end
-    expect figures_in(heard) == (:finished, [200, 0, 1, 1, 0])
+    expect outcome_of(heard) == (:finished, [200, 0, 1, 1, 0])
   })
 }
 
 test "bits come back during a session, and a checkpoint goes by when its cell was due" {
   with_relay("{short_interval} --budget 4 --refill 1s", () => {
     stream = message("x".repeat(30_000)) + end
-    heard = converse(3910ms, stream)
-    expect figures_in(heard) == (:finished, [4200, 2, 7, 7, 1])
+    heard = follow(connect_pair(), ann_sends(3910ms, stream))
+    expect outcome_of(heard) == (:finished, [4200, 2, 7, 7, 1])
     expect heard[1].size == 240 and report_in(heard[1]).received.cells == 240
 
     wait(10s)
-    (again, _) = tasks.all(
-      () => converse(3910ms, stream),
-      () => {
-        wait(510ms)
-        main_host().pause(1s)
-      },
-    )
-    expect figures_in(again) == (:finished, [4200, 2, 7, 14, 1])
+    again = follow_through_pause(500ms, 1500ms, ann_sends(3910ms, stream))
+    expect outcome_of(again) == (:finished, [4200, 2, 7, 14, 1])
     expect again[1].size == 240 and report_in(again[1]).received.cells == 240
   })
 }
@@ -1115,14 +1048,15 @@ test "with four paces, a choice costs two bits" {
   (bytes, ending, duration) =
     each((end, Ending.finished, 2000), (List<u8>(), Ending.budget_spent, 3000))
   with_relay("{short_interval} --pace 10ms --pace 15ms --budget 6 --refill 1h", () => {
-    expect figures_in(converse(1900ms, bytes)) == (ending, [duration, 1, 6, 6, 0])
+    expect outcome_of(follow(connect_pair(), ann_sends(1900ms, bytes)))
+      == (ending, [duration, 1, 6, 6, 0])
   })
 }
 
 test "a large budget doesn't stretch the allowance" {
   with_relay("{short_interval} --allowance 2 --budget 100 --refill 1h", () => {
-    heard = converse(910ms, message("x".repeat(30_000)) + end)
-    expect figures_in(heard) == (:finished, [1600, 2, 6, 6, 94]) and heard[1].size == 1600 / 20
+    heard = follow(connect_pair(), ann_sends(910ms, message("x".repeat(30_000)) + end))
+    expect outcome_of(heard) == (:finished, [1600, 2, 6, 6, 94]) and heard[1].size == 1600 / 20
   })
 }
 
@@ -1138,17 +1072,18 @@ test "a session that both callers abandon is paid for" {
         and line.contains(" revealed_bits=4 pair_revealed_bits=4 budget_left=16 ")
     })
 
-    expect figures_in(converse(900ms, end)) == (:finished, [1000, 4, 7, 11, 9])
+    expect outcome_of(follow(connect_pair(), ann_sends(900ms, end)))
+      == (:finished, [1000, 4, 7, 11, 9])
   })
 }
 
 test "by default a bit comes back each minute, and being refused doesn't put it off" {
   with_relay("{short_interval} --budget 1", () => {
-    expect figures_in(converse(0s, end)) == (:finished, [200, 0, 1, 1, 0])
+    expect outcome_of(follow(connect_pair(), ann_sends(0s, end))) == (:finished, [200, 0, 1, 1, 0])
     wait(59s)
     expect read_cells(connect("ann", "bob")) == [Refusal.budget_spent.cell()]
     wait(1s)
-    expect figures_in(converse(0s, end)) == (:finished, [200, 0, 1, 2, 0])
+    expect outcome_of(follow(connect_pair(), ann_sends(0s, end))) == (:finished, [200, 0, 1, 2, 0])
   })
 }
 
@@ -1157,7 +1092,7 @@ test "of the callers that race for a pair's last bit, only two get a session" {
     heard = simulate(only: [], () => tasks.map_index(6, i => {
       (name, peer) = if i % 2 == 0 { ("ann", "bob") } else { ("bob", "ann") }
       wait(200ms * (i / 4))
-      finish("caller-{i}", concat([greeting(name, peer), end]))
+      finish("caller-{i}", greeting(name, peer) + end)
     }))
 
     served = heard.filter(
@@ -1188,11 +1123,25 @@ fn follow(sockets: [net.Conn], cues: [Cue]) -> [List<Cell>; 2] {
   heard
 }
 
-// The ending, duration_ms, pace_choices and revealed_bits, which have to be the same for both.
-fn outcome_of(heard: [List<Cell>; 2]) -> (Ending, Int, Int, Int) {
+// Ann's report, which has to mirror her peer's.
+fn agreed_report(heard: [List<Cell>; 2]) -> Report {
   report = report_in(heard[0])
   expect report_in(heard[1]) == Report { ..report, sent: report.received, received: report.sent }
-  (report.ending, report.duration_ms, report.pace_choices, report.revealed_bits)
+  report
+}
+
+// Its ending, and its duration_ms, pace_choices and revealed_bits. With a budget, those are
+// followed by pair_revealed_bits and budget_left.
+fn outcome_of(heard: [List<Cell>; 2]) -> (Ending, List<Int>) {
+  report = agreed_report(heard)
+  figures: List<Int?> = [
+    report.duration_ms,
+    Int(report.pace_choices),
+    report.revealed_bits,
+    report.pair_revealed_bits,
+    report.budget_left,
+  ]
+  (report.ending, figures.filter_map(figure => figure))
 }
 
 test "a session in which nothing is said ends as idle, and the pair can have another" {
@@ -1202,7 +1151,7 @@ test "a session in which nothing is said ends as idle, and the pair can have ano
       ann = connect("ann", "bob")
       wait(1s)
       heard = follow([ann, connect("bob", "ann")], [])
-      expect outcome_of(heard) == (:idle, 600, 2, 4)
+      expect outcome_of(heard) == (:idle, [600, 2, 4])
       for cells in heard {
         expect cells[..cells.size - 1] == List.filled(29, Cell { kind: :stream, payload: [] })
       }
@@ -1219,7 +1168,7 @@ test "a message from either caller restarts the quiet time, even an empty one" {
       Cue { at: 790ms, side: 1, bytes: message("ok") },
       Cue { at: 1190ms, side: 0, bytes: message("") },
     ])
-    expect outcome_of(heard) == (:idle, 1800, 8, 12)
+    expect outcome_of(heard) == (:idle, [1800, 8, 12])
     expect without_filler(heard[0]) == message("ok")
     expect without_filler(heard[1]) == message("hi") + message("")
   })
@@ -1229,7 +1178,7 @@ test "a session isn't quiet until a long message has all been carried" {
   with_relay("{short_interval} --allowance 0 --idle 200ms", () => {
     bytes = message("x".repeat(30_000))
     heard = follow(connect_pair(), [Cue { at: 0s, side: 0, bytes }])
-    expect outcome_of(heard) == (:idle, 800, 0, 3) and without_filler(heard[1]) == bytes
+    expect outcome_of(heard) == (:idle, [800, 0, 3]) and without_filler(heard[1]) == bytes
     expect report_in(heard[0]).sent.messages == 1 and report_in(heard[0]).sent.undelivered == 0
   })
 }
@@ -1240,7 +1189,7 @@ test "finishing restarts the quiet time, and part of a message doesn't" {
       Cue { at: 190ms, side: 1, bytes: end },
       Cue { at: 500ms, side: 0, bytes: message("x".repeat(100))[..14] },
     ])
-    expect outcome_of(heard) == (:idle, 800, 3, 6)
+    expect outcome_of(heard) == (:idle, [800, 3, 6])
     expect report_in(heard[0]).sent.messages == 0 and report_in(heard[0]).sent.undelivered == 0
   })
 }
@@ -1254,8 +1203,8 @@ test "callers that both finish aren't idle, and with no --idle they may take the
   )
   with_relay("{short_interval} {options}", () => {
     heard = follow(connect_pair(), List.filled_by(2, side => Cue { at, side, bytes: end }))
-    (ending, duration_ms, _, _) = outcome_of(heard)
-    expect ending is :finished and duration_ms == duration
+    report = agreed_report(heard)
+    expect report.ending is :finished and report.duration_ms == duration
   })
 }
 
@@ -1274,7 +1223,7 @@ test "a caller that hangs up on a quiet session has left" {
 test "a session that is idle needs no bit to end, and one that isn't yet needs one to go on" {
   (idle, ending) = each((600ms, Ending.idle), (800ms, Ending.budget_spent))
   with_relay("{short_interval} --budget 2 --refill 1h --idle {idle}", () => {
-    expect figures_in(follow(connect_pair(), [])) == (ending, [600, 0, 2, 2, 0])
+    expect outcome_of(follow(connect_pair(), [])) == (ending, [600, 0, 2, 2, 0])
   })
 }
 
@@ -1282,7 +1231,7 @@ test "between checkpoints, the time of the last message doesn't show in when a s
   at = each(105ms, 150ms, 210ms, 290ms)
   with_relay("{short_interval} --idle 500ms", () => {
     heard = follow(connect_pair(), [Cue { at, side: 0, bytes: message("hi") }])
-    expect outcome_of(heard) == (:idle, 800, 3, 6)
+    expect outcome_of(heard) == (:idle, [800, 3, 6])
   })
 }
 
@@ -1290,7 +1239,7 @@ test "an empty message now and then keeps a quiet session open" {
   with_relay("{short_interval} --idle 600ms", () => {
     cues = List.filled_by(20, i => Cue { at: 300ms * (i + 1), side: 0, bytes: message("") })
     heard = follow(connect_pair(), [Cue { at: 0s, side: 1, bytes: end }] + cues)
-    expect outcome_of(heard) == (:idle, 6800, 8, 14)
+    expect outcome_of(heard) == (:idle, [6800, 8, 14])
     expect without_filler(heard[1]) == message("").repeat(20)
   })
 }
@@ -1309,7 +1258,7 @@ test "a caller that's behind keeps a session open only while a message waits for
         read_cells(sockets[1])
       },
     )
-    expect outcome_of([ann, bob]).0 is :idle and report_in(ann).duration_ms == duration
+    expect agreed_report([ann, bob]).ending is :idle and report_in(ann).duration_ms == duration
     expect without_filler(bob) == bytes and report_in(ann).sent.undelivered == 0
   })
 }
@@ -1318,15 +1267,8 @@ test "a pause of the relay counts as quiet time, unless it holds up a message" {
   // Ann's message comes just before the pause, or during it and so in the first cell after it.
   (at, duration) = each((105ms, 1200), (300ms, 1800))
   with_relay("{short_interval} --idle 600ms", () => {
-    sockets = connect_pair()
-    (heard, _) = tasks.all(
-      () => follow(sockets, [Cue { at, side: 0, bytes: message("hi") }]),
-      () => {
-        wait(110ms)
-        main_host().pause(1s)
-      },
-    )
-    expect outcome_of(heard).0 is :idle and report_in(heard[0]).duration_ms == duration
+    heard = follow_through_pause(110ms, 1110ms, [Cue { at, side: 0, bytes: message("hi") }])
+    expect agreed_report(heard).ending is :idle and report_in(heard[0]).duration_ms == duration
     expect without_filler(heard[1]) == message("hi")
     expect report_in(heard[0]).sent.messages == 1
   })
@@ -1359,7 +1301,7 @@ test "a session is idle on time if nothing whole arrives during a pause" {
   bytes = each(List<u8>(), copy message("x".repeat(100))[..14], [1, 0, 0, 0])
   with_relay("{short_interval} --idle 600ms", () => {
     heard = follow_through_pause(100ms, 1100ms, [Cue { at: 300ms, side: 0, bytes }])
-    expect outcome_of(heard) == (:idle, 600, 2, 4)
+    expect outcome_of(heard) == (:idle, [600, 2, 4])
   })
 }
 
@@ -1367,8 +1309,8 @@ test "a message that arrives during a long pause leaves the session stalled, and
   (bytes, ending) = each((message("hello"), Ending.relay_stalled), (List<u8>(), Ending.idle))
   with_relay("--pace 1ms --interval 200ms --idle 1s", () => {
     heard = follow_through_pause(100ms, 5s, [Cue { at: 500ms, side: 0, bytes }])
-    (ended, duration, _, _) = outcome_of(heard)
-    expect ended == ending and (duration == 1000) == (ending is :idle)
+    report = agreed_report(heard)
+    expect report.ending == ending and (report.duration_ms == 1000) == (ending is :idle)
   })
 }
 
@@ -1407,7 +1349,7 @@ test "whenever the relay pauses, every whole frame that reaches it meanwhile is 
     }
 
     if not is_whole.has(true) and not said.has(:too_large) {
-      expect outcome_of(heard) == (:idle, 600, 2, 4)
+      expect outcome_of(heard) == (:idle, [600, 2, 4])
     }
   })
 }
@@ -1552,7 +1494,7 @@ test "whatever the callers do, a session's next cell after a shutdown is its rep
 
 // Edges of the protocol
 
-fn padded_greeting(size: Int) -> Text { greeting("ann", "bob").trim().pad_end(size) + "\n" }
+fn padded_greeting(size: Int) -> Text { "call bob ann-0123456789abcdef".pad_end(size) + "\n" }
 
 test "a greeting may have any white space around its words, and up to 1,024 bytes" {
   line = each(copy " call\t bob   ann-0123456789abcdef \r\n", padded_greeting(1024))
@@ -1562,7 +1504,7 @@ test "a greeting may have any white space around its words, and up to 1,024 byte
     ann.add(concat([line, message("hi"), end]))
     heard = follow([ann, connect("bob", "ann")], [Cue { at: 0s, side: 1, bytes: end }])
     expect without_filler(heard[1]) == message("hi") + end
-    expect outcome_of(heard) == (:finished, 200, 0, 1)
+    expect outcome_of(heard) == (:finished, [200, 0, 1])
   })
 }
 
@@ -1575,7 +1517,7 @@ test "a caller that begins too large a message while it waits still has its sess
     bytes = message("ok") + end
     heard = follow([ann, connect("bob", "ann")], [Cue { at: 0s, side: 1, bytes }])
     expect without_filler(heard[0]) == bytes and without_filler(heard[1]) == message("hi")
-    expect outcome_of(heard) == (:message_too_large, 200, 0, 1)
+    expect outcome_of(heard) == (:message_too_large, [200, 0, 1])
     report = report_in(heard[0])
     for tally in [report.sent, report.received] {
       expect tally.messages == 1 and tally.undelivered == 0
@@ -1615,7 +1557,7 @@ test "a caller that closes its sending side before it's paired has left, even if
 
     bytes = message("new") + end
     heard = follow([connect("ann", "bob"), bob], [Cue { at: 0s, side: 0, bytes }])
-    expect without_filler(heard[1]) == bytes and outcome_of(heard) == (:finished, 200, 0, 1)
+    expect without_filler(heard[1]) == bytes and outcome_of(heard) == (:finished, [200, 0, 1])
   })
 }
 
@@ -1626,7 +1568,7 @@ test "messages that cross the limits of a step of input all arrive, in order" {
     ann = connect("ann", "bob")
     ann.add(stream)
     heard = follow([ann, connect("bob", "ann")], [Cue { at: 0s, side: 1, bytes: end }])
-    expect without_filler(heard[1]) == stream and outcome_of(heard) == (:finished, 1000, 4, 7)
+    expect without_filler(heard[1]) == stream and outcome_of(heard) == (:finished, [1000, 4, 7])
     tally = report_in(heard[1]).received
     expect tally.cells == 140 and tally.messages == 1029 and tally.message_bytes == 131_075
   })
@@ -1635,7 +1577,6 @@ test "messages that cross the limits of a step of input all arrive, in order" {
 test "a pace that's repeated doesn't count toward the menu's eight" {
   paces = [1, 2, 3, 4, 5, 6, 7, 20, 20].map(ms => "--pace {ms}ms").join(" ")
   with_relay("--interval 200ms {paces}", () => {
-    cues = [Cue { at: 0s, side: 1, bytes: end }, Cue { at: 300ms, side: 0, bytes: end }]
-    expect outcome_of(follow(connect_pair(), cues)) == (:finished, 400, 1, 5)
+    expect outcome_of(follow(connect_pair(), ann_sends(300ms, end))) == (:finished, [400, 1, 5])
   })
 }
