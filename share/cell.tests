@@ -8,7 +8,7 @@ test "empty and full cells read back" {
   expect decode(cell.encode()) == cell
 }
 
-test "other bytes aren't a cell" {
+test "bytes of the wrong length, kind or payload size aren't a cell" {
   expect decode("S\0\0") is none
   expect decode(concat(["?", "\0".repeat(1023)])) is none
   expect decode(concat([['S', 3, 254], "\0".repeat(1021)])) is none

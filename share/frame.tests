@@ -10,7 +10,7 @@ test "a size over the limit is refused before the message arrives" {
   expect first([0, 16, 0, 1]) fails TooLarge {}
 }
 
-test "taking a frame from a list finds the same one, and leaves what follows it" (
+test "taking a frame from a list gives the one that was sent, and leaves what follows it" (
   sent: Frame,
   rest: List<u8>,
 ) {

@@ -295,7 +295,7 @@ test "between checkpoints, nothing that the peer does shows in the timing" {
   })
 }
 
-test "nor does anything that the caller itself sends" {
+test "between checkpoints, nothing that a caller sends shows in the timing of its own cells" {
   dripped = (message("dripped") + end).map(byte => List.filled(1, byte))
   acts: List<List<List<u8>>> = [
     dripped,
@@ -1354,7 +1354,7 @@ test "whenever the relay pauses, every whole frame that reaches it meanwhile is 
   })
 }
 
-test "that holds for callers that are behind, whose input is otherwise left unread" {
+test "a frame that comes in a pause is carried even if its sender is behind on its cells" {
   // A link is full after 64 cells, at 1.28 s, and the idle time runs out at 2 s.
   (is_paused, bob_is_behind) = (each(true, false), each(false, true))
   with_relay("{short_interval} --idle 2s", () => {
@@ -1381,7 +1381,7 @@ test "that holds for callers that are behind, whose input is otherwise left unre
   })
 }
 
-test "and for a caller that hangs up in the same pause" {
+test "a frame that comes in a pause is carried even if its sender hangs up in that pause" {
   with_relay("{short_interval} --idle 600ms", () => {
     sockets = connect_pair()
     [_, bob] = read_both(sockets, () => {
@@ -1396,7 +1396,7 @@ test "and for a caller that hangs up in the same pause" {
   })
 }
 
-test "and for one that was being held back when the pause began" {
+test "a frame that comes in a pause is carried even if its sender was being held back" {
   set_time_limit(120s)
   with_relay("--pace 1ms --interval 200ms --idle 600ms", () => {
     sockets = connect_pair()

@@ -108,7 +108,7 @@ test "sessions that report at most n bits have at most 2^n timelines among them"
 }
 
 // Here the picks also decide which later checkpoints can afford a choice, since they move them.
-test "so do sessions that have a budget" {
+test "with a budget, sessions that report at most n bits have at most 2^n timelines among them" {
   menu: List<Pace> = [10ms, 43ms, 71ms, 99ms]
   terms = Terms { menu: menu[..each(2..=4)], interval: 1s, allowance: 5 }
   var bits = Map<List<Int>, Int>()

@@ -231,12 +231,12 @@ fn budget_for(seed: u64) -> Budget {
   Budget { bits: 1 + Int(seed % 11), refill: [1ms, 500ms, 1s, 2500ms, 1h][Int(seed % 5)] }
 }
 
-test "so it does with a budget" (seed: u64) {
+test "the switchboard agrees with the model when pairs have a budget" (seed: u64) {
   set_time_limit(120s)
   _ = play(seed, budget_for(seed))
 }
 
-test "those steps reach every ending, with messages carried, lost and held, and the allowance spent" {
+test "drawn steps reach every ending, with messages carried, lost and held, and the allowance spent" {
   reports = List.filled_by(100, seed => play(u64(seed))).flat_map(each => each)
   for ending in Ending.all.filter(ending => ending is not (:budget_spent | :idle)) {
     ended = reports.filter(report => report.ending == ending and report.sent.messages > 0)
@@ -247,7 +247,7 @@ test "those steps reach every ending, with messages carried, lost and held, and 
   expect reports.count(report => report.sent.held_back_ms > 0) >= 10
 }
 
-test "with a budget, they reach every ending in a pair's later sessions" {
+test "with a budget, drawn steps reach every ending in a pair's later sessions" {
   set_time_limit(120s)
   reports =
     List.filled_by(150, seed => play(u64(seed), budget_for(u64(seed)))).flat_map(each => each)
@@ -272,7 +272,7 @@ test "the switchboard agrees with the model when quiet time is limited" (seed: u
   _ = play_with_idle(seed)
 }
 
-test "with that limit, the steps reach every ending, and an idle one loses no message" {
+test "with an idle time, drawn steps reach every ending, and an idle one loses no message" {
   set_time_limit(120s)
   reports = List.filled_by(150, seed => play_with_idle(u64(seed))).flat_map(each => each)
   for ending in Ending.all { expect reports.any(report => report.ending == ending) }
