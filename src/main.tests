@@ -1,31 +1,18 @@
 // These tests run the real main on a simulated network and clock.
-import json
 import net
 import tasks
-import server/scenarios {
-  checkpoint, close, main_host, run_command, send_sigterm, wait, write_bytes, write_bytes_until,
-}
+import server/scenarios { checkpoint, close, main_host, run_command, send_sigterm, wait }
 import /share/cell { Cell }
-import /share/frame { Frame }
 import ./refusal { Refusal }
-import ./report { Ending, Report }
-import ./scenes/helpers { fixed_pace, short_interval, tokens, two_choices, with_relay }
+import ./report { Ending }
+import ./scenes/helpers {
+  Cue, Utterance, agreed_report, ann_sends, cells_written, connect, connect_pair, drain, end,
+  finish, fixed_pace, follow, follow_through_pause, greeting, logged_outcome, message, outcome_of,
+  read_both, read_cells, refusal_of, report_in, say, short_interval, simulated_jitter, tokens,
+  two_choices, watch, watch_bob, with_relay, without_filler,
+}
 
 with scenarios
-
-fn greeting(name: Str, peer: Str) -> List<u8> {
-  "call {peer} {name}-0123456789abcdef\n".into_bytes()
-}
-
-// Sends a line on a new connection, and returns the reason that it's refused.
-fn refusal_of(line: [u8]) -> Text {
-  reply = write_bytes("refused", line, 2m)
-  expect reply.is_closed()
-  close("refused")
-  refusal = cell.decode(reply.bytes()) else panic("the reply isn't one cell")
-  expect refusal.kind is :refusal
-  refusal.payload.utf8_lossy()
-}
 
 test "a caller needs a token, and has to name another caller" {
   with_relay(timing: :loose, () => {
@@ -38,34 +25,6 @@ test "a caller needs a token, and has to name another caller" {
     expect refusal_of(greeting("ann", "ann")) == "unknown peer"
     expect refusal_of(greeting("ann", "bob")) == "peer absent"
   })
-}
-
-fn message(body: [u8]) -> List<u8> { Frame.message(body).encode() }
-
-const end = Frame.end.encode()
-
-fn cells_in(bytes: [u8]) -> List<Cell> {
-  bytes.chunks(1024).map(chunk => cell.decode(chunk) else panic("that isn't a cell"))
-}
-
-// Sends bytes on the named connection, and returns the cells that arrive until it's closed.
-fn finish(connection: Str, bytes: [u8]) -> List<Cell> {
-  reply = write_bytes_until(connection, bytes, 10m, _ => false)
-  expect reply.is_closed()
-  cells_in(reply.bytes())
-}
-
-// Sends bytes on the named connection, and doesn't wait. It drops any cells that have arrived.
-fn say(connection: Str, bytes: [u8]) { _ = write_bytes_until(connection, bytes, 1ms, _ => true) }
-
-fn without_filler(cells: [Cell]) -> List<u8> {
-  cells.filter(each => each.kind is :stream).flat_map(each => each.payload)
-}
-
-fn report_in(cells: [Cell]) -> Report {
-  last = cells.last() else panic("no cell came")
-  expect last.kind is :report
-  json.decode<Report>(last.payload)
 }
 
 test "paired callers get each other's messages, and then a report" {
@@ -233,38 +192,6 @@ test "terms that make no sense are refused at the start" {
 
 // Timing
 
-// What reached a caller. An observer of its link sees only the times.
-data Watched { times: List<Moment> = [], cells: List<Cell> = [] }
-
-// The simulator rounds a wait up to whole milliseconds, and may deliver a write 1.01 ms late.
-const simulated_jitter = 1ms + 1010us
-
-// Whether the cells kept to a schedule with these gaps. Errors mustn't add up from cell to cell.
-fn Watched.has_gaps(self, gaps: [Duration]) -> Bool {
-  if @times.size != gaps.size + 1 { return false }
-  var due = @times[0], earliest = 0s, latest = 0s
-  for i, gap in gaps {
-    due += gap
-    earliest = min(earliest, @times[i + 1] - due)
-    latest = max(latest, @times[i + 1] - due)
-  }
-
-  latest - earliest <= simulated_jitter
-}
-
-fn watch(socket: net.Conn) -> Watched {
-  var watched = Watched {}
-  while socket.next() is some(arrived) {
-    watched.times.push(Clock.now())
-    watched.cells.push(cell.decode(arrived) else panic("that isn't one whole cell"))
-  }
-
-  watched
-}
-
-// Calls as bob, sends the frames, and watches the link until the session ends.
-fn watch_bob(frames: [u8]) -> Watched { watch(connect("bob", "ann", frames)) }
-
 // Calls as ann, writes the pieces a little apart, and stays connected for a while longer.
 fn act_as_ann(pieces: [List<u8>], stay: Duration) {
   socket = connect("ann", "bob")
@@ -326,10 +253,6 @@ fn cells_before_each_read() -> List<Int> {
     .map(call => call.start_index)
   cells = Net.write.calls.filter(call => cell.decode(call.args.bytes) is not none)
   (waited + polled).map(index => cells.count(call => call.start_index < index))
-}
-
-fn connect_pair(peer: Str = "bob") -> List<net.Conn> {
-  [connect("ann", peer), connect(peer, "ann")]
 }
 
 test "a caller's input isn't handled while its peer's cell is due" {
@@ -458,19 +381,6 @@ test "the reported delay is the one that the callers saw" {
 
 // Trouble
 
-// Reads until the connection is closed or reset.
-fn drain(socket: net.Conn) {
-  var bytes = List<u8>()
-  while Net.read(socket, edit bytes, 1024) is :ok(_) { bytes.clear() }
-}
-
-// The same, but it returns the cells.
-fn read_cells(socket: net.Conn) -> List<Cell> {
-  var bytes = List<u8>()
-  while Net.read(socket, edit bytes, 1 << 16) is :ok(_) {}
-  cells_in(bytes)
-}
-
 test "a shutdown puts the report in the next cell, and turns away a caller that's waiting" {
   with_relay(two_choices, () => {
     since = checkpoint()
@@ -597,13 +507,6 @@ test "a message that was never written to a stalled caller is reported as undeli
   })
 }
 
-// The cells that the system took from the relay. A reset may keep a caller from reading them all.
-fn cells_written() -> List<Cell> {
-  Net.write.calls
-    .filter(call => call.result is :sent)
-    .filter_map(call => cell.decode(call.args.bytes))
-}
-
 type StallEnd = reads_again | reads_a_little | times_out | shutdown
 
 test "however a caller's stall ends, the messages reported are the ones that were written to it" {
@@ -725,12 +628,6 @@ test "a caller may be silent for long, but not in the middle of a message" {
 }
 
 // Pauses of the relay
-
-// Reads the cells of both callers until their connections end, while `meanwhile` acts.
-fn read_both(sockets: [net.Conn], meanwhile: concurrent fn()) -> [List<Cell>; 2] {
-  (ann, bob, _) = tasks.all(() => read_cells(sockets[0]), () => read_cells(sockets[1]), meanwhile)
-  [ann, bob]
-}
 
 // Pauses a relay with a 1 ms pace between cells 700 and 701, until this many are overdue.
 fn pause_after_cell_700(overdue: Int) {
@@ -967,19 +864,6 @@ test "a hold stops when its sender leaves, or the session ends" {
 
 // Budgets
 
-// Calls on a socket of its own, since a scene's named connections gather up what arrives within
-// 100 ms.
-fn connect(name: Str, peer: Str, frames: [u8] = []) -> net.Conn {
-  socket = net.connect("127.0.0.1", 8090)
-  socket.add(greeting(name, peer) + frames)
-  socket
-}
-
-// Ann's peer finishes at once, and she sends the bytes at this time.
-fn ann_sends(at: Duration, bytes: [u8]) -> List<Cue> {
-  [Cue { at: 0s, side: 1, bytes: end }, Cue { at, side: 0, bytes }]
-}
-
 test "a pair's sessions share one balance until it's spent, and another pair has its own" {
   with_relay("{short_interval} --budget 20 --refill 1h", () => {
     since = checkpoint()
@@ -1103,46 +987,6 @@ test "of the callers that race for a pair's last bit, only two get a session" {
 }
 
 // Quiet sessions
-
-// What ann (0) or bob (1) sends, and when, from the start of the session.
-data Cue { at: Duration, side: Int, bytes: List<u8> }
-
-// Reads both callers' cells while they follow the cues, and then has both hang up.
-fn follow(sockets: [net.Conn], cues: [Cue]) -> [List<Cell>; 2] {
-  started = Clock.now()
-  heard = read_both(
-    sockets,
-    () => for cue in cues {
-      wait(started + cue.at - Clock.now())
-      sockets[cue.side].add(cue.bytes)
-    },
-  )
-
-  for socket in sockets { Net.close(socket) }
-  wait(10ms)
-  heard
-}
-
-// Ann's report, which has to mirror her peer's.
-fn agreed_report(heard: [List<Cell>; 2]) -> Report {
-  report = report_in(heard[0])
-  expect report_in(heard[1]) == Report { ..report, sent: report.received, received: report.sent }
-  report
-}
-
-// Its ending, and its duration_ms, pace_choices and revealed_bits. With a budget, those are
-// followed by pair_revealed_bits and budget_left.
-fn outcome_of(heard: [List<Cell>; 2]) -> (Ending, List<Int>) {
-  report = agreed_report(heard)
-  figures: List<Int?> = [
-    report.duration_ms,
-    Int(report.pace_choices),
-    report.revealed_bits,
-    report.pair_revealed_bits,
-    report.budget_left,
-  ]
-  (report.ending, figures.filter_map(figure => figure))
-}
 
 test "a session in which nothing is said ends as idle, and the pair can have another" {
   with_relay("{short_interval} --idle 600ms", () => {
@@ -1274,19 +1118,6 @@ test "a pause of the relay counts as quiet time, unless it holds up a message" {
   })
 }
 
-// Has a session that follows the cues, while the relay is paused between these times.
-fn follow_through_pause(from: Duration, to: Duration, cues: [Cue]) -> [List<Cell>; 2] {
-  sockets = connect_pair()
-  (heard, _) = tasks.all(
-    () => follow(sockets, cues),
-    () => {
-      wait(from)
-      main_host().pause(to - from)
-    },
-  )
-  heard
-}
-
 test "a pause of the relay doesn't end a talking session as idle" {
   with_relay("{short_interval} --idle 600ms", () => {
     cues = List.filled_by(10, i => Cue { at: 250ms + 300ms * i, side: 0, bytes: message("hello") })
@@ -1312,20 +1143,6 @@ test "a message that arrives during a long pause leaves the session stalled, and
     report = agreed_report(heard)
     expect report.ending == ending and (report.duration_ms == 1000) == (ending is :idle)
   })
-}
-
-// What a caller sends while the relay is paused. A scene's network holds 64 KB.
-type Utterance = nothing | part | too_large | finishing | whole(size: u16) | long
-
-fn Utterance.bytes(self) -> List<u8> {
-  match self {
-    :nothing => []
-    :part => message("x".repeat(60_000))[..50_000]
-    :too_large => [1, 0, 0, 0]
-    :finishing => end
-    :whole(size) => message("x".repeat(size % 5000))
-    :long => message("x".repeat(60_000))
-  }
 }
 
 // The pause ends around the checkpoint at 600 ms, where the idle time runs out, or long after it.
@@ -1419,15 +1236,6 @@ test "a frame that comes in a pause is carried even if its sender was being held
 }
 
 // Shutdowns
-
-// The ending and duration_ms in the log's one report.
-fn logged_outcome(lines: [Text]) -> (Text, Int) {
-  [line] = lines.filter(each => each.contains("report for")) else panic("there isn't one report")
-  figures =
-    Map.of(line.words().list(), word => (copy word.cut('=').0, copy word.cut('=').1 else ""))
-  ending = figures.get("ending") else panic("the report has no ending")
-  (ending, figures.get("duration_ms")?.to_int() else panic("the report has no duration"))
-}
 
 test "a shutdown ends a session in which neither caller is reading" {
   (options, reads_again) = each(("", false), ("--interval 200ms --idle 4s", true))
