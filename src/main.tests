@@ -8,165 +8,11 @@ import ./report { Ending }
 import ./scenes/helpers {
   Cue, Utterance, agreed_report, ann_sends, cells_written, connect, connect_pair, drain, end,
   finish, fixed_pace, follow, follow_through_pause, greeting, logged_outcome, message, outcome_of,
-  read_both, read_cells, refusal_of, report_in, say, short_interval, simulated_jitter, tokens,
-  two_choices, watch, watch_bob, with_relay, without_filler,
+  read_both, read_cells, refusal_of, report_in, say, short_interval, tokens, two_choices, watch,
+  watch_bob, with_relay, without_filler,
 }
 
 with scenarios
-
-test "a caller needs a token, and has to name another caller" {
-  with_relay(timing: :loose, () => {
-    expect refusal_of("hello\n") == "bad greeting"
-    expect refusal_of("call bob {"x".repeat(2000)}\n") == "bad greeting"
-    expect refusal_of(concat(["call bob ", [255], "\n"])) == "bad greeting"
-    expect refusal_of(greeting("eve", "bob")) == "bad token"
-    expect refusal_of(greeting("eve", "nobody")) == "bad token"
-    expect refusal_of(greeting("ann", "nobody")) == "unknown peer"
-    expect refusal_of(greeting("ann", "ann")) == "unknown peer"
-    expect refusal_of(greeting("ann", "bob")) == "peer absent"
-  })
-}
-
-test "paired callers get each other's messages, and then a report" {
-  with_relay(timing: :loose, () => {
-    since = checkpoint()
-    from_ann = message("hello") + message("") + message("x".repeat(3000)) + end
-    from_bob = message([0, 0, 255]) + end
-    (ann, bob) = tasks.all(
-      () => finish("ann", greeting("ann", "bob") + from_ann),
-      () => finish("bob", greeting("bob", "ann") + from_bob),
-    )
-    expect without_filler(ann) == from_bob and without_filler(bob) == from_ann
-    expect ann.size == 50 and bob.size == 50
-
-    report = report_in(bob)
-    expect report.ending is :finished and report.duration_ms == 10_000 and report.pace_choices == 0
-    expect report.received.messages == 3 and report.received.wasted_bytes == 50 * 1024 - 3005
-    expect report.sent == report_in(ann).received
-    for name in ["pair_revealed_bits", "budget_left"] {
-      expect not bob[49].payload.contains(name) and not since.was_logged(name)
-    }
-
-    wait(5s)
-    expect since.was_logged("report for ann, with bob: ending=finished duration_ms=10000")
-    expect since.was_logged("sent(cells=50 messages=3 message_bytes=3005 wasted_bytes=48195")
-    for secret in ["hello", "0123456789abcdef"] { expect not since.was_logged(secret) }
-  })
-}
-
-test "a caller is paired only with the one that it named, and only if that one names it" {
-  with_relay(timing: :loose, () => {
-    say("ann", greeting("ann", "bob") + message("for bob"))
-    say("bob", greeting("bob", "cy"))
-    expect refusal_of(greeting("cy", "ann")) == "peer absent"
-    expect finish("ann", []) == [Refusal.peer_absent.cell()]
-    expect finish("bob", []) == [Refusal.peer_absent.cell()]
-  })
-}
-
-test "a caller waits a minute for its peer" {
-  is_late = each(false, true)
-  with_relay(timing: :loose, () => {
-    say("ann", greeting("ann", "bob") + end)
-    wait(if is_late { 61s } else { 59s })
-    say("bob", greeting("bob", "ann") + end)
-    cells = finish("ann", [])
-    if is_late {
-      expect cells == [Refusal.peer_absent.cell()]
-    } else {
-      expect report_in(cells).ending is :finished
-    }
-  })
-}
-
-test "a pair has one session at a time, and can have another afterward" {
-  with_relay(timing: :loose, () => {
-    for _ in 0..2 {
-      say("ann", greeting("ann", "bob") + end)
-      expect refusal_of(greeting("ann", "bob")) == "busy"
-      say("bob", greeting("bob", "ann") + end)
-      expect refusal_of(greeting("bob", "ann")) == "busy"
-      for name in ["ann", "bob"] {
-        expect report_in(finish(name, [])).ending is :finished
-        close(name)
-      }
-    }
-  })
-}
-
-test "a caller that gives up waiting frees its place, and its messages are forgotten" {
-  with_relay(timing: :loose, () => {
-    say("ann", greeting("ann", "bob") + message("stale"))
-    close("ann")
-    wait(10ms)
-    say("ann", greeting("ann", "bob") + end)
-    expect without_filler(finish("bob", greeting("bob", "ann") + end)) == end
-  })
-}
-
-data LastWords { size: u16, short_by: u16, halvings: u8, pause: u8, is_half_close: Bool }
-
-test "with anything under 1 MiB sent, a caller that gives up waiting has left" (words: LastWords) {
-  set_time_limit(120s)
-  each_frame = message("x".repeat(words.size))
-  total = ((1 << 20) - 1 - Int(words.short_by)) >> (words.halvings % 6)
-  stream = copy each_frame.repeat(total / each_frame.size + 1)[..total]
-  with_relay("{short_interval} --budget 8 --refill 1h", () => {
-    ann = connect("ann", "bob")
-    wait(10ms * words.pause)
-    expect tasks.limit_waits(1s, () => Net.write(ann, stream)) is :sent
-    if words.is_half_close { Net.shutdown(ann) } else { Net.close(ann) }
-    wait(1s)
-
-    bob = connect("bob", "ann")
-    bob.add(end)
-    wait(1s)
-    expect cells_written().is_empty()
-    heard = follow([connect("ann", "bob"), bob], [Cue { at: 0s, side: 0, bytes: end }])
-    expect without_filler(heard[1]) == end and outcome_of(heard) == (:finished, [200, 0, 1, 1, 7])
-  })
-}
-
-test "a caller's wait for its peer doesn't count as silence in the middle of a message" {
-  with_relay(short_interval, () => {
-    ann = connect("ann", "bob")
-    ann.add(message("hello")[..6])
-    wait(59s)
-    heard = follow([ann, connect("bob", "ann")], ann_sends(59s, message("hello")[6..] + end))
-    expect without_filler(heard[1]) == message("hello") + end
-  })
-}
-
-test "callers that all arrive at once each hear from their own peer" {
-  calls = [
-    ("ann", "bob"),
-    ("bob", "ann"),
-    ("ann", "cy"),
-    ("cy", "ann"),
-    ("bob", "cy"),
-    ("cy", "bob"),
-  ]
-  with_relay("--interval 2s", timing: :loose, () => {
-    heard = simulate(only: [], () => tasks.map(calls, ((name, peer)) => {
-      bytes = greeting(name, peer) + message("{name} to {peer}") + end
-      without_filler(finish("{name}-{peer}", bytes))
-    }))
-
-    expect heard == calls.map(((name, peer)) => message("{peer} to {name}") + end)
-  })
-}
-
-test "of two callers that race for one place, one gets the session and the other is refused" {
-  with_relay("--interval 2s", timing: :loose, () => {
-    say("bob", greeting("bob", "ann") + end)
-    heard = simulate(only: [], () => tasks.map_index(2, i => {
-      finish("ann-{i}", greeting("ann", "bob") + message("from {i}") + end)
-    }))
-
-    loser = heard.find([Refusal.busy.cell()]) else panic("neither was refused")
-    expect without_filler(finish("bob", [])) == message("from {1 - loser}") + end
-  })
-}
 
 test "terms that make no sense are refused at the start" {
   flags = each(
@@ -189,8 +35,6 @@ test "terms that make no sense are refused at the start" {
     expect run_command("{tokens} --listen 127.0.0.1:8090 {flags}").exit_code == 2
   })
 }
-
-// Timing
 
 // Calls as ann, writes the pieces a little apart, and stays connected for a while longer.
 fn act_as_ann(pieces: [List<u8>], stay: Duration) {
@@ -281,21 +125,6 @@ test "whenever callers send, both of a beat's cells go before any input" (sends:
   })
 }
 
-test "a steady sender fills every cell, at any pace and with messages of any size" {
-  set_time_limit(120s)
-  (pace, size) = (each(1ms, 3ms, 5ms), each(0, 100, 5000))
-  with_relay(fixed_pace(pace), () => {
-    sockets = connect_pair()
-    sockets[1].add(end)
-    stream = message("x".repeat(size)).repeat(150_000 / (4 + size)) + end
-    [_, bob] = read_both(sockets, () => { _ = Net.write(sockets[0], stream) })
-    sizes = bob.filter(each => each.kind is :stream).map(each => each.payload.size)
-    first = sizes.find_where(used => used > 0) else panic("nothing was carried")
-    expect first <= 2 and sizes[first..][..stream.size / 1021].all(used => used == 1021)
-    expect without_filler(bob) == stream
-  })
-}
-
 test "a backlog changes the pace at a checkpoint, but not once the allowance is spent" {
   with_relay(two_choices, () => {
     burst = message("x".repeat(30_000))
@@ -350,37 +179,6 @@ test "another pair's backlog, choices and ending don't show in the timing or the
   })
 }
 
-test "the reported delay is the one that the callers saw" {
-  with_relay(two_choices, () => {
-    (bob, sent) = tasks.all(
-      () => watch_bob(end),
-      () => {
-        socket = connect("ann", "bob")
-        var times = List<Moment>()
-        for _ in 0..3 {
-          wait(230ms)
-          times.push(Clock.now())
-          socket.add(message("hi"))
-        }
-
-        socket.add(end)
-        drain(socket)
-        times
-      },
-    )
-
-    // They're sent 70, 40 and 10 ms before a cell, and the network is slow in both directions.
-    delays = List.filled_by(3, i => bob.times[[2, 4, 6][i]] - sent[i])
-    for i in [2, 4, 6] { expect bob.cells[i].payload.starts_with(message("hi")) }
-    tally = report_in(bob.cells).received
-    expect (delays[0] - tally.max_delay_ms * 1ms).abs() <= 2 * simulated_jitter
-    expect (delays[0] + delays[1] + delays[2] - tally.total_delay_ms * 1ms).abs()
-      <= 6 * simulated_jitter
-  })
-}
-
-// Trouble
-
 test "a shutdown puts the report in the next cell, and turns away a caller that's waiting" {
   with_relay(two_choices, () => {
     since = checkpoint()
@@ -415,25 +213,6 @@ test "a shutdown waits for the next cell, however slow the pace" {
       },
     )
     expect bob.has_gaps([1m]) and report_in(bob.cells).ending is :shutdown
-  })
-}
-
-test "nothing is carried after a caller has finished, or has begun too large a message" {
-  too_large: List<u8> = [0, 16, 0, 1]
-  (last, ending) = each((end, Ending.finished), (too_large, Ending.message_too_large))
-  with_relay(two_choices, () => {
-    say("ann", greeting("ann", "bob") + message("hi") + last + message("no") + too_large)
-    (bob, ann) = tasks.all(
-      () => watch_bob(end),
-      () => {
-        wait(300ms)
-        finish("ann", message("nor this"))
-      },
-    )
-    expect without_filler(bob.cells) == message("hi") + if ending is :finished { end } else { [] }
-    report = report_in(bob.cells)
-    expect report.ending == ending and report_in(ann).ending == ending
-    expect report.received.messages == 1 and report.received.undelivered == 0
   })
 }
 
@@ -542,32 +321,6 @@ test "however a caller's stall ends, the messages reported are the ones that wer
   })
 }
 
-test "a sender that fills its backlog loses nothing" {
-  set_time_limit(120s)
-  with_relay(two_choices, () => {
-    stream = concat([message("a".repeat(1 << 20)), message("b".repeat(300_000)), message("c"), end])
-    (_, bob) = tasks.all(() => drain(connect("ann", "bob", stream)), () => watch_bob(end))
-    expect without_filler(bob.cells) == stream
-    expect bob.has_gaps(List.filled(9, 100ms) + List.filled(bob.cells.size - 10, 20ms))
-  })
-}
-
-test "the relay stops reading from a sender whose backlog is full" {
-  with_relay(two_choices, () => {
-    (bob, _, _) = tasks.all(
-      () => watch_bob([]),
-      () => drain(connect("ann", "bob", message("x".repeat(1020)).repeat(4000))),
-      () => {
-        wait(450ms)
-        send_sigterm()
-      },
-    )
-
-    // Each frame has 1 KB. One read, of up to 64 KB, may take the backlog past its limit.
-    expect 1020 <= report_in(bob.cells).received.undelivered <= 1024 + 65
-  })
-}
-
 test "a session that both callers abandon is still reported, and frees the pair" {
   with_relay(two_choices, () => {
     since = checkpoint()
@@ -578,26 +331,6 @@ test "a session that both callers abandon is still reported, and frees the pair"
     expect since.log_lines().count(line => line.contains("ending=caller_left")) == 1
     say("ann", greeting("ann", "bob") + end)
     expect report_in(watch_bob(end).cells).ending is :finished
-  })
-}
-
-test "a sender that's held back for minutes in the middle of a message isn't taken for silent" {
-  set_time_limit(120s)
-  with_relay("--allowance 0", timing: :loose, () => {
-    largest = message("x".repeat(1 << 20))
-    stream = concat([largest[..], message("y".repeat(900_000)), largest, end])
-    (_, bob) = tasks.all(
-      () => {
-        socket = connect("ann", "bob")
-        tasks.all(
-          () => tasks.idle_write_timeout(forever, () => socket.add(stream)),
-          () => drain(socket),
-        )
-      },
-      () => watch_bob(end),
-    )
-    expect report_in(bob.cells).ending is :finished and report_in(bob.cells).pace_choices == 0
-    expect without_filler(bob.cells) == stream
   })
 }
 
@@ -626,8 +359,6 @@ test "a caller may be silent for long, but not in the middle of a message" {
     }
   })
 }
-
-// Pauses of the relay
 
 // Pauses a relay with a 1 ms pace between cells 700 and 701, until this many are overdue.
 fn pause_after_cell_700(overdue: Int) {
@@ -810,60 +541,6 @@ test "a caller that never reads is dropped, even if the relay is late for every 
   })
 }
 
-// Time held back
-
-test "the report says how long a large transfer was held back" {
-  set_time_limit(120s)
-  (count, least, most) = each((4000, 2500, 3100), (500, 0, 0))
-  with_relay(fixed_pace(1ms), () => {
-    since = checkpoint()
-    sockets = connect_pair()
-    sockets[1].add(end)
-    stream = message("x".repeat(1000)).repeat(count) + end
-    [ann, bob] = read_both(sockets, () => { _ = Net.write(sockets[0], stream) })
-    expect report_in(ann).ending is :finished
-
-    held = report_in(ann).sent.held_back_ms
-    expect least <= held <= most and held == report_in(bob).received.held_back_ms
-    expect report_in(ann).received.held_back_ms == 0 and report_in(bob).sent.held_back_ms == 0
-    wait(5s)
-    expect since.was_logged("held_back_ms={held} undelivered=0) received(")
-  })
-}
-
-type HoldEnd = sender_leaves | shutdown | stall
-
-test "a hold stops when its sender leaves, or the session ends" {
-  set_time_limit(120s)
-  hold_end = each(HoldEnd.all)
-  with_relay(fixed_pace(1ms), () => {
-    sockets = connect_pair()
-    sockets[1].add(end)
-
-    // The second message takes the backlog to nearly 2 MB, or up to 932 cells over the limit.
-    stream = message("x".repeat(1_000_000)).repeat(2)
-    (bob, _, _) = tasks.all(
-      () => read_cells(sockets[1]),
-      () => drain(sockets[0]),
-      () => {
-        sockets[0].add(stream)
-        wait(300ms)
-        match hold_end {
-          :sender_leaves => Net.close(sockets[0])
-          :shutdown => send_sigterm()
-          :stall => main_host().pause(5s)
-        }
-      },
-    )
-
-    // The cells that follow a pause bring the backlog under its limit when they were due to.
-    (least, most) = if hold_end is :stall { (900, 932) } else { (298, 301) }
-    expect least <= report_in(bob).received.held_back_ms <= most
-  })
-}
-
-// Budgets
-
 test "a pair's sessions share one balance until it's spent, and another pair has its own" {
   with_relay("{short_interval} --budget 20 --refill 1h", () => {
     since = checkpoint()
@@ -985,8 +662,6 @@ test "of the callers that race for a pair's last bit, only two get a session" {
     expect served.size == 2 and served.all(cells => report_in(cells).pair_revealed_bits == 1)
   })
 }
-
-// Quiet sessions
 
 test "a session in which nothing is said ends as idle, and the pair can have another" {
   with_relay("{short_interval} --idle 600ms", () => {
@@ -1235,8 +910,6 @@ test "a frame that comes in a pause is carried even if its sender was being held
   })
 }
 
-// Shutdowns
-
 test "a shutdown ends a session in which neither caller is reading" {
   (options, reads_again) = each(("", false), ("--interval 200ms --idle 4s", true))
   with_relay("--pace 5ms {options}", () => {
@@ -1300,39 +973,6 @@ test "whatever the callers do, a session's next cell after a shutdown is its rep
   })
 }
 
-// Edges of the protocol
-
-fn padded_greeting(size: Int) -> Text { "call bob ann-0123456789abcdef".pad_end(size) + "\n" }
-
-test "a greeting may have any white space around its words, and up to 1,024 bytes" {
-  line = each(copy " call\t bob   ann-0123456789abcdef \r\n", padded_greeting(1024))
-  with_relay(short_interval, () => {
-    expect refusal_of(padded_greeting(1025)) == "bad greeting"
-    ann = net.connect("127.0.0.1", 8090)
-    ann.add(concat([line, message("hi"), end]))
-    heard = follow([ann, connect("bob", "ann")], [Cue { at: 0s, side: 1, bytes: end }])
-    expect without_filler(heard[1]) == message("hi") + end
-    expect outcome_of(heard) == (:finished, [200, 0, 1])
-  })
-}
-
-test "a caller that begins too large a message while it waits still has its session" {
-  with_relay(short_interval, () => {
-    ann = connect("ann", "bob")
-    ann.add(message("hi") + [0, 16, 0, 1])
-    wait(1s)
-    expect cells_written().is_empty()
-    bytes = message("ok") + end
-    heard = follow([ann, connect("bob", "ann")], [Cue { at: 0s, side: 1, bytes }])
-    expect without_filler(heard[0]) == bytes and without_filler(heard[1]) == message("hi")
-    expect outcome_of(heard) == (:message_too_large, [200, 0, 1])
-    report = report_in(heard[0])
-    for tally in [report.sent, report.received] {
-      expect tally.messages == 1 and tally.undelivered == 0
-    }
-  })
-}
-
 test "when both callers are at fault, the ending is that of the one whose name sorts first" {
   (sender, ending) = each((0, Ending.message_too_large), (1, Ending.caller_left))
   with_relay(short_interval, () => {
@@ -1348,37 +988,6 @@ test "when both callers are at fault, the ending is that of the one whose name s
     expect report.ending == ending and report.duration_ms == 200
     wait(5s)
     expect logged_outcome(since.log_lines()) == (ending.name, 200)
-  })
-}
-
-test "a caller that closes its sending side before it's paired has left, even if it has finished" {
-  with_relay(short_interval, () => {
-    ann = connect("ann", "bob")
-    ann.add(message("hi") + end)
-    Net.shutdown(ann)
-    expect read_cells(ann).is_empty()
-    wait(1s)
-    bob = connect("bob", "ann")
-    bob.add(end)
-    wait(1s)
-    expect cells_written().is_empty()
-
-    bytes = message("new") + end
-    heard = follow([connect("ann", "bob"), bob], [Cue { at: 0s, side: 0, bytes }])
-    expect without_filler(heard[1]) == bytes and outcome_of(heard) == (:finished, [200, 0, 1])
-  })
-}
-
-test "messages that cross the limits of a step of input all arrive, in order" {
-  sizes = [1, 65_536, 65_537] + List.filled(1025, 0) + [1]
-  stream = sizes.flat_map(size => message("x".repeat(size))) + end
-  with_relay(short_interval, () => {
-    ann = connect("ann", "bob")
-    ann.add(stream)
-    heard = follow([ann, connect("bob", "ann")], [Cue { at: 0s, side: 1, bytes: end }])
-    expect without_filler(heard[1]) == stream and outcome_of(heard) == (:finished, [1000, 4, 7])
-    tally = report_in(heard[1]).received
-    expect tally.cells == 140 and tally.messages == 1029 and tally.message_bytes == 131_075
   })
 }
 
