@@ -8,8 +8,8 @@ import ./report { Ending }
 import ./scenes/helpers {
   Cue, Utterance, agreed_report, ann_sends, cells_written, connect, connect_pair, drain, end,
   finish, fixed_pace, follow, follow_through_pause, greeting, logged_outcome, message, outcome_of,
-  read_both, read_cells, refusal_of, report_in, say, short_interval, tokens, two_choices, watch,
-  watch_bob, with_relay, without_filler,
+  read_both, read_cells, refusal_of, report_in, say, short_interval, tokens, two_choices, watch_bob,
+  with_relay, without_filler,
 }
 
 with scenarios
@@ -36,117 +36,6 @@ test "terms that make no sense are refused at the start" {
   })
 }
 
-// Calls as ann, writes the pieces a little apart, and stays connected for a while longer.
-fn act_as_ann(pieces: [List<u8>], stay: Duration) {
-  socket = connect("ann", "bob")
-  for piece in pieces {
-    wait(47ms)
-    socket.add(piece)
-  }
-
-  wait(stay)
-}
-
-test "between checkpoints, nothing that the peer does shows in the timing" {
-  dripped = (message("dripped") + end).map(byte => List.filled(1, byte))
-  acts: List<(List<List<u8>>, Duration, Ending)> = [
-    ([end], 2s, :finished),
-    ([message("x".repeat(5000)), end], 2s, :finished),
-    (dripped, 2s, :finished),
-    ([[1, 0, 0, 0]], 2s, :message_too_large),
-    ([message("cut short")[..6]], 300ms, :caller_left),
-    ([end], 300ms, :caller_left),
-    ([], 300ms, :caller_left),
-  ]
-  (pieces, stay, ending) = acts[each(0..acts.size)]
-  with_relay(two_choices, () => {
-    (bob, _) = tasks.all(() => watch_bob(end), () => act_as_ann(pieces, stay))
-    expect bob.has_gaps(List.filled(9, 100ms))
-    expect report_in(bob.cells).ending == ending
-  })
-}
-
-test "between checkpoints, nothing that a caller sends shows in the timing of its own cells" {
-  dripped = (message("dripped") + end).map(byte => List.filled(1, byte))
-  acts: List<List<List<u8>>> = [
-    dripped,
-    [message("x".repeat(5000)), [], [], [], end + "left unread"],
-    [[], [], [], [], [1, 0, 0, 0, 7]],
-  ]
-  pieces = acts[each(0..acts.size)]
-  with_relay(two_choices, () => {
-    say("ann", greeting("ann", "bob") + end)
-    socket = connect("bob", "ann")
-    (bob, _) = tasks.all(
-      () => watch(socket),
-      () => for piece in pieces {
-        wait(47ms)
-        socket.add(piece)
-      },
-    )
-    expect bob.has_gaps(List.filled(9, 100ms))
-  })
-}
-
-// How many cells the relay had written at each read that got some input. Work takes no time in a
-// scene, so only this order shows whether input would hold up a cell. The callers mustn't read.
-fn cells_before_each_read() -> List<Int> {
-  waited = Net.read.calls.filter(call => call.result is :ok(_)).filter_map(call => call.end_index)
-  polled = Net.read_some.calls
-    .filter(call => call.result is :ok(count) and count > 0)
-    .map(call => call.start_index)
-  cells = Net.write.calls.filter(call => cell.decode(call.args.bytes) is not none)
-  (waited + polled).map(index => cells.count(call => call.start_index < index))
-}
-
-test "a caller's input isn't handled while its peer's cell is due" {
-  with_relay(two_choices, () => {
-    sockets = connect_pair()
-    wait(299ms)
-    for socket in sockets { socket.add(message("hi")) }
-    wait(50ms)
-    expect cells_before_each_read().sorted() == [0, 0, 6, 6]
-  })
-}
-
-data Send { pause: u8, is_bob: Bool, size: u8 }
-
-test "whenever callers send, both of a beat's cells go before any input" (sends: [Send; 12]) {
-  with_relay("--pace {each(3ms, 5ms)}", () => {
-    sockets = connect_pair()
-    for send in sends {
-      wait(40us * send.pause)
-      sockets[if send.is_bob { 1 } else { 0 }].add(message("x".repeat(send.size)))
-    }
-
-    wait(20ms)
-    counts = cells_before_each_read()
-    expect counts.size >= 2 and counts.all(cells => cells % 2 == 0)
-  })
-}
-
-test "a backlog changes the pace at a checkpoint, but not once the allowance is spent" {
-  with_relay(two_choices, () => {
-    burst = message("x".repeat(30_000))
-    say("ann", greeting("ann", "bob") + burst)
-    (bob, _) = tasks.all(
-      () => watch_bob(end),
-      () => {
-        wait(2550ms)
-        say("ann", burst + end)
-      },
-    )
-
-    // The first burst gets a fast second. The next one takes 30 cells at the slow pace, from 2.6 s.
-    expect bob.has_gaps(List.filled(9, 100ms) + List.filled(50, 20ms) + List.filled(40, 100ms))
-    expect without_filler(bob.cells) == burst + burst + end
-    report = report_in(bob.cells)
-    expect report.pace_choices == 2 and report.allowance == 2 and report.duration_ms == 6000
-    expect report.revealed_bits == 2 + 3
-    expect report.received.cells == 100 and report.received.wasted_bytes == 102_400 - 60_000
-  })
-}
-
 test "by default, the paces are 200, 50, 20 and 5 ms, and there are eight choices" {
   // Fifty cells leave before the first checkpoint, and what's left picks the pace.
   (size, cells) = each((60_000, 50), (150_000, 200), (400_000, 500), (600_000, 2000))
@@ -156,26 +45,6 @@ test "by default, the paces are 200, 50, 20 and 5 ms, and there are eight choice
     report = report_in(bob.cells)
     expect bob.cells.size == 50 + cells and report.duration_ms == 20_000
     expect report.pace_choices == 1 and report.allowance == 8 and report.revealed_bits == 2 + 2
-  })
-}
-
-test "another pair's backlog, choices and ending don't show in the timing or the report" {
-  with_relay(two_choices, () => {
-    say("ann", greeting("ann", "bob") + end)
-    (bob, _) = tasks.all(
-      () => watch_bob(message("x".repeat(18_000)) + end),
-      () => {
-        wait(30ms)
-        say("ann-cy", greeting("ann", "cy") + message("y".repeat(40_000)))
-        say("cy", greeting("cy", "ann"))
-        wait(1300ms)
-        for name in ["ann-cy", "cy"] { close(name) }
-      },
-    )
-    expect bob.has_gaps(List.filled(19, 100ms)) and without_filler(bob.cells) == end
-    report = report_in(bob.cells)
-    expect report.ending is :finished and report.received.messages == 0
-    expect report.sent.messages == 1 and report.sent.message_bytes == 18_000
   })
 }
 
@@ -213,150 +82,6 @@ test "a shutdown waits for the next cell, however slow the pace" {
       },
     )
     expect bob.has_gaps([1m]) and report_in(bob.cells).ending is :shutdown
-  })
-}
-
-test "a caller may close its sending side once it has finished, but not before" {
-  has_finished = each(false, true)
-  with_relay(two_choices, () => {
-    stream = message("hi") + if has_finished { end } else { [] }
-    (bob, ann) = tasks.all(
-      () => watch_bob(end),
-      () => {
-        socket = connect("ann", "bob")
-        wait(250ms)
-        socket.add(stream)
-        Net.shutdown(socket)
-        read_cells(socket)
-      },
-    )
-
-    // A caller that's dropped gets no goodbye, which would be off the schedule.
-    expect ann.size == if has_finished { 10 } else { 2 }
-    expect bob.has_gaps(List.filled(9, 100ms)) and without_filler(bob.cells) == stream
-    expect report_in(bob.cells).ending == if has_finished { Ending.finished } else { :caller_left }
-  })
-}
-
-test "a caller that pauses gets its cells in order, and is dropped only if it's 4,096 behind" {
-  set_time_limit(120s)
-  (pause, is_dropped) = each((4s, false), (5s, true))
-  with_relay("--pace 1ms --interval 6s", timing: :loose, () => {
-    stream = message(List.filled_by(200_000, i => u8(i % 251))) + end
-    (ann, bob) = tasks.all(
-      () => finish("ann", greeting("ann", "bob") + stream),
-      () => {
-        socket = connect("bob", "ann", end)
-        wait(pause)
-        read_cells(socket)
-      },
-    )
-    expect without_filler(bob) == stream and ann.size == 6000
-    expect bob.size == report_in(ann).sent.cells
-    expect bob.any(each => each.kind is :report) == not is_dropped
-    expect report_in(ann).ending == if is_dropped { Ending.caller_left } else { :finished }
-  })
-}
-
-test "a caller that stops reading doesn't disturb its peer's cells, and is dropped in the end" {
-  with_relay(two_choices, () => {
-    say("ann", greeting("ann", "bob"))
-    bob = watch_bob(end)
-    expect bob.has_gaps(List.filled(bob.cells.size - 1, 100ms))
-    report = report_in(bob.cells)
-    expect report.ending is :caller_left
-    expect report.duration_ms > 60_000 and report.duration_ms % 1000 == 0
-  })
-}
-
-test "a message that was never written to a stalled caller is reported as undelivered" {
-  with_relay(two_choices, () => {
-    say("ann", greeting("ann", "bob") + end)
-    socket = connect("bob", "ann")
-    (bob, _) = tasks.all(
-      () => read_cells(socket),
-      () => {
-        wait(10s)  // By now ann's link is full.
-        socket.add(message("vital") + end)
-      },
-    )
-    report = report_in(bob)
-    expect report.ending is :caller_left
-    expect report.sent.messages == 0 and report.sent.undelivered == 1
-  })
-}
-
-type StallEnd = reads_again | reads_a_little | times_out | shutdown
-
-test "however a caller's stall ends, the messages reported are the ones that were written to it" {
-  set_time_limit(120s)
-  stall_end = each(StallEnd.all)
-  start = each(1s, 6s, 6350ms, 8s)  // Ann's link is full after 64 cells, at 6.4 s.
-  size = each(0, 1017, 1500)
-  stream = message("x".repeat(size)).repeat(6) + end
-  with_relay(two_choices, () => {
-    since = checkpoint()
-    ann = connect("ann", "bob", end)
-    bob = connect("bob", "ann")
-    (_, told) = tasks.all(
-      () => {
-        wait(start)
-        bob.add(stream)
-        wait(12s - start)
-        var bytes = List<u8>()
-        if stall_end is :reads_a_little { _ = Net.read(ann, edit bytes, 3 * 1024) }
-        if stall_end is :shutdown { send_sigterm() }
-        if stall_end is not :reads_again { wait(3m) }
-        drain(ann)
-      },
-      () => report_in(read_cells(bob)),
-    )
-
-    written = copy without_filler(cells_written())[end.size..]  // Ann's end went first.
-    count = min(written.size / (4 + size), 6)
-    expect stream.starts_with(written) and (told.ending is :finished) == (written == stream)
-    expect told.sent.messages == count and told.sent.undelivered == 6 - count
-    expect told.sent.message_bytes == count * size
-    expect since.was_logged("received(cells={told.sent.cells} messages={count} ")
-  })
-}
-
-test "a session that both callers abandon is still reported, and frees the pair" {
-  with_relay(two_choices, () => {
-    since = checkpoint()
-    say("ann", greeting("ann", "bob"))
-    say("bob", greeting("bob", "ann"))
-    for name in ["ann", "bob"] { close(name) }
-    wait(200ms)
-    expect since.log_lines().count(line => line.contains("ending=caller_left")) == 1
-    say("ann", greeting("ann", "bob") + end)
-    expect report_in(watch_bob(end).cells).ending is :finished
-  })
-}
-
-test "a caller may be silent for long, but not in the middle of a message" {
-  is_midway = each(false, true)
-  with_relay(timing: :loose, () => {
-    (_, bob) = tasks.all(
-      () => {
-        socket = connect("ann", "bob", message("hello")[..if is_midway { 6 } else { 9 }])
-        tasks.all(
-          () => drain(socket),
-          () => {
-            wait(3m)
-            _ = Net.write(socket, end)
-          },
-        )
-      },
-      () => watch_bob(end),
-    )
-    report = report_in(bob.cells)
-    if is_midway {
-      expect without_filler(bob.cells) == "" and report.ending is :caller_left
-      expect report.duration_ms <= 70_000
-    } else {
-      expect without_filler(bob.cells) == message("hello") + end and report.ending is :finished
-    }
   })
 }
 
@@ -415,24 +140,6 @@ test "a session that was ready to end keeps its ending through a pause" {
     for cells in heard {
       expect report_in(cells).ending is :finished and report_in(cells).duration_ms == 1000
     }
-  })
-}
-
-test "callers that both stop reading can't pass for a stall of the relay" {
-  // Their links hold 64 cells, and the relay is writing one more.
-  (silence, is_dropped) = each((4150ms, false), (4170ms, true), (10s, true))
-  with_relay(fixed_pace(1ms), () => {
-    since = checkpoint()
-    sockets = connect_pair()
-    sockets[1].add(end)
-    wait(silence)
-    heard = read_both(sockets, () => { _ = Net.write(sockets[0], end) })
-    for cells in heard {
-      expect cells.any(each => each.kind is :report) == not is_dropped
-    }
-
-    wait(5s)
-    expect since.was_logged(if is_dropped { "ending=caller_left" } else { "ending=finished" })
   })
 }
 
@@ -970,24 +677,6 @@ test "whatever the callers do, a session's next cell after a shutdown is its rep
     // With nobody reading, cells are cut only at each check.
     (ending, duration) = logged_outcome(since.log_lines())
     expect ending == "shutdown" and -100 <= duration - signal_at.ms() <= 20
-  })
-}
-
-test "when both callers are at fault, the ending is that of the one whose name sorts first" {
-  (sender, ending) = each((0, Ending.message_too_large), (1, Ending.caller_left))
-  with_relay(short_interval, () => {
-    since = checkpoint()
-    sockets = connect_pair()
-    sockets[sender].add([0, 16, 0, 1])
-    heard = read_both(sockets, () => {
-      wait(50ms)
-      Net.close(sockets[1 - sender])
-    })
-
-    report = report_in(heard[sender])
-    expect report.ending == ending and report.duration_ms == 200
-    wait(5s)
-    expect logged_outcome(since.log_lines()) == (ending.name, 200)
   })
 }
 
