@@ -38,7 +38,7 @@ pub spec fn without_filler(payloads: [Payload]) -> [u8] {
 pub fn Caller.new() -> Caller { Caller {} }
 
 // Whether so much is waiting for this caller that the relay takes no more from its peer.
-pub fn Caller.is_full(self) -> Bool { @lane.backlog() >= max_backlog }
+pub fn Caller.has_full_backlog(self) -> Bool { @lane.backlog() >= max_backlog }
 
 // Whether it has left cells waiting from one check to another. Their number alone can't tell, since
 // a relay that's late cuts thousands at once.

@@ -77,7 +77,7 @@ pub shared port Inlets = Intake {
   close,
   is_open,
   places,
-  is_full,
+  may_read_ahead,
   has_frame,
   patience,
   read,
@@ -115,7 +115,8 @@ fn Intake.at(self, place: Place) -> edit Inlet {
   @inlets.get(place) else panic("a caller has an inlet for as long as it has its place")
 }
 
-pub fn Intake.is_full(self, place: Place) -> Bool { @at(place).bytes.size >= max_backlog }
+// Whether there's room for more from a caller that has no peer yet.
+pub fn Intake.may_read_ahead(self, place: Place) -> Bool { @at(place).bytes.size < max_backlog }
 
 // Whether the input begins with a whole frame, or with a size that's over the limit.
 pub fn Intake.has_frame(self, place: Place) -> Bool { @at(place).has_frame() }

@@ -86,7 +86,7 @@ fn leave(place: Place) {
 // Waits for more from a caller that has no peer yet, and returns false if it has hung up. TCP holds
 // a close back behind unread input, so this reads as much as a backlog.
 fn read_ahead(socket: net.ConnId, place: Place) -> Bool {
-  if Inlets.is_full(place) { return Net.wait_for_close(socket) is not :closed }
+  if not Inlets.may_read_ahead(place) { return Net.wait_for_close(socket) is not :closed }
   _ = Net.wait_for_any([socket], [])
   Inlets.read(place) is not :closed
 }

@@ -154,14 +154,17 @@ pub fn Session.new(terms: Terms, tab: Tab? = none) -> Session {
   Session { schedule: Schedule(terms, tab) }
 }
 
-fn Session.has_room(self, sender: Side) -> Bool { not @callers[peer_of(sender)].is_full() }
-
 pub fn Session.is_listening_to(self, sender: Side) -> Bool {
   @ending is none and @speech[sender] is :open
 }
 
 pub fn Session.may_send(self, sender: Side) -> Bool {
-  @is_listening_to(sender) and @has_room(sender)
+  @is_listening_to(sender) and not @callers[peer_of(sender)].has_full_backlog()
+}
+
+// Whether a sender that's still there has to wait for cells to make room.
+fn is_held_back(sender: Side, callers: [Caller; 2]) -> Bool {
+  callers[sender].is_connected and callers[peer_of(sender)].has_full_backlog()
 }
 
 pub fn Session.accept(edit self, sender: Side, frame: Frame, now: Duration) {
@@ -198,7 +201,7 @@ pub fn Session.accept(edit self, sender: Side, frame: Frame, now: Duration) {
   if frame is :end {
     @speech[sender] = :finished
     @holds[sender].stop(now)
-  } else if @callers[peer].is_full() and @callers[sender].is_connected {
+  } else if is_held_back(sender, @callers) {
     @holds[sender].start(now)
   }
 }
@@ -504,12 +507,12 @@ fn Session.pulse(edit self, has_stalled: Bool, has_input: Bool) {
 
   // A choice goes by the larger backlog, since both directions have a cell at every beat. If a
   // sender was being held back, it's the fastest pace.
-  spec was_full = any side in 0..2 { old @callers[side].lane.backlog() >= 1 << 20 }
-  claim if @schedule.choices != old @schedule.choices and was_full {
+  spec had_full_backlog = any side in 0..2 { old @callers[side].lane.backlog() >= 1 << 20 }
+  claim if @schedule.choices != old @schedule.choices and had_full_backlog {
     @schedule.pace == @schedule.terms.menu[0]
   }
 
-  claim if @schedule.choices != old @schedule.choices and not was_full {
+  claim if @schedule.choices != old @schedule.choices and not had_full_backlog {
     every side in 0..2 {
       if @callers[side].lane.backlog() >= @callers[1 - side].lane.backlog() {
         @schedule.pace == @schedule.terms.choose_pace(@callers[side].lane.backlog())
@@ -541,16 +544,24 @@ fn Session.pulse(edit self, has_stalled: Bool, has_input: Bool) {
     return
   }
 
-  if @callers[0].lane.backlog() > 0 or @callers[1].lane.backlog() > 0 { @quiet_since = due }
+  backlog_before = larger_backlog(@callers)
+  if backlog_before > 0 { @quiet_since = due }
+  for side in 0..2 { @callers[side].cut_cell(due) }
+  for sender in 0..2 {
+    if not is_held_back(sender, @callers) { @holds[sender].stop(due) }
+  }
 
-  // This cell may take a backlog just under its limit, though the sender is holding much more.
-  is_holding_back = not @has_room(0) or not @has_room(1)
-  @callers[0].cut_cell(due)
-  @callers[1].cut_cell(due)
-  if not @callers[1].is_full() or not @callers[0].is_connected { @holds[0].stop(due) }
-  if not @callers[0].is_full() or not @callers[1].is_connected { @holds[1].stop(due) }
-  backlog = max(@callers[0].lane.backlog(), @callers[1].lane.backlog())
-  @schedule.advance(if is_holding_back { max_backlog } else { backlog })
+  @schedule.advance(backlog_to_clear(backlog_before, larger_backlog(@callers)))
+}
+
+fn larger_backlog(callers: [Caller; 2]) -> Size {
+  max(callers[0].lane.backlog(), callers[1].lane.backlog())
+}
+
+// What a choice goes by, given the backlog before and after its cell. A full one still counts as
+// full, since the cell may take it just under its limit while the sender is holding much more.
+fn backlog_to_clear(before: Size, after: Size) -> Size {
+  if before >= max_backlog { max_backlog } else { after }
 }
 
 spec fn Session.has_nothing_left(self) -> Bool {

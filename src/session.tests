@@ -102,7 +102,7 @@ test "a sender that is held back until a checkpoint gets the fastest pace" {
   sender = each(0, 1)
   session.run_until(2m - 1ms)
   session.accept(sender, :message(List.filled(max_backlog - 4, 7)), 2m - 1ms)
-  expect not session.has_room(sender)
+  expect session.callers[peer_of(sender)].has_full_backlog()
   session.run_until(2m)
   expect session.schedule.pace == 10ms
 }
