@@ -74,7 +74,7 @@ pub type Session {
   claim every side in 0..2 { @callers[side].meter.all_were_cut_by(@quiet_since) }
 
   // Only a cell restarts the quiet time.
-  claim every method except [run_until, pulse] { @quiet_since == old @quiet_since }
+  claim every method except [run_until, cut_cells] { @quiet_since == old @quiet_since }
 
   // A message only waits for a cell that was still to come when it arrived.
   claim every side in 0..2 { @callers[side].meter.all_arrived_before(@schedule.due) }
@@ -107,7 +107,8 @@ pub type Session {
     refuse_large_message,
     disconnect,
     run_until,
-    pulse,
+    cut_cells,
+    end_with,
   ] { @holds == old @holds }
 
   claim every method { @follows(old self) }
@@ -339,8 +340,8 @@ pub fn Session.check_progress(edit self) {
 
 // Cuts every cell that's due by `now`. If it finds too many overdue, it takes the relay to have
 // stalled, so it has to be called regularly even while no connection is ready for a cell.
-// `has_input` says that frames are about to be taken, which may have come at any time in a pause.
-pub fn Session.run_until(edit self, now: Duration, has_input: Bool = false) {
+// With `may_idle` false, none of those cells ends the session as idle.
+pub fn Session.run_until(edit self, now: Duration, may_idle: Bool = true) {
   claim @ending is not none or @schedule.due > now
   claim if old @schedule.due > now { identical(self, old self) }
 
@@ -386,14 +387,13 @@ pub fn Session.run_until(edit self, now: Duration, has_input: Bool = false) {
   // A session that stays quiet does end, within an interval and a pace of when its limit runs out.
   // If a write was late, that counts from the last checkpoint that it held up.
   spec terms = old @schedule.terms
-  spec stays_quiet = (old self).is_quiet() and not has_input
+  spec stays_quiet = (old self).is_quiet() and may_idle
   claim if stays_quiet and terms.idle is some(idle) and @ending is none {
     now - max(old @quiet_since + idle, old @schedule.last_checkpoint)
       < terms.interval + terms.slowest()
   }
 
-  // One with frames to take isn't idle.
-  claim if has_input and old @ending is none { @ending != :idle }
+  claim if not may_idle and old @ending is none { @ending != :idle }
 
   // After a shutdown, the next cell is the last.
   claim @is_stopping == old @is_stopping
@@ -406,15 +406,22 @@ pub fn Session.run_until(edit self, now: Duration, has_input: Bool = false) {
     @callers[side].lane.accepted == old @callers[side].lane.accepted
   }
 
-  // What `pulse` claims of a choice, a delay, a hold and the ending is true at every beat.
+  // Every beat does as `ending_now` says, so what that claims is true at each of them.
+  claim before Session.ending_now(_, idles, _) { idles == may_idle }
+  claim before Session.cut_cells(_) { last Session.ending_now returned none }
+  claim before Session.end_with(_, ending) {
+    last Session.ending_now returned found and found == ending
+  }
+
+  // What `cut_cells` and `end_with` claim of a choice, a delay and a hold is true at each too.
   claim never uses Holds.start
-  claim never uses Holds.stop except [Session.pulse]
-  claim never uses Schedule.advance except [Session.pulse]
-  claim never uses Caller.cut_cell except [Session.pulse]
+  claim never uses Holds.stop except [Session.cut_cells, Session.end_with]
+  claim never uses Schedule.advance except [Session.cut_cells]
+  claim never uses Caller.cut_cell except [Session.cut_cells]
 
   var count: Size = 0
   while @ending is none and @schedule.due <= now {
-    // Each pulse adds a beat, except for one that ends the session.
+    // Each turn of the loop adds a beat, except for one that ends the session.
     invariant @schedule.past.size
       == old @schedule.past.size + count - if @ending is none or count == 0 { 0 } else { 1 }
 
@@ -435,49 +442,43 @@ pub fn Session.run_until(edit self, now: Duration, has_input: Bool = false) {
           or @schedule.last_checkpoint - old @quiet_since < idle)
     }
 
-    @pulse(has_stalled: count == max_overdue_cells and @has_caller(), has_input)
+    has_stalled = count == max_overdue_cells and @has_caller()
+    if @ending_now(may_idle, has_stalled) is some(ending) {
+      @end_with(ending)
+    } else {
+      @cut_cells()
+    }
+
     count += 1
   }
 }
 
 fn Session.has_caller(self) -> Bool { @callers[0].is_connected or @callers[1].is_connected }
 
-// Gives both callers the cell that's due, or ends the session, whose report is then that cell.
-fn Session.pulse(edit self, has_stalled: Bool, has_input: Bool) {
-  require @ending is none
-
-  // Only a shutdown or a stall can end a session between checkpoints.
-  claim if @ending is not none and not has_stalled {
-    old @is_stopping or @schedule.due - @schedule.last_checkpoint >= @schedule.terms.interval
+// Whether each connected caller has been counted the cell that was due, and any hold that stopped
+// ran to that time, however late the cell was cut. The relay has added nothing of its own to what
+// the callers sent.
+spec fn Session.has_counted_beat(self, before: Session) -> Bool {
+  @holds_changed_only_at(before.schedule.due, before) and every side in 0..2 {
+    caller = @callers[side]
+    was = before.callers[side]
+    caller.lane.accepted == was.lane.accepted
+      and if caller.is_connected {
+        caller.meter.has_counted_cell(was.meter, before.schedule.due)
+      }
   }
+}
 
-  // A stall ends the session, and gives way to any other reason to end it here.
-  claim (@ending == :relay_stalled) == (has_stalled and (old self).ending_now(has_input) is none)
-  claim if has_stalled { @ending is not none }
-
-  // So does going on with no bit to pay for it, unless the session would end here anyway.
-  claim (@ending == :budget_spent)
-    == ((old @schedule).is_at_toll()
-      and (old @schedule).balance() == 0
-      and not old @is_stopping
-      and ((old self).is_owed_more(0) or (old self).is_owed_more(1))
-      and (has_input or not (old self).has_been_quiet_too_long()))
-
-  // A checkpoint ends a session that has been quiet for too long. That's as idle, unless the relay
-  // is stopping, a caller is at fault or both have finished.
-  spec is_timed_out =
-    (old @schedule).is_at_checkpoint() and (old self).has_been_quiet_too_long() and not has_input
-  claim if is_timed_out {
-    @ending is some(ending) and ending is not (:budget_spent | :relay_stalled)
+// Gives both callers the cell that's due, and moves on to the next.
+fn Session.cut_cells(edit self) {
+  proved require @ending is none and @ending_now(may_idle: false, has_stalled: false) is none
+  claim @ending is none and @has_counted_beat(old self)
+  claim @schedule.due == old @schedule.due + @schedule.pace
+  claim every side in 0..2 {
+    if @callers[side].is_connected {
+      @callers[side].outbox.size == old @callers[side].outbox.size + 1
+    }
   }
-
-  claim (@ending == :idle)
-    == (is_timed_out
-      and not old @is_stopping
-      and (every side in 0..2 {
-        old @callers[side].is_connected and old @speech[side] is not :too_large
-      })
-      and any side in 0..2 { old @speech[side] is :open })
 
   // Quiet time starts again exactly when a cell takes something from a backlog.
   claim if every side in 0..2 {
@@ -486,23 +487,6 @@ fn Session.pulse(edit self, has_stalled: Bool, has_input: Bool) {
     @quiet_since == old @quiet_since
   } else {
     @quiet_since == old @schedule.due
-  }
-
-  claim if @ending is not none { identical(@schedule, old @schedule) }
-
-  claim if @ending is none { @schedule.due == old @schedule.due + @schedule.pace }
-  claim if @ending is none {
-    every side in 0..2 {
-      if @callers[side].is_connected {
-        @callers[side].outbox.size == old @callers[side].outbox.size + 1
-      }
-    }
-  }
-
-  claim every side in 0..2 {
-    if @callers[side].is_connected {
-      @callers[side].meter.has_counted_cell(old @callers[side].meter, old @schedule.due)
-    }
   }
 
   // A choice goes by the larger backlog, since both directions have a cell at every beat. If a
@@ -520,30 +504,7 @@ fn Session.pulse(edit self, has_stalled: Bool, has_input: Bool) {
     }
   }
 
-  // A session does end at the first checkpoint by which all has been said and carried.
-  claim if (old @schedule).is_at_checkpoint() and (old self).has_nothing_left() {
-    @ending is not none and @ending != :budget_spent
-  }
-
-  // The relay adds nothing of its own to what the callers sent.
-  claim every side in 0..2 {
-    @callers[side].lane.accepted == old @callers[side].lane.accepted
-  }
-
-  // A hold that stops here runs to when this cell was due, however late it's cut.
-  claim @holds_changed_only_at(old @schedule.due, old self)
-
   due = @schedule.due
-  if @ending_now(has_input) is not none or has_stalled {
-    ending = @ending_now(has_input) else :relay_stalled
-    @callers[0].count_report_cell(due)
-    @callers[1].count_report_cell(due)
-    @holds[0].stop(due)
-    @holds[1].stop(due)
-    @ending = ending
-    return
-  }
-
   backlog_before = larger_backlog(@callers)
   if backlog_before > 0 { @quiet_since = due }
   for side in 0..2 { @callers[side].cut_cell(due) }
@@ -564,6 +525,84 @@ fn backlog_to_clear(before: Size, after: Size) -> Size {
   if before >= max_backlog { max_backlog } else { after }
 }
 
+// Ends the session, whose report is then the cell that's due.
+fn Session.end_with(edit self, ending: Ending) {
+  proved require @ending is none
+    and @ending_now(may_idle: ending is :idle, has_stalled: ending is :relay_stalled) == ending
+  claim @ending == ending and @has_counted_beat(old self)
+  claim identical(@schedule, old @schedule) and @quiet_since == old @quiet_since
+  claim every side in 0..2 { identical(@callers[side].lane, old @callers[side].lane) }
+
+  for side in 0..2 {
+    @callers[side].count_report_cell(@schedule.due)
+    @holds[side].stop(@schedule.due)
+  }
+
+  @ending = ending
+}
+
+// The ending that the next cell brings, if any. A shutdown wins over everything. At a checkpoint,
+// next comes having nothing more to carry, for which side 0's fault is given before side 1's. After
+// that come being idle and a spent budget. A stall, at any cell, gives way to all of those.
+fn Session.ending_now(self, may_idle: Bool, has_stalled: Bool) -> Ending? {
+  // Only a shutdown or a stall can end a session between checkpoints.
+  claim if result is not none and not has_stalled {
+    @is_stopping or @schedule.due - @schedule.last_checkpoint >= @schedule.terms.interval
+  }
+
+  // Going on with no bit to pay for it ends the session, unless it would end here anyway.
+  claim (result == :budget_spent)
+    == (@schedule.is_at_toll()
+      and @schedule.balance() == 0
+      and not @is_stopping
+      and (@is_owed_more(0) or @is_owed_more(1))
+      and not (may_idle and @has_been_quiet_too_long()))
+
+  // A checkpoint ends a session that has been quiet for too long. That's as idle, unless the relay
+  // is stopping, a caller is at fault or both have finished.
+  spec is_timed_out = @schedule.is_at_checkpoint() and @has_been_quiet_too_long() and may_idle
+  claim if is_timed_out {
+    result is some(ending) and ending is not (:budget_spent | :relay_stalled)
+  }
+
+  claim (result == :idle)
+    == (is_timed_out
+      and not @is_stopping
+      and (every side in 0..2 {
+        @callers[side].is_connected and @speech[side] is not :too_large
+      })
+      and any side in 0..2 { @speech[side] is :open })
+
+  // A session does end at the first checkpoint by which all has been said and carried.
+  claim if @schedule.is_at_checkpoint() and @has_nothing_left() {
+    result is not none and result != :budget_spent
+  }
+
+  if @is_stopping { return :shutdown }
+  if @schedule.is_at_checkpoint() {
+    if not @is_owed_more(0) and not @is_owed_more(1) {
+      return @fault(0) else @fault(1) else :finished
+    }
+
+    if may_idle and @is_idle() { return :idle }
+    if not @schedule.can_go_on() { return :budget_spent }
+  }
+
+  if has_stalled { :relay_stalled } else { none }
+}
+
+// A stall ends the session, and gives way to any other reason to end it at that cell.
+pub proof fn stall_comes_last(session: Session, may_idle: Bool) {
+  spec otherwise = session.ending_now(may_idle, has_stalled: false)
+  claim otherwise != :relay_stalled
+  claim session.ending_now(may_idle, has_stalled: true) == (otherwise else :relay_stalled)
+}
+
+// The ending of a session that both callers left before any cell could end it.
+fn Session.ending_if_abandoned(self) -> Ending {
+  if @is_stopping { :shutdown } else { :caller_left }
+}
+
 spec fn Session.has_nothing_left(self) -> Bool {
   every side in 0..2 {
     (@speech[side] is not :open or not @callers[side].is_connected)
@@ -572,19 +611,8 @@ spec fn Session.has_nothing_left(self) -> Bool {
   }
 }
 
-fn Session.ending_now(self, has_input: Bool) -> Ending? {
-  if @is_stopping { return :shutdown }
-  if not @schedule.is_at_checkpoint() { return none }
-  if not @is_owed_more(0) and not @is_owed_more(1) {
-    return @fault(0) else @fault(1) else :finished
-  }
-
-  if @is_idle() and not has_input { return :idle }
-  if @schedule.can_go_on() { none } else { :budget_spent }
-}
-
 pub fn Session.is_about_to_idle(self) -> Bool {
-  @ending is none and @ending_now(has_input: false) == :idle
+  @ending is none and @ending_now(may_idle: true, has_stalled: false) == :idle
 }
 
 // Whether all has been written, and the session has been quiet for too long when its next cell is
@@ -647,7 +675,7 @@ pub fn Session.report(self, side: Side) -> Report {
   }
 
   Report {
-    ending: @ending else if @is_stopping { :shutdown } else { :caller_left },
+    ending: @ending else @ending_if_abandoned(),
     duration_ms: @schedule.due.ms(),
     pace_choices: @schedule.choices,
     allowance: @schedule.terms.allowance,

@@ -59,9 +59,9 @@ type Call { session: Session, started: MonotonicTime, has_left: Side? = none }
   claim if @has_left is some(side) { not @session.callers[side].is_connected }
 
 // For claims: the session once every cell that's due by `now` has been cut.
-fn Call.session_at(self, now: MonotonicTime, has_input: Bool = false) -> Session {
+fn Call.session_at(self, now: MonotonicTime, may_idle: Bool = true) -> Session {
   var session = copy @session
-  session.run_until(now - @started, has_input)
+  session.run_until(now - @started, may_idle)
   session
 }
 
@@ -201,7 +201,7 @@ pub fn Switchboard.accept(edit self, place: Place, frames: [Frame], now: Monoton
 
   // The frames reach this caller's peer and nobody else, in cells that are still to come.
   claim @calls[place.pair].session.has_taken(
-    before.session_at(now, has_input: is_heard),
+    before.session_at(now, may_idle: not is_heard),
     place.side,
     frames,
     now - before.started,
@@ -213,10 +213,11 @@ pub fn Switchboard.accept(edit self, place: Place, frames: [Frame], now: Monoton
 
   edit call = @call_at(place)
   elapsed = now - call.started
-  has_input = call.session.is_listening_to(place.side) and not frames.is_empty()
+  has_spoken = call.session.is_listening_to(place.side) and not frames.is_empty()
 
-  // A frame can't ride in a cell that was due before it arrived.
-  call.session.run_until(elapsed, has_input)
+  // A frame can't ride in a cell that was due before it was taken. But it may have come at any time
+  // in a pause, so none of those cells can find the session idle.
+  call.session.run_until(elapsed, may_idle: not has_spoken)
   call.session.accept_all(place.side, frames, elapsed)
 }
 
