@@ -51,16 +51,39 @@ pub fn Frame.append_to(self, edit bytes: List<u8>) {
   }
 }
 
-// Returns the encoded size of the frame that the bytes begin with, or none if it hasn't all
-// arrived.
-pub fn first_size(bytes: [u8]) -> Size? {
-  claim fails == (bytes.be32(0) is some(size) and 1 << 20 < size < 0xffff_ffff)
+// What some bytes begin with: none or part of a frame, a whole one of this encoded size, or a
+// message's size that's over the limit.
+pub type Front = partial | whole(Size) | too_large
 
-  header = try bytes.be32(0)
-  if header == end_mark { return header_size }
-  if header > max_message_size { fail TooLarge {} }
+pub fn front_of(bytes: [u8]) -> Front {
+  claim (result is :too_large) == (bytes.be32(0) is some(size) and 1 << 20 < size < 0xffff_ffff)
+
+  header = bytes.be32(0) else return :partial
+  if header == end_mark { return :whole(header_size) }
+  if header > max_message_size { return :too_large }
   size = header_size + Int(header)
-  if size <= bytes.size { size } else { none }
+  if size <= bytes.size { :whole(size) } else { :partial }
+}
+
+// Returns the whole frame that the bytes begin with.
+pub fn decode(bytes: [u8], size: Size) -> Frame {
+  proved require front_of(bytes) == :whole(size)
+  claim bytes.starts_with(result.encode())
+
+  if bytes.be32(0) == end_mark { :end } else { :message(bytes[header_size..size]) }
+}
+
+// Removes that frame from the bytes. A message takes their list with it, and only what follows it
+// is copied, which is far quicker for a large one.
+pub fn take_first(edit bytes: List<u8>, size: Size) -> Frame {
+  proved require front_of(bytes) == :whole(size)
+  claim old bytes == bytes_of(result) + bytes
+
+  rest = bytes.split_off(size)
+  var taken = replace(edit bytes, rest)
+  if taken.be32(0) == end_mark { return :end }
+  taken.remove_range(0, header_size)
+  :message(taken)
 }
 
 // Returns the frame that the bytes begin with, or none if it hasn't all arrived.
@@ -68,25 +91,11 @@ pub fn first(bytes: [u8]) -> Frame? {
   claim if succeeds and result is some(found) { bytes.starts_with(found.encode()) }
   claim fails == (bytes.be32(0) is some(size) and 1 << 20 < size < 0xffff_ffff)
 
-  size = try first_size(bytes)
-  if bytes.be32(0) == end_mark { :end } else { :message(bytes[header_size..size]) }
-}
-
-// Removes that frame from the bytes. A message takes their list with it, and only what follows it
-// is copied, which is far quicker for a large one.
-pub fn take_first(edit bytes: List<u8>) -> Frame? {
-  claim if succeeds and result is some(found) {
-    old bytes == bytes_of(found) + bytes
-  } else {
-    bytes == old bytes
+  match front_of(bytes) {
+    :partial => none
+    :whole(size) => decode(bytes, size)
+    :too_large => fail TooLarge {}
   }
-
-  size = try first_size(bytes)
-  rest = bytes.split_off(size)
-  var taken = replace(edit bytes, rest)
-  if taken.be32(0) == end_mark { return :end }
-  taken.remove_range(0, header_size)
-  :message(taken)
 }
 
 // A frame reads back as itself, whatever follows it.

@@ -15,5 +15,6 @@ test "taking a frame from a list gives the one that was sent, and leaves what fo
   rest: List<u8>,
 ) {
   var bytes = sent.encode() + rest
-  expect take_first(edit bytes) == sent and bytes == rest
+  expect front_of(bytes) == :whole(sent.encoded_size())
+  expect take_first(edit bytes, sent.encoded_size()) == sent and bytes == rest
 }

@@ -4,7 +4,7 @@
 must only panic explicitly
 
 import net
-import /share/frame { Frame, stream_of }
+import /share/frame { Frame, Front, stream_of }
 import ./switchboard { Board, Place }
 import ./terms { max_backlog }
 
@@ -22,20 +22,7 @@ type Inlet {
   silent_since: MonotonicTime? = none,  // when the relay began to wait for more of a message
 }
 
-// Whether the bytes begin with a whole frame.
-fn Inlet.has_whole_frame(self) -> Bool {
-  (frame.first_size(@bytes) is not none) catch frame.TooLarge(_) { false }
-}
-
-// Whether the bytes begin with a size that's over the limit.
-fn Inlet.is_too_large(self) -> Bool {
-  claim result == (@bytes.be32(0) is some(header) and 1 << 20 < header < 0xffff_ffff)
-
-  _ = frame.first_size(@bytes) catch frame.TooLarge(_) { return true }
-  false
-}
-
-fn Inlet.has_frame(self) -> Bool { @has_whole_frame() or @is_too_large() }
+fn Inlet.front(self) -> Front { frame.front_of(@bytes) }
 
 pub type Reading = more | nothing | closed
 
@@ -53,22 +40,20 @@ fn Inlet.read(edit self) -> Reading {
 fn Inlet.take_frames(edit self) -> List<Frame> {
   claim old @bytes == stream_of(result) + @bytes and result.size <= 1024
 
-  var frames = List<Frame>(), size: Size = 0
+  var frames = List<Frame>(), taken: Size = 0
 
   // One that was gathered over many reads is too large to copy between two cells.
-  if @bytes.be32(0) is some(header) and header > max_read_size {
-    if (frame.take_first(edit @bytes) catch frame.TooLarge(_) { none }) is some(first) {
-      frames.push(first)
-    }
+  if @front() is :whole(size) and size > max_read_size {
+    frames.push(frame.take_first(edit @bytes, size))
   }
 
   while frames.size < max_frames {
-    found = (frame.first(@bytes[size..]) catch frame.TooLarge(_) { none }) else break
-    size += found.encoded_size()
-    frames.push(found)
+    :whole(size) = frame.front_of(@bytes[taken..]) else break
+    frames.push(frame.decode(@bytes[taken..], size))
+    taken += size
   }
 
-  @bytes.remove_range(0, size)
+  @bytes.remove_range(0, taken)
   frames
 }
 
@@ -78,10 +63,10 @@ pub shared port Inlets = Intake {
   is_open,
   places,
   may_read_ahead,
-  has_frame,
+  front,
   patience,
   read,
-  read_frame,
+  read_front,
   pass_on,
 }
 
@@ -118,8 +103,7 @@ fn Intake.at(self, place: Place) -> edit Inlet {
 // Whether there's room for more from a caller that has no peer yet.
 pub fn Intake.may_read_ahead(self, place: Place) -> Bool { @at(place).bytes.size < max_backlog }
 
-// Whether the input begins with a whole frame, or with a size that's over the limit.
-pub fn Intake.has_frame(self, place: Place) -> Bool { @at(place).has_frame() }
+pub fn Intake.front(self, place: Place) -> Front { @at(place).front() }
 
 // How much longer the caller may be silent, now that the relay is about to wait for it.
 pub fn Intake.patience(edit self, place: Place, now: MonotonicTime) -> Duration {
@@ -133,11 +117,11 @@ pub fn Intake.patience(edit self, place: Place, now: MonotonicTime) -> Duration 
 // Reads some of what has arrived.
 pub fn Intake.read(edit self, place: Place) -> Reading { @at(place).read() }
 
-// Reads for as long as it takes to find whether a whole frame has arrived.
-pub fn Intake.read_frame(edit self, place: Place) -> Bool {
+// Reads until the input begins with more than part of a frame, or nothing more has arrived.
+pub fn Intake.read_front(edit self, place: Place) -> Front {
   edit inlet = @at(place)
-  while not inlet.has_frame() and inlet.read() is :more {}
-  inlet.has_whole_frame()
+  while inlet.front() is :partial and inlet.read() is :more {}
+  inlet.front()
 }
 
 // Passes on whole frames that have been read, and keeps the rest.
@@ -155,5 +139,5 @@ pub fn Intake.pass_on(edit self, place: Place, now: MonotonicTime) {
 
   edit inlet = @at(place)
   Board.accept(place, inlet.take_frames(), now)
-  if inlet.is_too_large() { Board.refuse_large_message(place, now) }
+  if inlet.front() is :too_large { Board.refuse_large_message(place, now) }
 }

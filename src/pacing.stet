@@ -23,7 +23,7 @@ pub fn listen(socket: net.ConnId, place: Place, due: MonotonicTime) {
 // Input that's at hand is always taken, and only a wait for more is cut off by the margin. So a
 // pace that's no longer than the margin still has one step after each cell.
 fn take_step(socket: net.ConnId, place: Place, due: MonotonicTime) {
-  if not Inlets.has_frame(place) {
+  if Inlets.front(place) is :partial {
     patience = patience_with(socket, place)
     spare = time_until_margin(due)
     if spare > 0s {
@@ -34,7 +34,7 @@ fn take_step(socket: net.ConnId, place: Place, due: MonotonicTime) {
     if Inlets.read(place) is :closed { fail listener.EndReason.closed }
   }
 
-  if Inlets.has_frame(place) { accept_frames(place) }
+  if Inlets.front(place) is not :partial { accept_frames(place) }
 }
 
 // Returns how much longer the caller may be silent, and fails if it has been silent for too long.
@@ -55,7 +55,9 @@ fn wait_for_next_turn(place: Place, due: MonotonicTime) {
 // A pause that has only just ended may have left a frame unread. Nothing is waiting in a session
 // that's about to idle, so this step fits even though the margin has begun.
 fn take_frames_before_idle(place: Place) {
-  if Board.is_about_to_idle(place) and Inlets.read_frame(place) { accept_frames(place) }
+  if Board.is_about_to_idle(place) and Inlets.read_front(place) is :whole(_) {
+    accept_frames(place)
+  }
 }
 
 // Other waits can run a millisecond over, but a Timer's are precise.
@@ -79,7 +81,8 @@ fn accept_frames(place: Place) {
 // Passes on what arrived before the connection broke, in the same steps as any other input.
 pub fn accept_last_frames(place: Place) {
   give_way()
-  while Board.may_send(place) and (Inlets.has_frame(place) or Inlets.read(place) is :more) {
+  while Board.may_send(place)
+      and (Inlets.front(place) is not :partial or Inlets.read(place) is :more) {
     accept_frames(place)
     due = Board.next_due(place)
     Pauses.note_activity(place, :taking_input(due))

@@ -44,7 +44,9 @@ fn take_frames_after_pause(place: Place, now: MonotonicTime) {
   both = [place, Place { ..place, side: peer_of(place.side) }]
   if not Pauses.has_held_up_session(both, now) { return }
   for sender in both {
-    if Inlets.is_open(sender) and Board.may_send(sender) and Inlets.read_frame(sender) {
+    if Inlets.is_open(sender)
+        and Board.may_send(sender)
+        and Inlets.read_front(sender) is :whole(_) {
       Inlets.pass_on(sender, now)
     }
   }
