@@ -330,7 +330,7 @@ All of these rules share three gaps:
 - `call`, with injected faults and with white space in its token, and the built relay, with the largest
   messages, 50 pairs, a pause, a budget and an idle time.
 
-That a report fits in a cell, that a connection's session and inlet still exist, that no more cells are
+That a report fits in a cell, that a connection's session and buffer still exist, that no more cells are
 written than were collected, and that no count overflows are checked at run time. The proofs say nothing
 about a run that fails one of those checks.
 
@@ -339,5 +339,5 @@ share/ has the formats of cells and frames, and src/call/ has the caller. In src
 `schedule` decide when cells are due, `lane`, `meter` and `caller` fill and count them, `holds` times
 a sender's waits, and `session` puts those together, with no clock or socket. `account` is a pair's
 balance, which its schedule pays from. `block_queue` holds the messages that a meter is waiting on.
-`switchboard` holds all the sessions and accounts, `inlet` holds what has been read from each caller, and
+`switchboard` holds all the sessions and accounts, `input` holds what has been read from each caller, and
 `talk` serves one connection and runs the checks. src/model.tests is the plain model.

@@ -7,7 +7,7 @@ import tasks
 import server/config
 import server/listener
 import ./account { Bits, Budget, Refill }
-import ./inlet { Inlets, Intake }
+import ./input { BufferTable, Input }
 import ./output
 import ./pauses { PauseWatch, Pauses }
 import ./switchboard { Board, Switchboard }
@@ -54,7 +54,7 @@ fn main() {
   terms = options.terms()
   budget = options.pair_budget()
   tokens = config.tokens_from_env("TOKENS")
-  with Board = Switchboard(terms, budget), Inlets = Intake(), Pauses = PauseWatch() {
+  with Board = Switchboard(terms, budget), Input = BufferTable(), Pauses = PauseWatch() {
     has_listened = listener.serve(
       options.listen.host,
       options.listen.port,

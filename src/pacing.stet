@@ -3,7 +3,7 @@
 import net
 import tasks
 import server/listener
-import ./inlet { Inlets }
+import ./input { Input }
 import ./pauses { Pauses }
 import ./switchboard { Board, Place }
 import ./timekeeper { handle_shutdown_or_pause }
@@ -23,7 +23,7 @@ pub fn listen(socket: net.ConnId, place: Place, due: MonotonicTime) {
 // Input that's at hand is always taken, and only a wait for more is cut off by the margin. So a
 // pace that's no longer than the margin still has one step after each cell.
 fn take_step(socket: net.ConnId, place: Place, due: MonotonicTime) {
-  if Inlets.front(place) is :partial {
+  if Input.front(place) is :partial {
     patience = patience_with(socket, place)
     spare = time_until_margin(due)
     if spare > 0s {
@@ -31,15 +31,15 @@ fn take_step(socket: net.ConnId, place: Place, due: MonotonicTime) {
       if time_until_margin(due) <= 0s { return }
     }
 
-    if Inlets.read(place) is :closed { fail listener.EndReason.closed }
+    if Input.read(place) is :closed { fail listener.EndReason.closed }
   }
 
-  if Inlets.front(place) is not :partial { accept_frames(place) }
+  if Input.front(place) is not :partial { accept_frames(place) }
 }
 
 // Returns how much longer the caller may be silent, and fails if it has been silent for too long.
 fn patience_with(socket: net.ConnId, place: Place) -> Duration {
-  patience = Inlets.patience(place, Clock.monotonic())
+  patience = Input.patience(place, Clock.monotonic())
   if patience <= 0s and Net.peek(socket) is :quiet { fail listener.EndReason.idle }
   patience
 }
@@ -55,9 +55,7 @@ fn wait_for_next_turn(place: Place, due: MonotonicTime) {
 // A pause that has only just ended may have left a frame unread. Nothing is waiting in a session
 // that's about to idle, so this step fits even though the margin has begun.
 fn take_frames_before_idle(place: Place) {
-  if Board.is_about_to_idle(place) and Inlets.read_front(place) is :whole(_) {
-    accept_frames(place)
-  }
+  if Board.is_about_to_idle(place) and Input.read_front(place) is :whole(_) { accept_frames(place) }
 }
 
 // Other waits can run a millisecond over, but a Timer's are precise.
@@ -71,18 +69,18 @@ pub fn give_way() { _ = tasks.sleep(0s) }
 
 fn accept_frames(place: Place) {
   // They're stamped with the real time.
-  claim before Inlets.pass_on(_, now) { last Clock.monotonic() returned time and now == time }
+  claim before Input.pass_on(_, now) { last Clock.monotonic() returned time and now == time }
 
   now = Clock.monotonic()
   handle_shutdown_or_pause(place, now)
-  Inlets.pass_on(place, now)
+  Input.pass_on(place, now)
 }
 
 // Passes on what arrived before the connection broke, in the same steps as any other input.
 pub fn accept_last_frames(place: Place) {
   give_way()
   while Board.may_send(place)
-      and (Inlets.front(place) is not :partial or Inlets.read(place) is :more) {
+      and (Input.front(place) is not :partial or Input.read(place) is :more) {
     accept_frames(place)
     due = Board.next_due(place)
     Pauses.note_activity(place, :taking_input(due))

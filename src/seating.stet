@@ -4,7 +4,7 @@ import tasks
 import server/auth_throttle
 import server/config
 import server/listener
-import ./inlet { Inlets }
+import ./input { Input }
 import ./pauses { Pauses }
 import ./refusal { Refusal }
 import ./switchboard { Board, Place, paired, place_of }
@@ -22,7 +22,7 @@ pub fn meet_peer(edit connection: listener.Connection, tokens: config.Tokens) ->
   place = place_of(name, peer)
   join(place)
   seat = Seat { place }
-  Inlets.open(place, connection.socket, connection.buffered())
+  Input.open(place, connection.socket, connection.buffered())
   connection.skip(connection.buffered_size())
 
   deadline = Clock.monotonic() + peer_timeout
@@ -73,11 +73,11 @@ fn join(place: Place) {
 
 fn leave(place: Place) {
   claim before Board.leave(_, now) { last Clock.monotonic() returned time and now == time }
-  claim before Inlets.pass_on(_, now) { last Clock.monotonic() returned time and now == time }
+  claim before Input.pass_on(_, now) { last Clock.monotonic() returned time and now == time }
 
   now = Clock.monotonic()
   handle_shutdown_or_pause(place, now)
-  Inlets.close(place)
+  Input.close(place)
   Pauses.forget(place)
   report = Board.leave(place, now) else return
   Log.line("report for {place.pair.first}, with {place.pair.second}: {report}")
@@ -86,7 +86,7 @@ fn leave(place: Place) {
 // Waits for more from a caller that has no peer yet, and returns false if it has hung up. TCP holds
 // a close back behind unread input, so this reads as much as a backlog.
 fn read_ahead(socket: net.ConnId, place: Place) -> Bool {
-  if not Inlets.may_read_ahead(place) { return Net.wait_for_close(socket) is not :closed }
+  if not Input.may_read_ahead(place) { return Net.wait_for_close(socket) is not :closed }
   _ = Net.wait_for_any([socket], [])
-  Inlets.read(place) is not :closed
+  Input.read(place) is not :closed
 }

@@ -3,7 +3,7 @@ import net
 import tasks
 import server/config
 import server/listener
-import ./inlet { Inlets, Intake }
+import ./input { BufferTable, Input }
 import ./output { send_cell, send_payloads }
 import ./pacing { accept_last_frames, give_way, listen, sleep_until }
 import ./pauses { Pauses }
@@ -37,16 +37,16 @@ pub fn handle_connection(edit connection: listener.Connection, tokens: config.To
     last seating.sign_in returned names and place == place_of(names.0, names.1)
   }
 
-  claim before Inlets.open(place, socket, _) {
+  claim before Input.open(place, socket, _) {
     Board.join(place, _) returned none and socket == (old connection).socket
   }
 
   claim before Board.collect(place, _) { Board.join(place, _) returned none }
   claim before Board.mark_written(place) { Board.join(place, _) returned none }
 
-  // A caller's frames reach its session only from its own inlet.
-  claim never uses Board.accept except [Intake.pass_on]
-  claim never uses Board.refuse_large_message except [Intake.pass_on]
+  // A caller's frames reach its session only from its own buffer.
+  claim never uses Board.accept except [BufferTable.pass_on]
+  claim never uses Board.refuse_large_message except [BufferTable.pass_on]
 
   // Nothing that a caller does can pass for a shutdown, which would end a session between
   // checkpoints.
@@ -77,7 +77,7 @@ fn relay(edit connection: listener.Connection, place: Place) {
   }
 
   // Frames are stamped with the real time too.
-  claim before Inlets.pass_on(_, now) { last Clock.monotonic() returned time and now == time }
+  claim before Input.pass_on(_, now) { last Clock.monotonic() returned time and now == time }
 
   loop {
     now = Clock.monotonic()

@@ -1,7 +1,7 @@
 // Keeps every session up with the real time, and with what happens to the relay as a whole.
 import tasks
 import server/listener
-import ./inlet { Inlets }
+import ./input { Input }
 import ./pauses { Pauses }
 import ./session { peer_of }
 import ./switchboard { Board, Place }
@@ -12,13 +12,13 @@ const check_interval = 100ms
 // callers that stop reading could leave cells overdue, which would pass for a stall of the relay.
 pub fn keep_time() {
   claim never uses Board.stop except [handle_shutdown_or_pause]
-  claim before Inlets.pass_on(_, now) { last Clock.monotonic() returned time and now == time }
+  claim before Input.pass_on(_, now) { last Clock.monotonic() returned time and now == time }
 
   loop {
     Pauses.note_next_check(Clock.monotonic() + check_interval)
     if tasks.sleep(check_interval) is not :woke { return }
     now = Clock.monotonic()
-    for place in Inlets.places() { handle_shutdown_or_pause(place, now) }
+    for place in Input.places() { handle_shutdown_or_pause(place, now) }
 
     // If the relay itself was held up, the callers have had no chance to take their cells.
     Board.keep_time(now, checks_progress: not Pauses.has_held_up_check(now))
@@ -39,15 +39,13 @@ pub fn handle_shutdown_or_pause(place: Place, now: MonotonicTime) {
 // If the relay has been paused, takes frames that came meanwhile from both of a session's callers,
 // so that its overdue checkpoints don't find it idle.
 fn take_frames_after_pause(place: Place, now: MonotonicTime) {
-  claim before Inlets.pass_on(_, time) { time == now }
+  claim before Input.pass_on(_, time) { time == now }
 
   both = [place, Place { ..place, side: peer_of(place.side) }]
   if not Pauses.has_held_up_session(both, now) { return }
   for sender in both {
-    if Inlets.is_open(sender)
-        and Board.may_send(sender)
-        and Inlets.read_front(sender) is :whole(_) {
-      Inlets.pass_on(sender, now)
+    if Input.is_open(sender) and Board.may_send(sender) and Input.read_front(sender) is :whole(_) {
+      Input.pass_on(sender, now)
     }
   }
 }
