@@ -29,43 +29,67 @@ fn stream_of(caller: Int) -> List<u8> {
 
 fn token_of(caller: Int) -> Text { "token-{caller}-0123456789abcdef" }
 
-fn read_all(socket: net.Conn) -> List<u8> {
-  var bytes = List<u8>()
-  while socket.next() is some(more) { bytes.extend(more) }
-  bytes
-}
-
-// Returns the stream that's in the cells, and the report.
-fn without_filler(cells: [u8]) -> (List<u8>, List<u8>) {
-  var stream = List<u8>(), last = List<u8>()
-  for cell in cells.chunks(1024) {
-    payload = cell[3..][..Int(cell.be16(1) else panic("a cell has a header"))]
-    if cell[0] == 'S' { stream.extend(payload) } else { last = payload }
-  }
-
-  (stream, last)
-}
-
 fn greet(port: net.Port, caller: Int) -> net.Conn {
   socket = net.connect("127.0.0.1", port)
   socket.add("call c{caller ^ 1} {token_of(caller)}\n")
   socket
 }
 
-fn call(port: net.Port, caller: Int) {
-  peer = caller ^ 1
-  started = Clock.monotonic()
-  socket = greet(port, caller)
-  (bytes, _) = tasks.all(() => read_all(socket), () => socket.add(stream_of(caller)))
-  elapsed = Clock.monotonic() - started
+// A caller's cells, with the payloads of each kind joined.
+data Heard { cells: Int = 0, stream: List<u8> = [], report: List<u8> = [], refusal: List<u8> = [] }
+
+// Reads until the relay closes the connection.
+fn hear(socket: net.Conn) -> Heard {
+  var bytes = List<u8>()
+  while socket.next() is some(more) { bytes.extend(more) }
   if bytes.size % 1024 != 0 { panic("the cells aren't all the same size") }
 
-  (stream, last) = without_filler(bytes)
-  if stream != stream_of(peer) { panic("the messages changed on the way") }
-  report = json.parse(last)
-  if report.at("ending").text() != "finished" { panic("the session didn't finish") }
-  if report.at("received").at("cells").int() != bytes.size / 1024 { panic("cells were miscounted") }
-  if elapsed.ms() < report.at("duration_ms").int() { panic("the cells came early") }
+  var heard = Heard { cells: bytes.size / 1024 }
+  for cell in bytes.chunks(1024) {
+    payload = cell[3..][..Int(cell.be16(1) else panic("a cell has a header"))]
+    match cell[0] {
+      'S' => heard.stream.extend(payload)
+      'R' => heard.report.extend(payload)
+      'X' => heard.refusal.extend(payload)
+      else => panic("a cell is of no known kind")
+    }
+  }
+
+  heard
+}
+
+fn Heard.figure(self, name: Str) -> Int { json.parse(@report).at(name).int() }
+
+fn Heard.tally(self, direction: Str, name: Str) -> Int {
+  json.parse(@report).at(direction).at(name).int()
+}
+
+// Has a whole session, in which the caller reads while it sends. Its report has to give this
+// ending, and count the cells that came.
+fn converse(port: net.Port, caller: Int, sent: [u8], ending: Str, delay: Duration = 0s) -> Heard {
+  socket = greet(port, caller)
+  (heard, _) = tasks.all(
+    () => hear(socket),
+    () => {
+      _ = tasks.sleep(delay)
+      socket.add(sent)
+    },
+  )
+  if json.parse(heard.report).at("ending").text() != ending {
+    panic("the session didn't end as {ending}")
+  }
+
+  if heard.tally("received", "cells") != heard.cells { panic("cells were miscounted") }
+  heard
+}
+
+fn call(port: net.Port, caller: Int) {
+  sent = stream_of(caller)
+  started = Clock.monotonic()
+  heard = converse(port, caller, sent, ending: "finished")
+  elapsed = Clock.monotonic() - started
+  if heard.stream != stream_of(caller ^ 1) { panic("the messages changed on the way") }
+  if elapsed.ms() < heard.figure("duration_ms") { panic("the cells came early") }
 }
 
 type LastBytes = nothing | part_of_a_message | too_large | finish
@@ -94,9 +118,9 @@ fn hang_up(port: net.Port, caller: Int) {
   }
 
   if rng.below(2) == 0 { net.reset(socket) } else { Net.close(socket) }
-  (stream, report) = without_filler(read_all(peer))
-  if stream != expected { panic("a caller's last frames were lost") }
-  if json.parse(report).at("received").at("messages").int() != count {
+  heard = hear(peer)
+  if heard.stream != expected { panic("a caller's last frames were lost") }
+  if heard.tally("received", "messages") != count {
     panic("a caller's last messages were miscounted")
   }
 }
@@ -112,38 +136,31 @@ fn give_up_waiting(port: net.Port, pair: Int) {
   sockets = [greet(port, 2 * pair), greet(port, 2 * pair + 1)]
   for socket in sockets { socket.add(end) }
   for socket in sockets {
-    if without_filler(read_all(socket)).0 != end { panic("a caller kept its place after it left") }
+    if hear(socket).stream != end { panic("a caller kept its place after it left") }
   }
 }
 
 // One caller is still sending when the relay goes on, and input that's unread mustn't cost it its
 // report.
 fn sit_out_pause(port: net.Port, caller: Int) {
-  socket = greet(port, caller)
-  stream = if caller == 0 { message(1 << 20, 0).repeat(20) } else { [] }
-  (bytes, _) = tasks.all(() => read_all(socket), () => socket.add(stream))
-  report = json.parse(without_filler(bytes).1)
-  if report.at("ending").text() != "relay_stalled" { panic("the pause wasn't reported") }
-  if report.at("received").at("cells").int() != bytes.size / 1024 { panic("cells were miscounted") }
+  sent = if caller == 0 { message(1 << 20, 0).repeat(20) } else { [] }
+  _ = converse(port, caller, sent, ending: "relay_stalled")
 }
 
 // Nobody finishes, so a budget of 4 pays for the start, one choice and checkpoints 1 and 3. One
 // caller is still being held back when it runs out.
 fn spend_budget(port: net.Port, caller: Int) {
-  socket = greet(port, caller)
-  stream = if caller == 0 { message(1 << 20, 0).repeat(4) } else { [] }
-  (bytes, _) = tasks.all(() => read_all(socket), () => socket.add(stream))
-  report = json.parse(without_filler(bytes).1)
-  if report.at("ending").text() != "budget_spent" { panic("the budget didn't run out") }
+  sent = if caller == 0 { message(1 << 20, 0).repeat(4) } else { [] }
+  heard = converse(port, caller, sent, ending: "budget_spent")
   figures = ["duration_ms", "pace_choices", "revealed_bits", "pair_revealed_bits", "budget_left"]
-  if figures.map(name => report.at(name).int()) != [1400, 1, 4, 4, 0] {
+  if figures.map(name => heard.figure(name)) != [1400, 1, 4, 4, 0] {
     panic("the budget was miscounted")
   }
 }
 
 fn call_with_no_budget(port: net.Port, caller: Int) {
   loop {
-    refusal = without_filler(read_all(greet(port, caller))).1
+    refusal = hear(greet(port, caller)).refusal
     if refusal == "budget spent" { return }
     if refusal != "busy" { panic("a pair with no bits wasn't refused") }
     _ = tasks.sleep(50ms)  // The relay has yet to see both callers hang up.
@@ -153,15 +170,10 @@ fn call_with_no_budget(port: net.Port, caller: Int) {
 // Nobody finishes, and the largest messages take longer to carry than the idle time.
 fn fall_quiet(port: net.Port, caller: Int) {
   whole = stream_of(caller)
-  sent = whole[..whole.size - end.size]
-  socket = greet(port, caller)
-  (bytes, _) = tasks.all(() => read_all(socket), () => socket.add(sent))
-  (stream, last) = without_filler(bytes)
-  if stream + end != stream_of(caller ^ 1) { panic("a quiet session lost a message") }
-  report = json.parse(last)
-  if report.at("ending").text() != "idle" { panic("the session didn't end as idle") }
-  if report.at("duration_ms").int() % 500 != 0 { panic("it ended between checkpoints") }
-  if report.at("sent").at("undelivered").int() != 0 { panic("a message was undelivered") }
+  heard = converse(port, caller, whole[..whole.size - end.size], ending: "idle")
+  if heard.stream + end != stream_of(caller ^ 1) { panic("a quiet session lost a message") }
+  if heard.figure("duration_ms") % 500 != 0 { panic("it ended between checkpoints") }
+  if heard.tally("sent", "undelivered") != 0 { panic("a message was undelivered") }
 }
 
 fn said_in_pause(caller: Int) -> List<u8> {
@@ -174,17 +186,8 @@ fn said_in_pause(caller: Int) -> List<u8> {
 
 // The idle time runs out during the pause, after the caller has spoken.
 fn speak_in_pause(port: net.Port, caller: Int) {
-  socket = greet(port, caller)
-  (bytes, _) = tasks.all(
-    () => read_all(socket),
-    () => {
-      _ = tasks.sleep(2s)
-      socket.add(said_in_pause(caller))
-    },
-  )
-  (stream, last) = without_filler(bytes)
-  if stream != said_in_pause(caller ^ 1) { panic("a frame that came in a pause was lost") }
-  if json.parse(last).at("ending").text() != "idle" { panic("the session didn't end as idle") }
+  heard = converse(port, caller, said_in_pause(caller), ending: "idle", delay: 2s)
+  if heard.stream != said_in_pause(caller ^ 1) { panic("a frame that came in a pause was lost") }
 }
 
 fn pause(relay: exec.Child) {
