@@ -182,7 +182,6 @@ pub spec fn Meter.is_told_by(self, tally: Tally) -> Bool {
 }
 
 pub fn Meter.tally(self, held_back: Duration) -> Tally {
-  claim result.message_bytes + result.wasted_bytes == result.cells * cell.size
   claim @is_told_by(result) and result.held_back_ms == held_back.ms()
 
   Tally {

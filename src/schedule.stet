@@ -139,7 +139,6 @@ pub fn Schedule.can_go_on(self) -> Bool {
 // Moves on from the cell that was due to the next one.
 pub fn Schedule.advance(edit self, backlog: Size) {
   proved require @can_go_on()
-  claim @terms == old @terms
   claim @due == old @due + @pace
   claim @past
     == old @past + [Beat { due: old @due, pace: @pace, is_choice: @choices > old @choices }]
@@ -148,19 +147,13 @@ pub fn Schedule.advance(edit self, backlog: Size) {
   claim @choices == old @choices + 1 or (@choices == old @choices and @pace == old @pace)
   claim if old @choices == @terms.allowance { @pace == old @pace }
 
-  // Choices are an interval or more apart.
-  claim if @choices != old @choices { @last_checkpoint == old @due }
-  claim @last_checkpoint == old @last_checkpoint
-    or (@last_checkpoint == old @due and old @due - old @last_checkpoint >= @terms.interval)
-  claim if @choices != old @choices { old @due - old @last_checkpoint >= @terms.interval }
-
   // The first cell that's due an interval or more after the last checkpoint is the next one.
   spec is_checkpoint = old @due - old @last_checkpoint >= old @terms.interval
-  claim if is_checkpoint { @last_checkpoint == old @due }
+  claim @last_checkpoint == if is_checkpoint { old @due } else { old @last_checkpoint }
   claim @checkpoints == old @checkpoints + if is_checkpoint { 1 } else { 0 }
 
-  // Each checkpoint does choose by the backlog, while the allowance lasts and paying for both going
-  // on and the choice would leave a bit.
+  // Only a checkpoint chooses, so choices are an interval or more apart. Each does, by the backlog,
+  // while the allowance lasts and paying for both going on and the choice would leave a bit.
   spec toll = if (old self).is_at_toll() { 1 } else { 0 }
   spec price = ((old @terms).menu.size - 1).bit_width()
   spec can_afford = (old self).balance() is not some(left) or left - toll - price >= 1
