@@ -22,9 +22,10 @@
 12. However late the relay runs, no more than 16,384 cells wait for me, besides the report.
 13. With `--idle`, a session that stays quiet does end. It never ends as `idle` before it has been quiet
     for that whole time, with a message undelivered, or over a whole message that reached the relay
-    during a pause. For the messages that this misses, see [the limits](README.md#limits-to-know-about).
+    during a pause. For the messages that this misses, see
+    [the limits for senders](README.md#if-you-send-messages).
 14. Once the relay is told to shut down, no session goes on, or blames a caller for that. For a signal
-    that comes during a pause, see [the limits](README.md#limits-to-know-about).
+    that comes during a pause, see [the limits on pauses](README.md#if-the-relay-may-be-paused).
 
 ## Other rules
 
